@@ -1,0 +1,21 @@
+# Notes
+
+## Open questions
+- **Earlier than what?** A long wait can outlast the stop that began it, because a second stop took
+  over. SPEC.md hands out lost time by the second, so the wait is split, and each stop has to begin
+  before the part that it's blamed for. The second may thus have begun after the wait as a whole did.
+  A wait that starts unexplained, or becomes so, is never handed to a later stop.
+- **What fits the travel times?** A stop can explain its neighbor's wait from one travel time after
+  it began until one travel time after it ended, give or take the conveyor's slack. SPEC.md gives no
+  tolerance, so the slack is 5 seconds unless the line's file says otherwise.
+- **Whose lost time?** Every machine's, so a minute in which five machines stand is five minutes.
+  The selected machine's own loss is shown beside that.
+
+## Rules that must always hold
+1. Starvation is only ever blamed on a machine upstream, and blockage only on one downstream.
+2. A machine is only blamed for a fault that's in its log, that began earlier, and that fits the
+   travel times.
+3. Each lost second goes to exactly one cause or is marked unexplained, so the table adds up to the
+   time that the machines stood.
+4. A wait isn't called unexplained when a stop next door fits its start.
+5. A brief stop counts in full, however far out I zoom, and its lane never looks as if it ran clean.
