@@ -1,0 +1,69 @@
+// The machines of a bottling line, and the conveyors between them.
+import csv
+import unicode
+import ./sheet { BadInput, BadRow, cell }
+import ./span { Millis }
+
+const default_slack = 5000
+
+// How long a stop takes to be felt at the other end of a conveyor: `usual`, give or take `slack`.
+pub data Lag { usual: Millis, slack: Millis }
+
+// A gap in the bottles moves downstream in `travel`, and a queue of them upstream in `backup`.
+pub data Conveyor { travel: Lag, backup: Lag }
+
+// A machine is known by its position, counted from upstream. Conveyor n runs from machine n to
+// n + 1.
+pub data Line { names: List<Text>, conveyors: List<Conveyor> }
+  where names.size == conveyors.size + 1
+
+// Reads a row for each machine, in the order that bottles pass them.
+pub fn Line.parse(text: Str) -> Line {
+  var names = List<Text>(), conveyors = List<Conveyor>()
+  sheet.each_row(text, ["machine", "travel"], row => {
+    name = cell(row, "machine")
+    if name.is_empty() { fail BadRow { message: "the machine has no name" } }
+    if position_of(name, names) is not none { fail BadRow { message: "{name} is listed twice" } }
+
+    if not names.is_empty() {
+      conveyors.push(conveyor_in(row))
+    } else if seconds_in(row, "travel") is some(travel) and travel > 0 {
+      // The file probably gives the time to the next machine, which would shift every conveyor.
+      fail BadRow { message: "travel is the time from the machine before, so the first has none" }
+    }
+
+    names.push(name)
+  })
+
+  if names.is_empty() { fail BadInput { message: "there are no machines" } }
+  Line { names, conveyors }
+}
+
+pub fn Line.find(self, name: Str) -> Size? { position_of(name, @names) }
+
+fn position_of(name: Str, names: [Text]) -> Size? {
+  // Nearly every row of a log spells the name exactly, which is much quicker to test.
+  if names.find_where(other => other == name) is some(position) { return position }
+  key = unicode.name_key(name)
+  names.find_where(other => unicode.name_key(other) == key)
+}
+
+fn conveyor_in(row: csv.Reader) -> Conveyor {
+  travel = seconds_in(row, "travel") else fail BadRow { message: "the travel time is missing" }
+  backup = seconds_in(row, "backup") else travel
+  slack = seconds_in(row, "slack") else default_slack
+  Conveyor { travel: Lag { usual: travel, slack }, backup: Lag { usual: backup, slack } }
+}
+
+type Seconds = Decimal(3)
+
+// Returns none for an empty cell.
+fn seconds_in(row: csv.Reader, column: Str) -> Millis? {
+  text = cell(row, column)
+  if text.is_empty() { return none }
+  if Seconds.read(text) is some(seconds) and Millis.of(seconds.units) is some(millis) {
+    return millis
+  }
+
+  fail BadRow { message: "{column} should be seconds, such as 40 or 2.5, and not \"{text}\"" }
+}

@@ -1,0 +1,41 @@
+test "a line has a conveyor into each machine but the first" {
+  line = Line.parse("machine,travel,backup,slack\nFiller,,,\nRobot,40,12.5,0\n")
+  expect line.names == ["Filler", "Robot"]
+  expect line.conveyors == [
+    Conveyor { travel: Lag { usual: 40_000, slack: 0 }, backup: Lag { usual: 12_500, slack: 0 } },
+  ]
+}
+
+test "backup is the travel time, and slack 5 seconds, unless they're given" {
+  lag = Lag { usual: 40_000, slack: 5000 }
+  expect Line.parse("machine,travel\nFiller,0\nRobot,40").conveyors
+    == [Conveyor { travel: lag, backup: lag }]
+}
+
+test "a spreadsheet's export is read, and names are found in any case" {
+  line = Line.parse("\u{feff}Machine; Travel\r\n Étiqueteuse ;\r\nRobot; 40\r\n;\r\n")
+  expect line.find("étiqueteuse") == 0 and line.find("ROBOT") == 1 and line.find("Rob") is none
+}
+
+fn problem(text: Str) -> Text {
+  _ = Line.parse(text) catch e { return e.message }
+  "none"
+}
+
+test "a mistake is reported with its line" {
+  expect problem("") == `the header has no "machine" column`
+  expect problem("machine\nA") == `the header has no "travel" column`
+  expect problem("machine,travel\n") == "there are no machines"
+  expect problem("machine,travel\nA,\n,4") == "line 3: the machine has no name"
+  expect problem("machine,travel\nA,\na,4") == "line 3: a is listed twice"
+  expect problem("machine,travel\nA,\nB,") == "line 3: the travel time is missing"
+  expect problem("machine,travel\nA,4\nB,")
+    == "line 2: travel is the time from the machine before, so the first has none"
+  expect problem("machine,travel\nA,\nB,4,5").contains("line 3")
+}
+
+test "a travel time has to be seconds that aren't negative" {
+  time = each("-1", "soon", "0.0001", "9999999999999999")
+  expect problem("machine,travel\nA,\nB,{time}")
+    == "line 3: travel should be seconds, such as 40 or 2.5, and not \"{time}\""
+}

@@ -1,0 +1,34 @@
+// Reads the CSV files that people and spreadsheets write, and says where one is wrong.
+import csv
+
+// What's wrong with a row. `each_row` adds the row's line number.
+pub data BadRow { message: Text }
+
+// What's wrong with the input, in words for the user.
+pub data BadInput { message: Text }
+
+// Passes `handle` each row below the header, which has to name every column in `required`.
+pub fn each_row(text: Str, required: [Str], handle: fn(csv.Reader) fails BadRow) {
+  var rows = open(text) catch e { fail BadInput { message: "{e}" } }
+  for column in required {
+    if not rows.names.any(name => name == column) {
+      fail BadInput { message: "the header has no \"{column}\" column" }
+    }
+  }
+
+  loop {
+    has_row = rows.next() catch e { fail BadInput { message: "{e}" } }
+    if not has_row { return }
+    if rows.row.all(text_in_cell => text_in_cell.is_blank()) { continue }
+    handle(rows) catch e { fail BadInput { message: "line {rows.line}: {e.message}" } }
+  }
+}
+
+fn open(text: Str) -> csv.Reader {
+  var rows = csv.named_reader(text, csv.guess_separator(text))
+  rows.rename_columns(name => name.trim().lower_ascii())
+  rows
+}
+
+// An optional column that the file leaves out reads as an empty cell.
+pub fn cell(row: csv.Reader, column: Str) -> Str { (row.get(column) else "").trim() }

@@ -1,0 +1,27 @@
+// Points and stretches of time, in whole milliseconds so that lost time adds up exactly.
+
+// About 35,000 years, which holds any date that a log can spell.
+const far = 1 << 50
+
+// Milliseconds since 1970.
+pub type Instant = Int where -far <= it <= far
+pub type Millis = Int where 0 <= it <= far
+
+// Includes its start, and not its end.
+pub data Span { start: Instant, end: Instant } where start < end
+
+pub fn Span.length(self) -> Int { @end - @start }
+
+pub fn Span.has(self, instant: Int) -> Bool { @start <= instant < @end }
+
+// Returns how much time the two have in common.
+pub fn Span.overlap(self, other: Span) -> Int {
+  max(min(@end, other.end) - max(@start, other.start), 0)
+}
+
+test "an overlap counts the instants that both spans have" {
+  first = Span { start: 3, end: 6 }
+  start = each(0..9)
+  second = Span { start, end: start + each(1..9) }
+  expect first.overlap(second) == [3, 4, 5].count(instant => second.has(instant))
+}
