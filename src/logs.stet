@@ -1,0 +1,115 @@
+// Reads the machines' logs, in which each row says what state a machine entered, and when.
+import csv
+import ./clock { Stamp }
+import ./line { Line }
+import ./sheet { BadInput, BadRow, cell }
+import ./shift { Halt, History, Shift, Stop }
+import ./span { Instant, Span }
+
+// `halt` is none if the machine is running.
+data Change { at: Instant, halt: Halt? }
+
+// Collects any number of log files, in any order.
+pub type Logs {
+  line: Line,
+  // For each machine, the state that it entered at each time.
+  states: List<Map<Instant, Change>>,
+  earliest: Stamp? = none,
+} where states.size == line.names.size
+
+pub fn Logs.new(take line: Line) -> Logs {
+  Logs { states: List.filled(line.names.size, Map<Instant, Change>()), line }
+}
+
+pub fn Logs.add_file(edit self, text: Str) {
+  for machine, changes in @read_changes(text) {
+    for change in changes {
+      if @states[machine].get(change.at) is some(known) and known != change {
+        name = @line.names[machine]
+        fail BadInput { message: "another log has {name} in a different state at the same time" }
+      }
+
+      @states[machine][change.at] = change
+    }
+  }
+}
+
+// Returns each machine's changes in one file. Of its rows for one instant, only the last counts.
+fn Logs.read_changes(edit self, text: Str) -> List<List<Change>> {
+  var by_machine = List.filled(@line.names.size, List<Change>())
+  sheet.each_row(text, ["time", "machine", "state"], row => {
+    name = cell(row, "machine")
+    machine = @line.find(name) else fail BadRow { message: "the line has no machine \"{name}\"" }
+    change = Change { at: @read_time(row), halt: halt_in(row) }
+
+    edit changes = by_machine[machine]
+    if changes.last() is some(previous) {
+      // Sorting would hide a clock that was set back, and shuffle two hours together.
+      if change.at < previous.at { fail BadRow { message: "time runs backward for {name}" } }
+      if change.at == previous.at { _ = changes.pop() }
+    }
+
+    changes.push(change)
+  })
+
+  by_machine
+}
+
+fn Logs.read_time(edit self, row: csv.Reader) -> Instant {
+  text = cell(row, "time")
+  stamp = Stamp.parse(text)
+    else fail BadRow { message: "\"{text}\" isn't a time such as 2027-01-07 06:00:00" }
+
+  earliest = @earliest else stamp
+  if (stamp.offset is none) != (earliest.offset is none) {
+    fail BadRow { message: "some times have a UTC offset and some don't" }
+  }
+
+  if stamp.instant <= earliest.instant { @earliest = stamp }
+  stamp.instant
+}
+
+fn halt_in(row: csv.Reader) -> Halt? {
+  state = cell(row, "state").lower_ascii()
+  if state == "running" { return none }
+  halt = Halt.from_name(state)
+    else fail BadRow { message: "\"{state}\" isn't running, faulted, starved or blocked" }
+  halt
+}
+
+pub fn Logs.shift(self) -> Shift {
+  earliest = @earliest else fail BadInput { message: "the logs have no rows" }
+  var by_machine = List<List<Change>>(), end = earliest.instant
+  for machine, states in @states {
+    changes = states.values().sorted_by(change => change.at)
+    last = changes.last()
+      else fail BadInput { message: "no log has a row for {@line.names[machine]}" }
+    end = max(end, last.at)
+    by_machine.push(changes)
+  }
+
+  if earliest.instant >= end {
+    fail BadInput { message: "the logs begin and end at the same time" }
+  }
+
+  Shift {
+    line: @line,
+    histories: by_machine.map(changes => history(changes, end)),
+    span: Span { start: earliest.instant, end },
+    offset: earliest.offset else 0,
+  }
+}
+
+// A row that repeats the state changes nothing, and the last state holds until `end`.
+fn history(take changes: List<Change>, end: Instant) -> History {
+  changes.dedup_by(change => change.halt)
+  var stops = List<Stop>()
+  for i, change in changes {
+    until = changes.get(i + 1)?.at else end
+    if change.halt is some(halt) and change.at < until {
+      stops.push(Stop { halt, span: Span { start: change.at, end: until } })
+    }
+  }
+
+  History { start: changes[0].at, stops }
+}

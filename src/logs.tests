@@ -1,0 +1,82 @@
+// Each file has rows such as "00:05,A,faulted", whose times are in the first hour of 1970.
+fn load(files: [Str]) -> Shift {
+  var logs = Logs.new(Line.parse("machine,travel\nA,\nB,10"))
+  for file in files {
+    rows = file.words().map(row => "1970-01-01 00:{row}")
+    logs.add_file("time,machine,state\n" + rows.join("\n"))
+  }
+
+  logs.shift()
+}
+
+fn problem(files: [Str]) -> Text {
+  _ = load(files) catch e { return e.message }
+  "none"
+}
+
+fn stop(halt: Halt, start: Instant, end: Instant) -> Stop {
+  Stop { halt, span: Span { start, end } }
+}
+
+const quiet_b = "00:00,B,running 01:00,B,running"
+
+test "a stop lasts until the next state, however brief it is" {
+  shift = load(["00:01,A,Faulted 00:01.001,A,starved 00:03,a,running", quiet_b])
+  expect shift.span == Span { start: 0, end: 60_000 }
+  expect shift.histories[0].stops == [stop(:faulted, 1000, 1001), stop(:starved, 1001, 3000)]
+  expect shift.histories[0].start == 1000 and shift.histories[1].stops.is_empty()
+}
+
+test "a repeated state is one stop, and the last state holds to the end of the logs" {
+  shift = load(["00:01,A,blocked 00:02,A,blocked", quiet_b])
+  expect shift.histories[0].stops == [stop(:blocked, 1000, 60_000)]
+}
+
+test "a state that lasts no time isn't a stop" {
+  shift = load(["00:01,A,faulted 00:01,A,running 01:00,A,faulted", quiet_b])
+  expect shift.histories[0].stops.is_empty()
+}
+
+test "files may come in any order, and overlap" {
+  early = "00:00,A,running 00:10,A,starved 00:10,A,faulted"
+  late = "00:10,A,faulted 00:20,A,running"
+  shift = load([late, quiet_b, early, early])
+  expect shift == load([early, late, quiet_b])
+  expect shift.histories[0].stops == [stop(:faulted, 10_000, 20_000)]
+}
+
+test "offsets put different clocks on one timeline" {
+  shift = load(["30:00+00:30,A,faulted", "00:05Z,B,running"])
+  expect shift.offset == 30 and shift.histories[0].stops == [stop(:faulted, 0, 5000)]
+}
+
+test "logs that can't be trusted are refused" {
+  expect problem(["00:00,C,running"]) == `line 2: the line has no machine "C"`
+  expect problem(["00:00,A,idle"]) == `line 2: "idle" isn't running, faulted, starved or blocked`
+  expect problem(["00,A,running"])
+    == `line 2: "1970-01-01 00:00" isn't a time such as 2027-01-07 06:00:00`
+  expect problem(["00:02,A,running 00:01,A,faulted"]) == "line 3: time runs backward for A"
+  expect problem([quiet_b, "00:00Z,A,running"])
+    == "line 2: some times have a UTC offset and some don't"
+  expect problem([quiet_b, "00:00,B,faulted"])
+    == "another log has B in a different state at the same time"
+  expect problem([""]) == "the logs have no rows"
+  expect problem([quiet_b]) == "no log has a row for A"
+  expect problem(["00:00,A,running 00:00,B,running"]) == "the logs begin and end at the same time"
+}
+
+type Second = Int where 0 <= it < 60
+
+test "at every second, a machine is in the state of its latest row" (rows: List<(Second, Halt?)>) {
+  in_order = rows.sorted_by(row => row.0)
+  lines = in_order.map(((second, halt)) => "00:{second.zero_pad(2)},A,{halt?.name else "running"}")
+  stops = load(["00:00,A,running " + lines.join(" "), quiet_b]).histories[0].stops
+  for second in 0..60 {
+    var expected: Halt? = none
+    for (at, halt) in in_order {
+      if at <= second { expected = halt }
+    }
+
+    expect stops.first_where(found => found.span.has(second * 1000))?.halt == expected
+  }
+}
