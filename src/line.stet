@@ -9,6 +9,12 @@ const default_slack = 5000
 // How long a stop takes to be felt at the other end of a conveyor: `usual`, give or take `slack`.
 pub data Lag { usual: Millis, slack: Millis }
 
+// Neither is ever 0, since a cause has to come before its effect.
+pub fn Lag.shortest(self) -> Int { max(@usual - @slack, 1) }
+pub fn Lag.likeliest(self) -> Int { max(@usual, 1) }
+
+pub fn Lag.longest(self) -> Int { @likeliest() + @slack }
+
 // A gap in the bottles moves downstream in `travel`, and a queue of them upstream in `backup`.
 pub data Conveyor { travel: Lag, backup: Lag }
 

@@ -1,0 +1,61 @@
+// Builds a shift for a test from a row of marks for each machine, such as "..FF..SSB.".
+import random
+import ./line { Conveyor, Lag, Line }
+import ./shift { Halt, History, Shift, Stop }
+import ./span { Millis, Span }
+
+pub table halt_of(mark: u8) -> Halt? {
+  'F'  => :faulted
+  'S'  => :starved
+  'B'  => :blocked
+  else => none
+}
+
+// Each mark lasts for `tick`. The machines are named A, B and so on.
+pub fn shift_with(rows: [Text], take conveyors: List<Conveyor>, tick: Millis = 1) -> Shift {
+  names = List.filled_by(rows.size, machine => "{Char(u8(65 + machine))}")
+  length = rows.map(row => row.size).max() else 0
+  Shift {
+    line: Line { names, conveyors },
+    histories: rows.map(row => history_of(row, tick)),
+    span: Span { start: 0, end: max(length, 1) * tick },
+    offset: 0,
+  }
+}
+
+// Every conveyor has the same lag both ways, which is counted in ticks.
+pub fn shift_of(rows: [Text], usual: Millis, slack: Millis, tick: Millis = 1) -> Shift {
+  lag = Lag { usual: usual * tick, slack: slack * tick }
+  shift_with(rows, List.filled(rows.size - 1, Conveyor { travel: lag, backup: lag }), tick)
+}
+
+fn history_of(row: Str, tick: Millis) -> History {
+  var stops = List<Stop>(), start = 0
+  for marks in row.bytes.chunks_by(mark => mark) {
+    end = start + marks.size * tick
+    if halt_of(marks[0]) is some(halt) { stops.push(Stop { halt, span: Span { start, end } }) }
+    start = end
+  }
+
+  History { start: 0, stops }
+}
+
+// Up to five machines that change state at random, on conveyors short enough for ties to be common.
+pub fn random_shift(seed: u64, tick: Millis = 1) -> Shift {
+  var rng = random.new(seed), rows = List<Text>(), conveyors = List<Conveyor>()
+  for machine in 0..=rng.below(5) {
+    var row = ""
+    while row.size < 60 {
+      row.add([".", ".", "F", "S", "B"][rng.below(5)].repeat(1 + rng.below(7)))
+    }
+
+    rows.push(row)
+    if machine == 0 { continue }
+
+    slack = rng.below(4) * tick
+    travel = Lag { usual: rng.below(6) * tick, slack }
+    conveyors.push(Conveyor { travel, backup: Lag { usual: rng.below(6) * tick, slack } })
+  }
+
+  shift_with(rows, conveyors, tick)
+}
