@@ -1,3 +1,5 @@
+import random
+import ./line { Conveyor }
 import ./sketch
 
 // Redraws a sketch with the name of the machine that's blamed for each lost tick, or ? for none.
@@ -59,4 +61,111 @@ test "blame doesn't pass a machine that kept running, or one that waits the othe
 test "a wait is followed as far as the trail goes" {
   loss = lanes_of(sketch.shift_of(["SSS..", "..SSS"], 2, 0))[1][0]
   expect loss.via == Span { start: 0, end: 3 } and loss.origin is none
+}
+
+// The rules of tracing, one tick at a time and by searching everything. Returns the neighbor's loss
+// that each tick of a wait should be linked to, until they become unexplained.
+fn model_links(wait: Stop, neighbor: [Loss], lag: Lag) -> List<Loss> {
+  usual = max(lag.usual, 1)
+  stops = neighbor.filter(loss => loss.halt is :faulted or loss.halt == wait.halt)
+  var links = List<Loss>()
+  for at in wait.span.start..wait.span.end {
+    fitting = stops.filter(
+      stop => stop.span.start < at
+        and at - stop.span.start >= lag.usual - lag.slack
+        and at - stop.span.end < usual + lag.slack
+    )
+    nearest = fitting.min_by(stop => max(stop.span.start + usual - at, at - usual - stop.span.end))
+      else break
+
+    var link = nearest
+    if links.last() is some(held) and fitting.has(held) {
+      is_overtaken = stops.any(stop => held.span.start < stop.span.start <= at - usual)
+      if not is_overtaken { link = held }
+    }
+
+    if fitting.first_where(stop => stop.span.start <= at - usual < stop.span.end) is some(exact) {
+      link = exact
+    }
+
+    links.push(link)
+  }
+
+  links
+}
+
+fn model_blame(
+  shift: Shift,
+  lanes: [List<Loss>],
+  machine: Size,
+  stop: Stop,
+) -> List<(Span?, Fault?)> {
+  conveyors = shift.line.conveyors
+  links: List<Loss> = match stop.halt {
+    :faulted => return List.filled(stop.span.length(), (none, Fault { machine, span: stop.span }))
+    :starved if machine > 0 => model_links(stop, lanes[machine - 1], conveyors[machine - 1].travel)
+    :blocked if machine < conveyors.size =>
+      model_links(stop, lanes[machine + 1], conveyors[machine].backup)
+    else => []
+  }
+
+  List.filled_by(stop.span.length(), tick => (links.get(tick)?.span, links.get(tick)?.origin))
+}
+
+test "every tick of a random shift is blamed as the model says" (seed: u64) {
+  shift = sketch.random_shift(seed)
+  lanes = lanes_of(shift)
+  for machine, history in shift.histories {
+    for stop in history.stops {
+      for tick, (via, origin) in model_blame(shift, lanes, machine, stop) {
+        found = lanes[machine].filter(loss => loss.span.has(stop.span.start + tick))
+        expect found.map(loss => (loss.halt, loss.via, loss.origin)) == [(stop.halt, via, origin)]
+      }
+    }
+  }
+}
+
+// Runs a line by counting bottles, with no thought of causes. A machine handles one each tick,
+// unless it's faulted, none has arrived, or the conveyor after it has no room.
+fn simulated_line(seed: u64) -> Shift {
+  travel = [3, 9, 5, 7]
+  backup = [2, 4, 6, 1]
+  spare_room = [4, 0, 12, 6]
+  var rng = random.new(seed), rows = List.filled(5, Text()), repaired_at = [0; 5]
+
+  // How many bottles each machine is short, after each tick. The line has been running smoothly.
+  var short = List.filled(5, List.filled(10, 0))
+  for now in 10..600 {
+    for machine in 0..5 {
+      if rng.below(90) == 0 { repaired_at[machine] = now + 1 + rng.below(30) }
+      own = short[machine][now - 1]
+      is_starved = machine > 0 and own < short[machine - 1][now - travel[machine - 1]]
+      is_blocked =
+        machine < 4 and own + spare_room[machine] < short[machine + 1][now - backup[machine]]
+      mark = if now < repaired_at[machine] {
+        "F"
+      } else if is_starved {
+        "S"
+      } else if is_blocked {
+        "B"
+      } else {
+        "."
+      }
+
+      rows[machine].add(mark)
+      short[machine].push(if mark == "." { own } else { own + 1 })
+    }
+  }
+
+  sketch.shift_with(rows, List.filled_by(4, i => Conveyor {
+    travel: Lag { usual: travel[i], slack: 0 },
+    backup: Lag { usual: backup[i], slack: 0 },
+  }))
+}
+
+test "on a line that only its faults stop, nothing is unexplained" (seed: u64) {
+  for lane in lanes_of(simulated_line(seed)) {
+    expect not lane.is_empty()
+    expect lane.filter(loss => loss.origin is none) == []
+  }
 }
