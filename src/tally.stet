@@ -1,0 +1,69 @@
+// Adds up lost time by original cause.
+import ./blame { Fault, Loss }
+import ./span { Span }
+
+pub type Grouping = by_machine | by_fault
+pub type Cause = machine(Size) | fault(Fault) | unexplained
+
+// What one cause cost, in milliseconds.
+pub data Cost {
+  total: Int = 0,
+  faulted: Int = 0,      // The part of the total that isn't other machines' waiting.
+  at_selected: Int = 0,  // The part of the total that the selected machine lost.
+  faults: Int = 0,       // A count, and not a time.
+}
+
+pub fn Cost.plus(self, other: Cost) -> Cost {
+  Cost {
+    total: @total + other.total,
+    faulted: @faulted + other.faulted,
+    at_selected: @at_selected + other.at_selected,
+    faults: @faults + other.faults,
+  }
+}
+
+pub data Row { cause: Cause, cost: Cost }
+
+// Returns a row for each cause of the time lost within `window`, with the costliest first.
+pub fn rows(lanes: [List<Loss>], window: Span, grouping: Grouping, selected: Size) -> List<Row> {
+  var listed = List<Row>()
+  for cause, cost in costs(lanes, window, grouping, selected) { listed.push(Row { cause, cost }) }
+  listed.sort_by_int(row => -row.cost.total)
+  listed
+}
+
+fn costs(
+  lanes: [List<Loss>],
+  window: Span,
+  grouping: Grouping,
+  selected: Size,
+) -> Map<Cause, Cost> {
+  var by_cause = Map<Cause, Cost>()
+  for machine, lane in lanes {
+    for loss in lane {
+      if loss.span.overlap(window) == 0 { continue }
+      edit cost = by_cause.get_or_insert(cause_of(loss, grouping), Cost {})
+      cost = cost.plus(cost_of(loss, window, machine == selected))
+    }
+  }
+
+  by_cause
+}
+
+fn cause_of(loss: Loss, grouping: Grouping) -> Cause {
+  fault = loss.origin else return :unexplained
+  match grouping {
+    :by_machine => :machine(fault.machine)
+    :by_fault => :fault(fault)
+  }
+}
+
+fn cost_of(loss: Loss, window: Span, is_selected: Bool) -> Cost {
+  total = loss.span.overlap(window)
+  at_selected = if is_selected { total } else { 0 }
+  if loss.halt is :faulted {
+    return Cost { total, faulted: total, at_selected, faults: 1 }
+  }
+
+  Cost { total, at_selected }
+}
