@@ -7,6 +7,18 @@ pub const minute = 60 * second
 pub const hour = 60 * minute
 pub const day = 24 * hour
 
+// Lengths that are easy to count in, for zoom levels and the marks on an axis.
+pub const round_lengths: List<Int> = [1, 2, 5, 10, 20, 50, 100, 200, 500]
+  + [1, 2, 5, 10, 15, 30].map(n => n * second)
+  + [1, 2, 5, 10, 15, 30].map(n => n * minute)
+  + [1, 2, 3, 6, 12].map(n => n * hour)
+  + [1, 2, 4, 7, 14, 28].map(n => n * day)
+
+// Returns the next round length, or `length` itself if it's beyond them all.
+pub fn round_up(length: Int) -> Int {
+  round_lengths.first_where(round => round >= length) else length
+}
+
 // `offset` is how many minutes the log's clock is ahead of UTC, if it says.
 pub data Stamp { instant: Instant, offset: time.Offset? }
 

@@ -1,0 +1,94 @@
+// The stretch of a shift that's on the screen, and the cursor in it.
+import ./clock
+import ./span { Instant, Span }
+
+pub type Positive = Int where it >= 1
+
+// The shift is cut into slots of `step` milliseconds, counted from its start so that scrolling
+// doesn't change what a slot holds. The screen's first column shows the slot `first`.
+pub type Viewport {
+  shift: Span,
+  pub readonly columns: Positive,
+  pub readonly step: Positive,
+  first: Size = 0,
+  pub readonly cursor: Instant,
+} where shift.has(cursor)
+
+// Shows the whole shift.
+pub fn Viewport.new(shift: Span, columns: Positive) -> Viewport {
+  Viewport { shift, columns, step: shift.length().ceil_div(columns), cursor: shift.start }
+}
+
+pub fn Viewport.window(self) -> Span {
+  start = @shift.start + @first * @step
+  Span { start, end: min(start + @columns * @step, @shift.end) }
+}
+
+// Returns the time that each column stands for, as far as the end of the shift.
+pub fn Viewport.slots(self) -> List<Span> {
+  window = @window()
+  List.filled_by(window.length().ceil_div(@step), column => {
+    start = window.start + column * @step
+    Span { start, end: min(start + @step, window.end) }
+  })
+}
+
+pub fn Viewport.column_of(self, instant: Int) -> Int {
+  (instant - @shift.start).floor_div(@step) - @first
+}
+
+// Moves the cursor as near to `instant` as the shift allows, and centers it if it leaves the
+// screen.
+pub fn Viewport.go_to(edit self, instant: Int) {
+  @cursor = instant.clamp(@shift.start, @shift.end - 1)
+  if not @window().has(@cursor) { @scroll_cursor_to(@columns / 2) }
+}
+
+pub fn Viewport.move_by(edit self, columns: Int) { @go_to(@cursor + columns * @step) }
+
+pub fn Viewport.page_by(edit self, screens: Int) {
+  column = @column_of(@cursor)
+  @move_by(screens * @columns)
+  @scroll_cursor_to(column)
+}
+
+pub fn Viewport.zoom_in(edit self) {
+  if clock.round_lengths.last_where(step => step < @step) is some(finer) { @set_step(finer) }
+}
+
+pub fn Viewport.zoom_out(edit self) {
+  @set_step(clock.round_lengths.first_where(step => step > @step) else @widest_step())
+}
+
+pub fn Viewport.show_all(edit self) { @set_step(@widest_step()) }
+
+// Zooms to `span` with a margin on each side, and puts the cursor at its start.
+pub fn Viewport.show(edit self, span: Span) {
+  margin = @columns / 8
+  @set_step(clock.round_up(span.length().ceil_div(@columns - 2 * margin)))
+  @go_to(span.start)
+  @scroll_cursor_to(max(@columns - span.length().ceil_div(@step), 0) / 2)
+}
+
+// A view of the whole shift stays one, and any other keeps its scale.
+pub fn Viewport.resize(edit self, columns: Positive) {
+  if columns == @columns { return }
+  showed_all = @step == @widest_step()
+  @columns = columns
+  @step = if showed_all { @widest_step() } else { min(@step, @widest_step()) }
+  @scroll_cursor_to(columns / 2)
+}
+
+fn Viewport.widest_step(self) -> Positive { @shift.length().ceil_div(@columns) }
+
+// The cursor keeps its column, as far as the ends of the shift allow.
+fn Viewport.set_step(edit self, step: Positive) {
+  column = @column_of(@cursor)
+  @step = min(step, @widest_step())
+  @scroll_cursor_to(column)
+}
+
+fn Viewport.scroll_cursor_to(edit self, column: Int) {
+  last_first = max(@shift.length().ceil_div(@step) - @columns, 0)
+  @first = ((@cursor - @shift.start) / @step - column).clamp(0, last_first)
+}
