@@ -1,0 +1,20 @@
+// Looks things up in a lane, which is one machine's losses in order of time.
+import ./blame { Loss }
+import ./span { Span }
+
+// What one column of a lane shows. It's `brief` if the machine stood for under half of it.
+pub type Mark = clear | brief(Loss) | solid(Loss)
+
+// The loss that a mark holds is the one that takes up most of the slot.
+pub fn mark(losses: [Loss], slot: Span) -> Mark {
+  inside = during(losses, slot)
+  largest = inside.max_by(loss => loss.span.overlap(slot)) else return :clear
+  lost = inside.sum(loss => loss.span.overlap(slot))
+  if lost * 2 < slot.length() { :brief(largest) } else { :solid(largest) }
+}
+
+// Returns the losses that have any time in common with `span`.
+pub fn during(losses: [Loss], span: Span) -> [Loss] {
+  later = losses[losses.partition_point(loss => loss.span.end <= span.start)..]
+  later[..later.partition_point(loss => loss.span.start < span.end)]
+}

@@ -1,0 +1,23 @@
+// A shape says what state a machine was in, and a color says which machine is to blame for it.
+import extra/tui { Color, Style }
+import ./blame { Loss }
+import ./shift { Halt }
+
+pub const running = "─"
+pub const brief = "╂"
+pub const muted = Style { dim: true }
+
+pub table shape(halt: Halt) -> Str {
+  :faulted => "█"
+  :starved => "░"
+  :blocked => "▒"
+}
+
+// Neighbors differ in lightness as well as hue. A longer line uses them again.
+const palette: [u8; 10] = [33, 208, 36, 170, 178, 63, 197, 70, 44, 131]
+
+pub fn machine_color(machine: Size) -> Color { :numbered(palette[machine % palette.size]) }
+
+pub fn blame_color(loss: Loss) -> Color {
+  if loss.origin is some(fault) { machine_color(fault.machine) } else { :usual }
+}
