@@ -5,7 +5,9 @@ const far = 1 << 50
 
 // Milliseconds since 1970.
 pub type Instant = Int where -far <= it <= far
-pub type Millis = Int where 0 <= it <= far
+
+// Any date plus one of these is still an Instant.
+pub type Millis = Int where 0 <= it <= far / 2
 
 // Includes its start, and not its end.
 pub data Span { start: Instant, end: Instant } where start < end
@@ -13,6 +15,8 @@ pub data Span { start: Instant, end: Instant } where start < end
 pub fn Span.length(self) -> Int { @end - @start }
 
 pub fn Span.has(self, instant: Int) -> Bool { @start <= instant < @end }
+
+pub fn Span.later_by(self, delay: Int) -> Span { Span { start: @start + delay, end: @end + delay } }
 
 // Returns how much time the two have in common.
 pub fn Span.overlap(self, other: Span) -> Int {

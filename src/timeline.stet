@@ -1,10 +1,15 @@
-// Draws a time axis, and below it a lane for each machine, with upstream at the top.
+// Draws a time axis, and below it a lane for each machine, with upstream at the top. Slanted bands
+// between the lanes link each wait to the stop next door that brought it on.
 import extra/tui { Frame, Style }
 import ./app { App }
 import ./blame { Loss }
 import ./clock
 import ./lane
 import ./look
+import ./shift { Halt }
+import ./span { Span }
+
+const max_band_rows = 3
 
 // How many columns come before the lanes. A long name is cut short to leave room for them.
 pub fn margin(app: App, columns: Size) -> Size {
@@ -19,14 +24,22 @@ pub fn draw(edit frame: Frame, app: App) {
 
   // If the lanes don't all fit, those around the selected one are shown.
   count = app.lanes.value.size
-  shown = (frame.rows - 1).clamp(1, count)
+  shown = (frame.rows / 2).clamp(1, count)
   first = (app.machine - shown / 2).clamp(0, count - shown)
+  gap = band_rows(count, frame.rows)
   for machine in first..first + shown {
-    draw_lane(edit frame, app, machine, left, 1 + machine - first)
+    row = 1 + (machine - first) * (gap + 1)
+    draw_lane(edit frame, app, machine, left, row)
+    if machine + 1 < first + shown { draw_conveyor(edit frame, app, machine, left, row, gap) }
   }
 
   if first > 0 { frame.put(1, 1, "↑", look.muted) }
-  if first + shown < count { frame.put(1, shown, "↓", look.muted) }
+  if first + shown < count { frame.put(1, 2 * shown - 1, "↓", look.muted) }
+}
+
+// How many rows come between two lanes.
+fn band_rows(machines: Size, rows: Int) -> Int {
+  ((rows - 1 - machines) / max(machines - 1, 1)).clamp(1, max_band_rows)
 }
 
 fn draw_axis(edit frame: Frame, app: App, left: Size) {
@@ -72,6 +85,29 @@ fn draw_lane(edit frame: Frame, app: App, machine: Size, left: Size, row: Int) {
       frame.put(left + column, row, shape, style)
     }
   }
+}
+
+// Each row is a point along the conveyor below the lane at `top`, and shows a wait at the time that
+// it passed there on its way to the machine that waited.
+fn draw_conveyor(edit frame: Frame, app: App, above: Size, left: Size, top: Int, rows: Int) {
+  conveyor = app.shift.line.conveyors[above]
+  for down in 1..=rows {
+    to_below = conveyor.travel.usual * (rows + 1 - down) / (rows + 1)
+    to_above = conveyor.backup.usual * down / (rows + 1)
+    for column, slot in app.viewport.slots() {
+      if band(app, above + 1, :starved, slot.later_by(to_below)) is some(loss) {
+        frame.put(left + column, top + down, look.band_down, style_of(loss))
+      } else if band(app, above, :blocked, slot.later_by(to_above)) is some(loss) {
+        frame.put(left + column, top + down, look.band_up, style_of(loss))
+      }
+    }
+  }
+}
+
+// A brief wait has no band, or a wide view would be nothing else.
+fn band(app: App, machine: Size, wait: Halt, slot: Span) -> Loss? {
+  :solid(loss) = lane.mark(app.lanes.value[machine], slot) else return none
+  if loss.halt == wait and loss.via is not none { loss } else { none }
 }
 
 fn style_of(loss: Loss) -> Style { Style { color: look.blame_color(loss) } }

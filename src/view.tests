@@ -1,4 +1,5 @@
 import extra/tui { Frame }
+import ./look
 import ./sketch
 
 const up = "\x1b[A"
@@ -24,17 +25,30 @@ fn after(edit app: App, keys: Str, size: (Int, Int) = (64, 24)) -> Frame {
 }
 
 fn screen(take app: App, keys: Str, size: (Int, Int) = (64, 24)) -> Text {
-  after(edit app, keys, size).text()
+  after(edit app, keys, size).text().replace(look.band_up, "/").replace(look.band_down, `\`)
 }
 
-test "each machine has a lane, below a time axis" {
-  expect screen(example(), "").lines()[..5] == [
+test "each machine has a lane, and bands link the waits that are explained" {
+  expect screen(example(), "", (64, 7)).lines()[..7] == [
     "1970-01-01 00:00:00 to 00:01:00 · 1s a column",
     "    ╷00:00:00 ╷00:00:10 ╷00:00:20 ╷00:00:30 ╷00:00:40 ╷00:00:50",
     "  A ──────────────▒▒▒▒▒▒──────────█─────────────────────────────",
+    `                //////              \`,
     "  B ──────────██████──────────────────░─────────────────────────",
+    `                \\\\\\                  \`,
     "▸ C ◆─────────────░░░░░░──────────────────░───────────░░░───────",
   ]
+}
+
+test "a band slants across a tall screen, in the color of its cause" {
+  var app = example()
+  rows = after(edit app, "", (64, 40)).runs()[2..11]
+  starts = rows.map(runs => {
+    at = runs.find_last_where(run => run.style.color == look.machine_color(1)) else panic("no band")
+    runs[..at].sum(run => run.text.char_count())
+  })
+
+  expect starts == [18, 17, 16, 15, 14, 15, 16, 17, 18]
 }
 
 test "keys zoom in on the cursor, and back out" {
