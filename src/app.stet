@@ -1,6 +1,8 @@
 // A traced shift, and where the user is in it.
-import ./blame { Loss }
+import ./blame { Fault, Loss }
+import ./lane
 import ./shift { Shift }
+import ./span { Span }
 import ./viewport { Viewport }
 
 // The state is copied for each key, so the parts that can be large are shared.
@@ -22,8 +24,60 @@ pub fn App.new(take shift: Shift) -> App {
   }
 }
 
-pub fn App.move_across(edit self, columns: Int) { @viewport.move_by(columns) }
+// Returns the loss that's under the cursor.
+pub fn App.selected(self) -> Loss? { lane.loss_at(@lanes.value[@machine], @viewport.cursor) }
+
+pub fn App.move_across(edit self, columns: Int) {
+  @viewport.move_by(columns)
+  @snap_to_mark()
+}
 
 pub fn App.move_down(edit self, lanes: Int) {
   @machine = (@machine + lanes).clamp(0, @lanes.value.size - 1)
+  @snap_to_mark()
+}
+
+// Puts the cursor on the loss that its column shows, so that zooming in finds it, however brief.
+fn App.snap_to_mark(edit self) {
+  slot = @viewport.slots()[@viewport.column_of(@viewport.cursor)]
+  match lane.mark(@lanes.value[@machine], slot) {
+    :brief(loss) | :solid(loss) =>
+      @viewport.go_to(@viewport.cursor.clamp(loss.span.start, loss.span.end - 1))
+    :clear => {}
+  }
+}
+
+pub fn App.next_stop(edit self) {
+  cursor = @viewport.cursor
+  if @lanes.value[@machine].first_where(loss => loss.span.start > cursor) is some(next) {
+    @viewport.go_to(next.span.start)
+  }
+}
+
+pub fn App.previous_stop(edit self) {
+  cursor = @viewport.cursor
+  if @lanes.value[@machine].last_where(loss => loss.span.end <= cursor) is some(previous) {
+    @viewport.go_to(previous.span.start)
+  }
+}
+
+// Steps from a wait to the neighbor's stop that brought it on.
+pub fn App.follow_link(edit self) {
+  loss = @selected() else return
+  via = loss.via else return
+  @machine = @shift.waited_for(@machine, loss.halt) else panic("a linked wait has a neighbor")
+  @viewport.go_to(via.start)
+}
+
+// Selects a fault, and zooms to all that it caused.
+pub fn App.show_fault(edit self, fault: Fault) {
+  var end = fault.span.end
+  for loss in @losses_from(fault) { end = max(end, loss.span.end) }
+  @machine = fault.machine
+  @viewport.show(Span { start: fault.span.start, end })
+}
+
+// Returns the fault itself, and every wait that's blamed on it.
+pub fn App.losses_from(self, fault: Fault) -> List<Loss> {
+  @lanes.value.flat_map(losses => losses.filter(loss => loss.origin == fault))
 }

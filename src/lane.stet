@@ -18,3 +18,8 @@ pub fn during(losses: [Loss], span: Span) -> [Loss] {
   later = losses[losses.partition_point(loss => loss.span.end <= span.start)..]
   later[..later.partition_point(loss => loss.span.start < span.end)]
 }
+
+pub fn loss_at(losses: [Loss], instant: Int) -> Loss? {
+  loss = try losses.get(losses.partition_point(other => other.span.end <= instant))
+  if loss.span.has(instant) { loss } else { none }
+}

@@ -1,5 +1,6 @@
 // What the machines' logs say happened, before anything is blamed.
 import time
+import ./clock
 import ./line { Line }
 import ./span { Instant, Span }
 
@@ -16,3 +17,18 @@ pub data History { start: Instant, stops: List<Stop> }
 // `span` runs from the first row of any log to the last, and `offset` is the first row's.
 pub data Shift { line: Line, histories: List<History>, span: Span, offset: time.Offset }
   where histories.size == line.names.size
+
+pub fn Shift.name(self, machine: Size) -> Str { @line.names[machine] }
+
+pub fn Shift.time_text(self, instant: Instant) -> Text {
+  clock.time_text(clock.local(instant, @offset))
+}
+
+// Returns the neighbor that a machine waits for in this state, unless that's beyond the line's end.
+pub fn Shift.waited_for(self, machine: Size, halt: Halt) -> Size? {
+  match halt {
+    :faulted => none
+    :starved => Size.of(machine - 1)
+    :blocked => if machine + 1 < @histories.size { machine + 1 } else { none }
+  }
+}

@@ -2,7 +2,7 @@
 // between the lanes link each wait to the stop next door that brought it on.
 import extra/tui { Frame, Style }
 import ./app { App }
-import ./blame { Loss }
+import ./blame { Fault, Loss }
 import ./clock
 import ./lane
 import ./look
@@ -65,15 +65,16 @@ fn tick_text(tick: Int, interval: Int) -> Text {
 
 fn draw_lane(edit frame: Frame, app: App, machine: Size, left: Size, row: Int) {
   is_selected = machine == app.machine
-  name = tui.truncate(app.shift.line.names[machine], left - 3)
+  name = tui.truncate(app.shift.name(machine), left - 3)
   if is_selected { frame.put(0, row, "▸", Style { bold: true }) }
   frame.put(2, row, name, Style { color: look.machine_color(machine), bold: is_selected })
 
+  followed = app.selected()?.origin
   cursor = app.viewport.column_of(app.viewport.cursor)
   for column, slot in app.viewport.slots() {
     (shape, style) = match lane.mark(app.lanes.value[machine], slot) {
-      :solid(loss) => (look.shape(loss.halt), style_of(loss))
-      :brief(loss) => (look.brief, style_of(loss))
+      :solid(loss) => (look.shape(loss.halt), style_of(loss, followed))
+      :brief(loss) => (look.brief, style_of(loss, followed))
       :clear if slot.end <= app.shift.histories[machine].start => (" ", look.muted)
       :clear => (look.running, look.muted)
     }
@@ -90,15 +91,16 @@ fn draw_lane(edit frame: Frame, app: App, machine: Size, left: Size, row: Int) {
 // Each row is a point along the conveyor below the lane at `top`, and shows a wait at the time that
 // it passed there on its way to the machine that waited.
 fn draw_conveyor(edit frame: Frame, app: App, above: Size, left: Size, top: Int, rows: Int) {
+  followed = app.selected()?.origin
   conveyor = app.shift.line.conveyors[above]
   for down in 1..=rows {
     to_below = conveyor.travel.usual * (rows + 1 - down) / (rows + 1)
     to_above = conveyor.backup.usual * down / (rows + 1)
     for column, slot in app.viewport.slots() {
       if band(app, above + 1, :starved, slot.later_by(to_below)) is some(loss) {
-        frame.put(left + column, top + down, look.band_down, style_of(loss))
+        frame.put(left + column, top + down, look.band_down, style_of(loss, followed))
       } else if band(app, above, :blocked, slot.later_by(to_above)) is some(loss) {
-        frame.put(left + column, top + down, look.band_up, style_of(loss))
+        frame.put(left + column, top + down, look.band_up, style_of(loss, followed))
       }
     }
   }
@@ -110,4 +112,7 @@ fn band(app: App, machine: Size, wait: Halt, slot: Span) -> Loss? {
   if loss.halt == wait and loss.via is not none { loss } else { none }
 }
 
-fn style_of(loss: Loss) -> Style { Style { color: look.blame_color(loss) } }
+// While the cursor is on a stoppage, all the others fade.
+fn style_of(loss: Loss, followed: Fault?) -> Style {
+  Style { color: look.blame_color(loss), dim: followed is not none and loss.origin != followed }
+}

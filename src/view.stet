@@ -3,6 +3,7 @@ import extra/term_ui as ui
 import extra/tui { Style }
 import ./app { App }
 import ./clock
+import ./story
 import ./timeline
 
 pub fn show(edit app: App) {
@@ -10,6 +11,7 @@ pub fn show(edit app: App) {
     app.viewport.resize(max(columns - timeline.margin(app, columns), 1))
     ui.label(heading(app), style: Style { bold: true })
     ui.canvas((edit frame) => timeline.draw(edit frame, app))
+    for line in story.lines(app) { ui.label(line) }
   })
 
   handle_keys(edit app)
@@ -37,5 +39,9 @@ fn handle_keys(edit app: App) {
   if ui.is_pressed(:char('+')) or ui.is_pressed(:char('=')) { app.viewport.zoom_in() }
   if ui.is_pressed(:char('-')) { app.viewport.zoom_out() }
   if ui.is_pressed(:char('0')) { app.viewport.show_all() }
+  if ui.is_pressed(:char('n')) { app.next_stop() }
+  if ui.is_pressed(:char('p')) { app.previous_stop() }
+  if ui.is_pressed(:char('c')) { app.follow_link() }
+  if ui.is_pressed(:enter) and app.selected()?.origin is some(fault) { app.show_fault(fault) }
   if ui.is_pressed(:char('q')) { ui.quit() }
 }

@@ -29,7 +29,7 @@ fn screen(take app: App, keys: Str, size: (Int, Int) = (64, 24)) -> Text {
 }
 
 test "each machine has a lane, and bands link the waits that are explained" {
-  expect screen(example(), "", (64, 7)).lines()[..7] == [
+  expect screen(example(), "", (64, 9)).lines()[..7] == [
     "1970-01-01 00:00:00 to 00:01:00 · 1s a column",
     "    ╷00:00:00 ╷00:00:10 ╷00:00:20 ╷00:00:30 ╷00:00:40 ╷00:00:50",
     "  A ──────────────▒▒▒▒▒▒──────────█─────────────────────────────",
@@ -60,6 +60,41 @@ test "keys zoom in on the cursor, and back out" {
 test "a stop of one second leaves a mark in a view of an hour" {
   app = app_of([".".repeat(150) + "F" + ".".repeat(3449)])
   expect screen(app, "").contains("▸ A ◆─╂───")
+}
+
+test "the cursor lands on a brief stop, and zooming in finds it" {
+  app = app_of([".".repeat(150) + "F" + ".".repeat(3449)])
+  expect screen(app, "{right}{right}").contains("A faulted from 00:02:30 to 00:02:31 (1s)")
+  expect screen(app, "{right}{right}+++++++++").contains("─◆█████████─")
+}
+
+test "a wait is followed back to its cause, one machine at a time" {
+  expect screen(example(), "nn").contains(
+    "C starved from 00:00:38 to 00:00:39 (1s)\nCause: A faulted at 00:00:30 for 1s, passed on by B"
+  )
+  expect screen(example(), "nnc").contains("B starved from 00:00:34")
+  expect screen(example(), each("nncc", "nnccc"))
+    .contains("A faulted from 00:00:30 to 00:00:31 (1s)\nIt made other machines wait for 2s in all")
+  expect screen(example(), "nnp") == screen(example(), "n")
+}
+
+test "Enter zooms to the whole of a stoppage, and the others fade" {
+  var app = example()
+  frame = after(edit app, "n")
+  expect frame.runs()[2].filter(run => not run.style.dim and run.text.contains("▒")).size == 1
+  expect frame.runs()[2].filter(run => run.style.dim and run.text.contains("█")).size == 1
+
+  _ = after(edit app, "\r")
+  expect app.machine == 1 and app.viewport.cursor == 10_000 and app.viewport.step == 500
+  expect app.viewport.window().has(19_999)
+}
+
+test "an unexplained wait says where its trail ends" {
+  expect screen(example(), "nnn").contains("Unexplained: no stop at B fits the travel time")
+  app = app_of([".S........", ".....S....", ".B.......S"])
+  expect screen(app, "n").contains("Unexplained: no machine is logged downstream of C")
+  expect screen(app, "nn").contains("Unexplained: the trail ends at A, starved at 00:00:01")
+  expect screen(app, "nncc").contains("Unexplained: no machine is logged upstream of A")
 }
 
 test "lanes scroll when they don't all fit" {
