@@ -3,6 +3,7 @@ import ./blame { Fault, Loss }
 import ./lane
 import ./shift { Shift }
 import ./span { Span }
+import ./tally { Grouping, Row }
 import ./viewport { Viewport }
 
 // The state is copied for each key, so the parts that can be large are shared.
@@ -10,6 +11,7 @@ pub type App {
   pub readonly shift: Frozen<Shift>,
   pub readonly lanes: Frozen<List<List<Loss>>>,
   pub readonly machine: Size,
+  pub readonly grouping: Grouping = :by_machine,
   pub viewport: Viewport,
 } where machine < lanes.value.size
 
@@ -80,4 +82,23 @@ pub fn App.show_fault(edit self, fault: Fault) {
 // Returns the fault itself, and every wait that's blamed on it.
 pub fn App.losses_from(self, fault: Fault) -> List<Loss> {
   @lanes.value.flat_map(losses => losses.filter(loss => loss.origin == fault))
+}
+
+pub fn App.tally(self, grouping: Grouping) -> List<Row> {
+  tally.rows(@lanes.value, @viewport.window(), grouping, @machine)
+}
+
+pub fn App.switch_grouping(edit self) {
+  @grouping = if @grouping is :by_machine { :by_fault } else { :by_machine }
+}
+
+// Shows the stoppage at this rank in the table. For a machine, that's the worst of those in view.
+pub fn App.show_ranked(edit self, rank: Size) {
+  explained = @tally(@grouping).filter(row => row.cause is not :unexplained)
+  chosen = explained.get(rank)?.cause else return
+  for row in @tally(:by_fault) {
+    if row.cause is :fault(fault) and (chosen == row.cause or chosen == :machine(fault.machine)) {
+      return @show_fault(fault)
+    }
+  }
 }

@@ -18,6 +18,11 @@ pub fn margin(app: App, columns: Size) -> Size {
   min(widest, columns / 4) + 3
 }
 
+// Returns how many of these rows the timeline can use.
+pub fn height(machines: Size, rows: Size) -> Size {
+  min(1 + machines + (machines - 1) * band_rows(machines, rows), rows)
+}
+
 pub fn draw(edit frame: Frame, app: App) {
   left = margin(app, frame.columns)
   draw_axis(edit frame, app, left)

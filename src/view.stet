@@ -4,17 +4,33 @@ import extra/tui { Style }
 import ./app { App }
 import ./clock
 import ./story
+import ./summary
 import ./timeline
 
+// The heading, the story and the rule below it.
+const text_rows = 4
+
 pub fn show(edit app: App) {
-  ui.with_size((columns, _rows) => {
+  ui.with_size((columns, rows) => {
     app.viewport.resize(max(columns - timeline.margin(app, columns), 1))
     ui.label(heading(app), style: Style { bold: true })
-    ui.canvas((edit frame) => timeline.draw(edit frame, app))
+    ui.canvas(
+      height: :fixed(timeline_rows(app, rows)),
+      (edit frame) => timeline.draw(edit frame, app),
+    )
     for line in story.lines(app) { ui.label(line) }
+    ui.separator()
+    ui.canvas((edit frame) => summary.draw(edit frame, app))
   })
 
   handle_keys(edit app)
+}
+
+// The table keeps a row for each machine, unless that would take over half of the room.
+fn timeline_rows(app: App, rows: Size) -> Size {
+  machines = app.lanes.value.size
+  room = max(rows - text_rows, 0)
+  timeline.height(machines, room - min(machines + summary.fixed_rows, room / 2))
 }
 
 fn heading(app: App) -> Text {
@@ -43,5 +59,10 @@ fn handle_keys(edit app: App) {
   if ui.is_pressed(:char('p')) { app.previous_stop() }
   if ui.is_pressed(:char('c')) { app.follow_link() }
   if ui.is_pressed(:enter) and app.selected()?.origin is some(fault) { app.show_fault(fault) }
+  if ui.is_pressed(:char('t')) { app.switch_grouping() }
+  for rank, digit in "123456789".char_list() {
+    if ui.is_pressed(:char(digit)) { app.show_ranked(rank) }
+  }
+
   if ui.is_pressed(:char('q')) { ui.quit() }
 }

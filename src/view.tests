@@ -29,7 +29,7 @@ fn screen(take app: App, keys: Str, size: (Int, Int) = (64, 24)) -> Text {
 }
 
 test "each machine has a lane, and bands link the waits that are explained" {
-  expect screen(example(), "", (64, 9)).lines()[..7] == [
+  expect screen(example(), "", (64, 17)).lines()[..7] == [
     "1970-01-01 00:00:00 to 00:01:00 · 1s a column",
     "    ╷00:00:00 ╷00:00:10 ╷00:00:20 ╷00:00:30 ╷00:00:40 ╷00:00:50",
     "  A ──────────────▒▒▒▒▒▒──────────█─────────────────────────────",
@@ -95,6 +95,53 @@ test "an unexplained wait says where its trail ends" {
   expect screen(app, "n").contains("Unexplained: no machine is logged downstream of C")
   expect screen(app, "nn").contains("Unexplained: the trail ends at A, starved at 00:00:01")
   expect screen(app, "nncc").contains("Unexplained: no machine is logged upstream of A")
+}
+
+// Returns the table's rows, with one space between words and without the bars.
+fn table_on(text: Str) -> List<Text> {
+  rows = text.lines().map(line => line.replace("━", "").words().list().join(" "))
+  top = rows.find_where(row => row.contains("Line lost")) else panic("no heading")
+  bottom = rows.find_where(row => row.starts_with("Total")) else panic("no total")
+  rows[top..bottom + 1]
+}
+
+test "the table gives lost time by original cause, for the line and the selected machine" {
+  expect table_on(screen(example(), "")) == [
+    "Original cause Line lost Share C lost Faults Faulted",
+    "1 B 18s 75% 6s 1 6s",
+    "2 A 3s 13% 1s 1 1s",
+    "Unexplained 3s 13% 3s 0 0s",
+    "Total 24s 100% 10s 2 7s",
+  ]
+  expect table_on(screen(example(), "+{end}{up}t")) == [
+    "Worst stoppages Line lost Share B lost Faults Faulted",
+    "1 A 00:00:30 3s 50% 1s 1 1s",
+    "Unexplained 3s 50% 0s 0 0s",
+    "Total 6s 100% 1s 1 1s",
+  ]
+}
+
+test "stops too brief to draw are counted, and so are causes that there's no room to list" {
+  app = app_of([("F" + ".".repeat(99)).repeat(100)])
+  expect table_on(screen(app, ""))[1] == "1 A 1m40s 100% 1m40s 100 1m40s"
+  expect table_on(screen(app, "t"))[9..11]
+    == ["9 A 00:13:20 1s 1% 1s 1 1s", "91 others 1m31s 91% 1m31s 91 1m31s"]
+}
+
+test "a narrow table drops whole columns" {
+  expect table_on(screen(example(), "", (38, 24))).last() == "Total 24s 100%"
+}
+
+test "a line that never stopped lost nothing" {
+  expect table_on(screen(app_of(["...."]), "1nc\r")).last() == "Total 0s 0% 0s 0 0s"
+}
+
+test "a digit goes to that row's worst stoppage" {
+  app = app_of(["F..FFF....", "........FF"])
+  expect screen(app, each("1", "t1")).contains("A faulted from 00:00:03")
+  expect screen(app, "2").contains("B faulted from 00:00:08")
+  expect screen(app, "t3").contains("A faulted from 00:00:00")
+  expect screen(app, "3") == screen(app, "")
 }
 
 test "lanes scroll when they don't all fit" {

@@ -1,0 +1,117 @@
+// Draws the table of lost time by original cause, for the part of the shift that's on the screen.
+import extra/tui { Frame, Style }
+import ./app { App }
+import ./clock { length_text }
+import ./look
+import ./tally { Cost, Row }
+
+// The heading, the unexplained time and the total.
+pub const fixed_rows = 3
+
+// Each has a digit for its key.
+const max_ranked = 9
+const max_name_width = 20
+const max_bar_width = 40
+
+data Entry { label: Text, cost: Cost, style: Style = Style {} }
+
+pub fn draw(edit frame: Frame, app: App) {
+  rows = app.tally(app.grouping)
+  total = sum_of(rows)
+  causes = entries(app, rows, frame.rows - fixed_rows)
+  listed = causes + [Entry { label: "  Total", cost: total, style: Style { bold: true } }]
+
+  heading = if app.grouping is :by_machine { "Original cause" } else { "Worst stoppages" }
+  frame.put(0, 0, heading, look.muted)
+  var left = heading.size
+  for i, entry in listed {
+    frame.put(0, i + 1, entry.label, entry.style)
+    left = max(left, tui.display_width(entry.label))
+  }
+
+  selected = "{short_name(app, app.machine)} lost"
+  put_column(edit frame, edit left, "Line lost", listed, cost => length_text(cost.total))
+  put_column(edit frame, edit left, "Share", listed, cost => percent(cost.total, total.total))
+  put_column(edit frame, edit left, selected, listed, cost => length_text(cost.at_selected))
+  put_column(edit frame, edit left, "Faults", listed, cost => "{cost.faults}")
+  put_column(edit frame, edit left, "Faulted", listed, cost => length_text(cost.faulted))
+
+  room = (frame.columns - left - 2).clamp(0, max_bar_width)
+  for i, entry in causes {
+    if entry.cost.total == 0 { continue }
+    frame.put(
+      left + 2,
+      i + 1,
+      "━".repeat((entry.cost.total * room).ceil_div(total.total)),
+      entry.style,
+    )
+  }
+}
+
+// The causes that there's no room for share an entry, so the table still adds up.
+fn entries(app: App, rows: [Row], room: Int) -> List<Entry> {
+  explained = rows.filter(row => row.cause is not :unexplained)
+  ranked = if explained.size <= min(room, max_ranked) {
+    explained.size
+  } else {
+    (room - 1).clamp(0, max_ranked)
+  }
+
+  var listed = List.filled_by(ranked, i => entry_for(app, "{i + 1}", explained[i]))
+  others = explained[ranked..]
+  if not others.is_empty() {
+    listed.push(Entry {
+      label: "  {others.size.with_noun("other", "others")}",
+      cost: sum_of(others),
+    })
+  }
+
+  unexplained = sum_of(rows.filter(row => row.cause is :unexplained))
+  listed + [entry_for(app, " ", Row { cause: :unexplained, cost: unexplained })]
+}
+
+fn entry_for(app: App, key: Str, row: Row) -> Entry {
+  (machine, when) = match row.cause {
+    :machine(culprit) => (culprit, Text())
+    :fault(fault) => (fault.machine, " {app.shift.time_text(fault.span.start)}")
+    :unexplained => return Entry { label: "{key} Unexplained", cost: row.cost }
+  }
+
+  style = Style { color: look.machine_color(machine) }
+  Entry { label: "{key} {short_name(app, machine)}{when}", cost: row.cost, style }
+}
+
+fn short_name(app: App, machine: Size) -> Text {
+  tui.truncate(app.shift.name(machine), max_name_width)
+}
+
+fn sum_of(rows: [Row]) -> Cost {
+  var sum = Cost {}
+  for row in rows { sum = sum.plus(row.cost) }
+  sum
+}
+
+// A column that doesn't fit is left out, since a number that's cut short would mislead.
+fn put_column(
+  edit frame: Frame,
+  edit left: Int,
+  title: Str,
+  listed: [Entry],
+  text_of: fn(Cost) -> Text,
+) {
+  cells = listed.map(entry => text_of(entry.cost))
+  var width = tui.display_width(title)
+  for cell in cells { width = max(width, cell.size) }
+  left += 2 + width
+  if left > frame.columns { return }
+
+  frame.put(left - tui.display_width(title), 0, title, look.muted)
+  for i, cell in cells {
+    frame.put(left - cell.size, i + 1, cell, Style { bold: listed[i].style.bold })
+  }
+}
+
+fn percent(share: Int, whole: Int) -> Text {
+  if share == 0 { return "0%" }
+  if share * 100 < whole { "<1%" } else { "{(share * 100 + whole / 2) / whole}%" }
+}
