@@ -4,7 +4,9 @@
 - **Earlier than what?** A long wait can outlast the stop that began it, because a second stop took
   over. SPEC.md hands out lost time by the second, so the wait is split, and each stop has to begin
   before the part that it's blamed for. The second may thus have begun after the wait as a whole did.
-  A wait that starts unexplained, or becomes so, is never handed to a later stop.
+  Once no stop next door fits a wait, the rest of it is unexplained, whatever stops later.
+- **Who pays when two faults overlap?** A machine that faults while it's already waiting is charged
+  for its own faulted time. The waits beyond it stay with the first fault for as long as that lasts.
 - **What fits the travel times?** A stop can explain its neighbor's wait from one travel time after
   it began until one travel time after it ended, give or take the conveyor's slack. SPEC.md gives no
   tolerance, so the slack is 5 seconds unless the line's file says otherwise.

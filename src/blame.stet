@@ -10,10 +10,12 @@ pub data Fault { machine: Size, span: Span }
 pub data Loss {
   halt: Halt,
   span: Span,
-  // The neighbor's loss that brought this one on. It may itself be unexplained.
+  // The neighbor's stop that brought this one on. It may itself be unexplained.
   via: Span?,
   // A fault is its own origin, and an unexplained wait has none.
   origin: Fault?,
+  // The usual time that a stop takes to get here from the origin's machine.
+  delay: Int = 0,
 }
 
 // Returns a lane for each machine, which has its losses in order of time.
@@ -45,8 +47,7 @@ fn untraced(machine: Size, stop: Stop) -> Loss {
 
 // Traces one kind of wait to the neighbor on the side that it comes from.
 fn trace_lane(lane: [Loss], wait: Halt, neighbor: [Loss], lag: Lag) -> List<Loss> {
-  // A neighbor that waits the other way is waiting for this machine, so it can't be the cause.
-  sources = neighbor.filter(loss => loss.halt == :faulted or loss.halt == wait)
+  sources = passed_on(neighbor, wait)
   var traced = List<Loss>()
   for loss in lane {
     if loss.halt == wait {
@@ -57,6 +58,39 @@ fn trace_lane(lane: [Loss], wait: Halt, neighbor: [Loss], lag: Lag) -> List<Loss
   }
 
   traced
+}
+
+// Returns the stops that a machine passes on as this kind of wait. If it faults while it's already
+// waiting, its neighbor would have waited anyway, so the first cause runs on for as long as it
+// lasts.
+fn passed_on(lane: [Loss], wait: Halt) -> List<Loss> {
+  var sources = List<Loss>()
+  for loss in lane {
+    // A machine that waits the other way is waiting for that neighbor, so it can't be the cause.
+    if loss.halt != :faulted and loss.halt != wait { continue }
+
+    var start = loss.span.start
+    if sources.last() is some(last) and runs_on_until(last, loss) is some(end) {
+      sources[sources.size - 1] = Loss { ..last, span: Span { start: last.span.start, end } }
+      start = end
+    }
+
+    if start < loss.span.end {
+      sources.push(Loss { ..loss, span: Span { start, end: loss.span.end } })
+    }
+  }
+
+  sources
+}
+
+// Returns how far into a machine's `next` loss the cause of its `last` one reaches, if at all.
+fn runs_on_until(last: Loss, next: Loss) -> Instant? {
+  cause = try last.origin
+  if last.span.end != next.span.start { return none }
+  if next.origin == cause { return next.span.end }
+
+  end = min(cause.span.end + last.delay, next.span.end)
+  if next.halt is :faulted and end > next.span.start { end } else { none }
 }
 
 // Hands a wait from one source to the next until it ends. Once no source fits, the rest is
@@ -80,7 +114,13 @@ fn first_part(halt: Halt, rest: Span, sources: [Loss], lag: Lag) -> Loss {
   source = sources[best]
   var end = min(rest.end, source.span.end + lag.longest())
   if sources.get(best + 1) is some(next) { end = min(end, next.span.start + lag.likeliest()) }
-  Loss { halt, span: Span { start: rest.start, end }, via: source.span, origin: source.origin }
+  Loss {
+    halt,
+    span: Span { start: rest.start, end },
+    via: source.span,
+    origin: source.origin,
+    delay: source.delay + lag.usual,
+  }
 }
 
 // Looks back one travel time from `at`, for the source that was under way then, or else the nearest

@@ -48,6 +48,13 @@ test "a second fault takes over a wait when its own effect arrives" {
     == [".aaaaa....", "bbbaaaaa..", "..bbbaaaaa"]
 }
 
+test "a fault during a wait doesn't take the blame from a stoppage that's still going on" {
+  expect blamed(["FFFFFF....", "..SSFFSS..", "....SSSSSS"], 2)
+    == ["aaaaaa....", "..aabbaa..", "....aaaaaa"]
+  expect blamed(["....BBBBBB", "..BBFFFF..", "FFFF......"], 2)
+    == ["....ccccbb", "..ccbbbb..", "cccc......"]
+}
+
 test "of two faults that fit, the nearer is blamed" {
   expect blamed(["F...........", "....S...FFFF", "...........S"], 4, slack: 3)[2] == "...........b"
   expect blamed(["F...........", "....S...FFFF", "..........S."], 4, slack: 3)[2] == "..........a."
@@ -63,11 +70,33 @@ test "a wait is followed as far as the trail goes" {
   expect loss.via == Span { start: 0, end: 3 } and loss.origin is none
 }
 
+// A machine's stops as its neighbor feels them, worked out a tick at a time.
+fn model_stops(lane: [Loss], wait: Halt) -> List<Loss> {
+  var stops = List<Loss>()
+  for loss in lane.filter(other => other.halt is :faulted or other.halt == wait) {
+    for at in loss.span.start..loss.span.end {
+      goes_on = stops.last() is some(last) and last.span.end == at and match last.origin {
+        some(cause) =>
+          loss.origin == cause or (loss.halt is :faulted and at - last.delay < cause.span.end)
+        none => at > loss.span.start
+      }
+
+      if goes_on {
+        stops[stops.size - 1].span.end += 1
+      } else {
+        stops.push(Loss { ..loss, span: Span { start: at, end: at + 1 } })
+      }
+    }
+  }
+
+  stops
+}
+
 // The rules of tracing, one tick at a time and by searching everything. Returns the neighbor's loss
 // that each tick of a wait should be linked to, until they become unexplained.
 fn model_links(wait: Stop, neighbor: [Loss], lag: Lag) -> List<Loss> {
   usual = max(lag.usual, 1)
-  stops = neighbor.filter(loss => loss.halt is :faulted or loss.halt == wait.halt)
+  stops = model_stops(neighbor, wait.halt)
   var links = List<Loss>()
   for at in wait.span.start..wait.span.end {
     fitting = stops.filter(
@@ -121,6 +150,25 @@ test "every tick of a random shift is blamed as the model says" (seed: u64) {
         found = lanes[machine].filter(loss => loss.span.has(stop.span.start + tick))
         expect found.map(loss => (loss.halt, loss.via, loss.origin)) == [(stop.halt, via, origin)]
       }
+    }
+  }
+}
+
+test "a link leads to a loss next door with the same origin" (seed: u64) {
+  shift = sketch.random_shift(seed)
+  lanes = lanes_of(shift)
+  for machine, lane in lanes {
+    for loss in lane {
+      via = loss.via else continue
+      (neighbor, lag) = if loss.halt is :starved {
+        (machine - 1, shift.line.conveyors[machine - 1].travel)
+      } else {
+        (machine + 1, shift.line.conveyors[machine].backup)
+      }
+
+      found = lanes[neighbor].filter(other => other.span.has(via.start))
+      expect found.map(other => (other.origin, other.delay + lag.usual))
+        == [(loss.origin, loss.delay)]
     }
   }
 }
