@@ -2,7 +2,8 @@
 import ./blame { Loss }
 import ./span { Span }
 
-// What one column of a lane shows. It's `brief` if the machine stood for under half of it.
+// What one column of a lane shows. It's `brief` if the machine stood for under half of it, unless
+// that's just the edge of a stop that's long enough to draw.
 pub type Mark = clear | brief(Loss) | solid(Loss)
 
 // The loss that a mark holds is the one that takes up most of the slot.
@@ -10,7 +11,8 @@ pub fn mark(losses: [Loss], slot: Span) -> Mark {
   inside = during(losses, slot)
   largest = inside.max_by(loss => loss.span.overlap(slot)) else return :clear
   lost = inside.sum(loss => loss.span.overlap(slot))
-  if lost * 2 < slot.length() { :brief(largest) } else { :solid(largest) }
+  is_brief = lost * 2 < slot.length() and largest.span.length() < slot.length()
+  if is_brief { :brief(largest) } else { :solid(largest) }
 }
 
 // Returns the losses that have any time in common with `span`.

@@ -62,6 +62,11 @@ test "a stop of one second leaves a mark in a view of an hour" {
   expect screen(app, "").contains("▸ A ◆─╂───")
 }
 
+test "the edge of a long stop isn't marked as a brief one" {
+  app = app_of([".".repeat(170) + "F".repeat(80) + ".".repeat(3350)])
+  expect screen(app, "").contains("▸ A ◆─███──")
+}
+
 test "the cursor lands on a brief stop, and zooming in finds it" {
   app = app_of([".".repeat(150) + "F" + ".".repeat(3449)])
   expect screen(app, "{right}{right}").contains("A faulted from 00:02:30 to 00:02:31 (1s)")

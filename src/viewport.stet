@@ -16,7 +16,7 @@ pub type Viewport {
 
 // Shows the whole shift.
 pub fn Viewport.new(shift: Span, columns: Positive) -> Viewport {
-  Viewport { shift, columns, step: shift.length().ceil_div(columns), cursor: shift.start }
+  Viewport { shift, columns, step: step_to_fit(shift, columns), cursor: shift.start }
 }
 
 pub fn Viewport.window(self) -> Span {
@@ -79,7 +79,13 @@ pub fn Viewport.resize(edit self, columns: Positive) {
   @scroll_cursor_to(columns / 2)
 }
 
-fn Viewport.widest_step(self) -> Positive { @shift.length().ceil_div(@columns) }
+fn Viewport.widest_step(self) -> Positive { step_to_fit(@shift, @columns) }
+
+// It's a whole number of seconds, where that wastes little of the screen.
+fn step_to_fit(shift: Span, columns: Positive) -> Positive {
+  exact = shift.length().ceil_div(columns)
+  if exact < 10 * clock.second { exact } else { exact.round_up(clock.second) }
+}
 
 // The cursor keeps its column, as far as the ends of the shift allow.
 fn Viewport.set_step(edit self, step: Positive) {

@@ -11,6 +11,10 @@ test "zooming keeps the cursor's time and column, and stops at the whole shift" 
   expect view.step == 8 * clock.minute and view.window() == eight_hours
 }
 
+test "a long shift is cut at whole seconds" {
+  expect Viewport.new(eight_hours, 66).step == 437 * clock.second
+}
+
 test "the next page begins where this one ends" {
   var view = Viewport.new(eight_hours, 60)
   for _ in 0..3 { view.zoom_in() }
