@@ -13,6 +13,7 @@ pub type App {
   pub readonly machine: Size,
   pub readonly grouping: Grouping = :by_machine,
   pub viewport: Viewport,
+  pub shows_help: Bool = false,
 } where machine < lanes.value.size
 
 // Starts on the last machine, since that's the one that gets the blame.

@@ -3,12 +3,14 @@ import extra/term_ui as ui
 import extra/tui { Style }
 import ./app { App }
 import ./clock
+import ./help
+import ./look
 import ./story
 import ./summary
 import ./timeline
 
-// The heading, the story and the rule below it.
-const text_rows = 4
+// The heading, the legend, two for the story, and the keys.
+const text_rows = 5
 
 pub fn show(edit app: App) {
   ui.with_size((columns, rows) => {
@@ -18,12 +20,14 @@ pub fn show(edit app: App) {
       height: :fixed(timeline_rows(app, rows)),
       (edit frame) => timeline.draw(edit frame, app),
     )
+    ui.label(help.legend(), style: look.muted, align: :right)
     for line in story.lines(app) { ui.label(line) }
-    ui.separator()
     ui.canvas((edit frame) => summary.draw(edit frame, app))
+    ui.label(help.main_keys, style: look.muted)
   })
 
   handle_keys(edit app)
+  if app.shows_help { help.dialog(edit app.shows_help) }
 }
 
 // The table keeps a row for each machine, unless that would take over half of the room.
@@ -64,5 +68,6 @@ fn handle_keys(edit app: App) {
     if ui.is_pressed(:char(digit)) { app.show_ranked(rank) }
   }
 
+  if ui.is_pressed(:char('?')) { app.shows_help = true }
   if ui.is_pressed(:char('q')) { ui.quit() }
 }

@@ -29,7 +29,7 @@ fn screen(take app: App, keys: Str, size: (Int, Int) = (64, 24)) -> Text {
 }
 
 test "each machine has a lane, and bands link the waits that are explained" {
-  expect screen(example(), "", (64, 17)).lines()[..7] == [
+  expect screen(example(), "", (64, 18)).lines()[..7] == [
     "1970-01-01 00:00:00 to 00:01:00 · 1s a column",
     "    ╷00:00:00 ╷00:00:10 ╷00:00:20 ╷00:00:30 ╷00:00:40 ╷00:00:50",
     "  A ──────────────▒▒▒▒▒▒──────────█─────────────────────────────",
@@ -147,6 +147,12 @@ test "a digit goes to that row's worst stoppage" {
   expect screen(app, "2").contains("B faulted from 00:00:08")
   expect screen(app, "t3").contains("A faulted from 00:00:00")
   expect screen(app, "3") == screen(app, "")
+}
+
+test "the help fits a small terminal, and closes again" {
+  shown = screen(example(), "?", (80, 24))
+  expect shown.contains("Scroll by a screen") and shown.contains("Esc") and not shown.contains("…")
+  expect screen(example(), each("??", "?\x1b", "?q")) == screen(example(), "")
 }
 
 test "lanes scroll when they don't all fit" {
