@@ -1,5 +1,7 @@
 // Follows each wait along the line, one conveyor at a time, to the fault that began it.
-import ./line { Lag }
+part blame_rules
+
+import ./line { Conveyor, Lag }
 import ./shift { Halt, Shift, Stop }
 import ./span { Instant, Span }
 
@@ -20,38 +22,74 @@ pub data Loss {
 
 // Returns a lane for each machine, which has its losses in order of time.
 pub fn lanes_of(shift: Shift) -> List<List<Loss>> {
-  conveyors = shift.line.conveyors
+  claim result.size == shift.histories.size
+  claim every machine, lane in result { accounts_for(shift, machine, lane) }
+
   var lanes = List<List<Loss>>()
-  for machine, history in shift.histories {
-    lanes.push(history.stops.map(stop => untraced(machine, stop)))
+  for machine in 0..shift.histories.size {
+    invariant lanes.size == machine
+      and every done, lane in lanes { accounts_for(shift, done, lane) }
+
+    lanes.push(untraced(shift, machine))
   }
 
   // Each sweep goes the way that its kind of wait spreads, so the neighbor is always traced first.
-  for machine in 1..lanes.size {
-    travel = conveyors[machine - 1].travel
-    lanes[machine] = trace_lane(lanes[machine], :starved, lanes[machine - 1], travel)
+  conveyors = shift.line.conveyors.size
+  for from in 0..conveyors {
+    invariant lanes.size == conveyors + 1
+      and every machine, lane in lanes { accounts_for(shift, machine, lane) }
+
+    lanes[from + 1] = Hop { shift, from, to: from + 1 }.trace_lane(lanes[from + 1], lanes[from])
   }
 
-  for machine in reverse 0..conveyors.size {
-    backup = conveyors[machine].backup
-    lanes[machine] = trace_lane(lanes[machine], :blocked, lanes[machine + 1], backup)
+  for to in reverse 0..conveyors {
+    invariant lanes.size == conveyors + 1
+      and every machine, lane in lanes { accounts_for(shift, machine, lane) }
+
+    lanes[to] = Hop { shift, from: to + 1, to }.trace_lane(lanes[to], lanes[to + 1])
   }
 
   lanes
 }
 
-fn untraced(machine: Size, stop: Stop) -> Loss {
-  origin: Fault? = if stop.halt is :faulted { Fault { machine, span: stop.span } } else { none }
-  Loss { halt: stop.halt, span: stop.span, via: none, origin }
+// Returns a lane in which every wait is still unexplained.
+fn untraced(shift: Shift, machine: Size) -> List<Loss> {
+  claim accounts_for(shift, machine, result)
+
+  shift.histories[machine].stops.map(stop => {
+    origin: Fault? = if stop.halt is :faulted { Fault { machine, span: stop.span } } else { none }
+    Loss { halt: stop.halt, span: stop.span, via: none, origin }
+  })
 }
 
-// Traces one kind of wait to the neighbor on the side that it comes from.
-fn trace_lane(lane: [Loss], wait: Halt, neighbor: [Loss], lag: Lag) -> List<Loss> {
-  sources = passed_on(neighbor, wait)
+// One conveyor, crossed in one direction: a stop at `from` makes `to` wait.
+type Hop { shift: read Shift, from: Size, to: Size }
+  where (to == from + 1 or from == to + 1) and max(from, to) <= shift.line.conveyors.size
+
+fn Hop.wait(self) -> Halt {
+  if @from < @to { :starved } else { :blocked }
+}
+
+fn Hop.lag(self) -> Lag {
+  if @from < @to { @shift.line.conveyors[@from].travel } else { @shift.line.conveyors[@to].backup }
+}
+
+// Traces the waits in `lane` that come from the side that `neighbor` is on.
+fn Hop.trace_lane(self, lane: [Loss], neighbor: [Loss]) -> List<Loss> {
+  proved require accounts_for(@shift, @to, lane), accounts_for(@shift, @from, neighbor)
+  claim accounts_for(@shift, @to, result)
+
+  sources = @passed_on(neighbor)
   var traced = List<Loss>()
-  for loss in lane {
-    if loss.halt == wait {
-      traced.append(split_by_cause(loss, sources, lag))
+  for done, loss in lane {
+    invariant in_order(traced)
+    invariant every earlier in traced { done > 0 and earlier.span.end <= lane[done - 1].span.end }
+    invariant every window: Span { lost_time(traced, window) == lost_time(lane[..done], window) }
+    invariant every earlier in traced { is_logged(@shift, @to, earlier.halt, earlier.span) }
+    invariant every earlier in traced { is_fair(@shift, @to, earlier) }
+
+    if loss.halt == @wait() {
+      traced.append(@split_by_cause(loss.span, sources))
     } else {
       traced.push(loss)
     }
@@ -60,14 +98,18 @@ fn trace_lane(lane: [Loss], wait: Halt, neighbor: [Loss], lag: Lag) -> List<Loss
   traced
 }
 
-// Returns the stops that a machine passes on as this kind of wait. If it faults while it's already
-// waiting, its neighbor would have waited anyway, so the first cause runs on for as long as it
-// lasts.
-fn passed_on(lane: [Loss], wait: Halt) -> List<Loss> {
+// Returns the neighbor's stops as they're felt across the conveyor. If it faults while it's already
+// waiting, `to` would have waited anyway, so the first cause runs on for as long as it lasts.
+fn Hop.passed_on(self, neighbor: [Loss]) -> List<Loss> {
+  proved require every loss in neighbor { is_fair(@shift, @from, loss) }
+  claim every source in result { @can_pass_on(source) }
+
   var sources = List<Loss>()
-  for loss in lane {
-    // A machine that waits the other way is waiting for that neighbor, so it can't be the cause.
-    if loss.halt != :faulted and loss.halt != wait { continue }
+  for loss in neighbor {
+    invariant every source in sources { @can_pass_on(source) }
+
+    // A neighbor that waits the other way is waiting for `to`, so it can't be the cause.
+    if loss.halt != :faulted and loss.halt != @wait() { continue }
 
     var start = loss.span.start
     if sources.last() is some(last) and runs_on_until(last, loss) is some(end) {
@@ -83,6 +125,10 @@ fn passed_on(lane: [Loss], wait: Halt) -> List<Loss> {
   sources
 }
 
+spec fn Hop.can_pass_on(self, source: Loss) -> Bool {
+  is_fair(@shift, @from, source) and (source.halt == :faulted or source.halt == @wait())
+}
+
 // Returns how far into a machine's `next` loss the cause of its `last` one reaches, if at all.
 fn runs_on_until(last: Loss, next: Loss) -> Instant? {
   cause = try last.origin
@@ -95,10 +141,25 @@ fn runs_on_until(last: Loss, next: Loss) -> Instant? {
 
 // Hands a wait from one source to the next until it ends. Once no source fits, the rest is
 // unexplained, since a later stop can't be why a machine was already waiting.
-fn split_by_cause(wait: Loss, sources: [Loss], lag: Lag) -> List<Loss> {
-  var parts = List<Loss>(), start = wait.span.start
-  while start < wait.span.end {
-    next = first_part(wait.halt, Span { start, end: wait.span.end }, sources, lag)
+fn Hop.split_by_cause(self, wait: Span, sources: [Loss]) -> List<Loss> {
+  proved require every source in sources { @can_pass_on(source) }
+  claim in_order(result)
+  claim every window: Span { lost_time(result, window) == shared_time(wait, window) }
+  claim every loss in result {
+    loss.halt == @wait() and is_within(loss.span, wait) and is_fair(@shift, @to, loss)
+  }
+
+  var parts = List<Loss>(), start = wait.start
+  while start < wait.end {
+    invariant wait.start <= start <= wait.end and in_order(parts)
+    invariant every window: Span {
+      lost_time(parts, window) == max(min(start, window.end) - max(wait.start, window.start), 0)
+    }
+
+    invariant every loss in parts { wait.start <= loss.span.start and loss.span.end <= start }
+    invariant every loss in parts { loss.halt == @wait() and is_fair(@shift, @to, loss) }
+
+    next = @first_part(Span { start, end: wait.end }, sources)
     start = next.span.end
     parts.push(next)
   }
@@ -106,16 +167,21 @@ fn split_by_cause(wait: Loss, sources: [Loss], lag: Lag) -> List<Loss> {
   parts
 }
 
-fn first_part(halt: Halt, rest: Span, sources: [Loss], lag: Lag) -> Loss {
+fn Hop.first_part(self, rest: Span, sources: [Loss]) -> Loss {
+  proved require every source in sources { @can_pass_on(source) }
+  claim result.span.start == rest.start and result.span.end <= rest.end
+  claim result.halt == @wait() and is_fair(@shift, @to, result)
+
+  lag = @lag()
   best = best_fit(sources, lag, rest.start)
-    else return Loss { halt, span: rest, via: none, origin: none }
+    else return Loss { halt: @wait(), span: rest, via: none, origin: none }
 
   // A source's part ends when its effect has to have passed, or when the next one's is due.
   source = sources[best]
   var end = min(rest.end, source.span.end + lag.longest())
   if sources.get(best + 1) is some(next) { end = min(end, next.span.start + lag.likeliest()) }
   Loss {
-    halt,
+    halt: @wait(),
     span: Span { start: rest.start, end },
     via: source.span,
     origin: source.origin,
@@ -126,6 +192,14 @@ fn first_part(halt: Halt, rest: Span, sources: [Loss], lag: Lag) -> Loss {
 // Looks back one travel time from `at`, for the source that was under way then, or else the nearest
 // one that fits. A tie goes to the earlier.
 fn best_fit(sources: [Loss], lag: Lag, at: Instant) -> Size? {
+  claim if result is some(best) {
+    best < sources.size and can_be_felt(sources[best].span, lag, at)
+  }
+
+  claim if result is none and in_order(sources) {
+    every source in sources { not can_be_felt(source.span, lag, at) }
+  }
+
   then = at - lag.likeliest()
   later = sources.partition_point(source => source.span.start <= then)
   earlier_fits = later > 0 and can_be_felt(sources[later - 1].span, lag, at)

@@ -1,0 +1,89 @@
+// What it means for blame to be right, in terms that use none of the code that assigns it.
+part of blame
+
+spec fn in_order(lane: [Loss]) -> Bool {
+  every i in 0..lane.size, j in 0..i { lane[j].span.end <= lane[i].span.start }
+}
+
+pub spec fn shared_time(a: Span, b: Span) -> Int {
+  max(min(a.end, b.end) - max(a.start, b.start), 0)
+}
+
+pub spec fn lost_time(lane: [Loss], window: Span) -> Int {
+  lane.sum(loss => shared_time(loss.span, window))
+}
+
+spec fn stopped_time(stops: [Stop], window: Span) -> Int {
+  stops.sum(stop => shared_time(stop.span, window))
+}
+
+spec fn is_within(inner: Span, outer: Span) -> Bool {
+  outer.start <= inner.start and inner.end <= outer.end
+}
+
+// The machine's log has it in this state for the whole span.
+spec fn is_logged(shift: Shift, machine: Int, halt: Halt, span: Span) -> Bool {
+  0 <= machine < shift.histories.size and any stop in shift.histories[machine].stops {
+    stop.halt == halt and is_within(span, stop.span)
+  }
+}
+
+// The least time in which a stop at one machine can be felt at another.
+spec fn soonest(conveyors: [Conveyor], from: Int, to: Int) -> Int {
+  claim if 0 <= from <= conveyors.size and 0 <= to <= conveyors.size and from != to { result > 0 }
+
+  if 0 <= from <= to <= conveyors.size {
+    conveyors[from..to].sum(belt => max(belt.travel.usual - belt.travel.slack, 1))
+  } else if 0 <= to <= from <= conveyors.size {
+    conveyors[to..from].sum(belt => max(belt.backup.usual - belt.backup.slack, 1))
+  } else {
+    0
+  }
+}
+
+// The most time that it can take.
+spec fn latest(conveyors: [Conveyor], from: Int, to: Int) -> Int {
+  if 0 <= from <= to <= conveyors.size {
+    conveyors[from..to].sum(belt => max(belt.travel.usual, 1) + belt.travel.slack)
+  } else if 0 <= to <= from <= conveyors.size {
+    conveyors[to..from].sum(belt => max(belt.backup.usual, 1) + belt.backup.slack)
+  } else {
+    0
+  }
+}
+
+spec fn blames_the_right_side(machine: Int, loss: Loss) -> Bool {
+  fault = loss.origin else return loss.halt != :faulted
+  match loss.halt {
+    :faulted => fault.machine == machine
+    :starved => fault.machine < machine
+    :blocked => fault.machine > machine
+  }
+}
+
+spec fn blames_a_fault_that_fits(shift: Shift, machine: Int, loss: Loss) -> Bool {
+  fault = loss.origin else return true
+  longest = latest(shift.line.conveyors, fault.machine, machine)
+  is_logged(shift, fault.machine, :faulted, fault.span)
+    and (loss.halt == :faulted or fault.span.start < loss.span.start)
+    and fault.span.start + soonest(shift.line.conveyors, fault.machine, machine) <= loss.span.start
+    and loss.span.end <= fault.span.end + longest
+    and loss.delay <= longest
+}
+
+spec fn is_fair(shift: Shift, machine: Int, loss: Loss) -> Bool {
+  blames_the_right_side(machine, loss) and blames_a_fault_that_fits(shift, machine, loss)
+}
+
+// The lane has each instant that the machine stood exactly once, in its logged state, fairly
+// blamed.
+spec fn accounts_for(shift: Shift, machine: Int, lane: [Loss]) -> Bool {
+  0 <= machine < shift.histories.size
+    and in_order(lane)
+    and (every window: Span {
+      lost_time(lane, window) == stopped_time(shift.histories[machine].stops, window)
+    })
+    and every loss in lane {
+      is_logged(shift, machine, loss.halt, loss.span) and is_fair(shift, machine, loss)
+    }
+}
