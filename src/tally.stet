@@ -26,8 +26,9 @@ pub data Row { cause: Cause, cost: Cost }
 
 // Returns a row for each cause of the time lost within `window`, with the costliest first.
 pub fn rows(lanes: [List<Loss>], window: Span, grouping: Grouping, selected: Size) -> List<Row> {
-  var listed = List<Row>()
-  for cause, cost in costs(lanes, window, grouping, selected) { listed.push(Row { cause, cost }) }
+  claim result.sum(row => row.cost.total) == lanes.sum(lane => blame.lost_time(lane, window))
+
+  var listed = costs(lanes, window, grouping, selected).map((cause, cost) => Row { cause, cost })
   listed.sort_by_int(row => -row.cost.total)
   listed
 }
@@ -38,9 +39,18 @@ fn costs(
   grouping: Grouping,
   selected: Size,
 ) -> Map<Cause, Cost> {
+  claim result.values().sum(cost => cost.total) == lanes.sum(lane => blame.lost_time(lane, window))
+
   var by_cause = Map<Cause, Cost>()
   for machine, lane in lanes {
-    for loss in lane {
+    invariant by_cause.values().sum(cost => cost.total)
+      == lanes[..machine].sum(done => blame.lost_time(done, window))
+
+    for i, loss in lane {
+      invariant by_cause.values().sum(cost => cost.total)
+        == lanes[..machine].sum(done => blame.lost_time(done, window))
+          + blame.lost_time(lane[..i], window)
+
       if loss.span.overlap(window) == 0 { continue }
       edit cost = by_cause.get_or_insert(cause_of(loss, grouping), Cost {})
       cost = cost.plus(cost_of(loss, window, machine == selected))
