@@ -154,6 +154,27 @@ test "every tick of a random shift is blamed as the model says" (seed: u64) {
   }
 }
 
+test "a wait is linked just when a logged stop next door fits its start" (seed: u64) {
+  shift = sketch.random_shift(seed)
+  lanes = lanes_of(shift)
+  for i, conveyor in shift.line.conveyors {
+    for (wait, from, to, lag) in [
+      (Halt.starved, i, i + 1, conveyor.travel),
+      (Halt.blocked, i + 1, i, conveyor.backup),
+    ] {
+      for stop in shift.histories[to].stops.filter(other => other.halt == wait) {
+        at = stop.span.start
+        fits = shift.histories[from].stops.any(
+          cause => (cause.halt is :faulted or cause.halt == wait)
+            and at - cause.span.start >= max(lag.usual - lag.slack, 1)
+            and at - cause.span.end < max(lag.usual, 1) + lag.slack
+        )
+        expect lanes[to].any(loss => loss.span.start == at and loss.via is not none) == fits
+      }
+    }
+  }
+}
+
 test "a link leads to a loss next door with the same origin" (seed: u64) {
   shift = sketch.random_shift(seed)
   lanes = lanes_of(shift)

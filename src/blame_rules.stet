@@ -1,7 +1,7 @@
 // What it means for blame to be right, in terms that use none of the code that assigns it.
 part of blame
 
-spec fn in_order(lane: [Loss]) -> Bool {
+pub spec fn in_order(lane: [Loss]) -> Bool {
   every i in 0..lane.size, j in 0..i { lane[j].span.end <= lane[i].span.start }
 }
 

@@ -8,6 +8,11 @@ pub type Mark = clear | brief(Loss) | solid(Loss)
 
 // The loss that a mark holds is the one that takes up most of the slot.
 pub fn mark(losses: [Loss], slot: Span) -> Mark {
+  // No stop is too brief to leave a mark, and no mark is made up.
+  claim if blame.in_order(losses) {
+    (result is :clear) == every loss in losses { blame.shared_time(loss.span, slot) == 0 }
+  }
+
   inside = during(losses, slot)
   largest = inside.max_by(loss => loss.span.overlap(slot)) else return :clear
   lost = inside.sum(loss => loss.span.overlap(slot))
