@@ -4,17 +4,18 @@ import io
 import net
 import settings
 import tasks
+import time
 import extra/tui
 
 // Plays the program's output on `screen`, which is a terminal emulator, until that shows `text`.
 fn wait_for(terminal: net.Conn, edit screen: tui.Pane, text: Str) {
   while not screen.frame(0).text().contains(text) {
-    output = tasks.limit_waits(10s, () => terminal.next()) catch _ { none }
+    output = tasks.limit_waits(30s, () => terminal.next()) catch _ { none }
     _ = screen.push(output else panic("it didn't show {text}, but {screen.frame(0).text()}"))
   }
 }
 
-const log = """
+const short_log = """
   time,machine,state
   2027-01-07 06:00:00,Filler,faulted
   2027-01-07 06:00:00,Robot,running
@@ -23,7 +24,29 @@ const log = """
   2027-01-07 06:05:30,Robot,running
   """
 
+// A million rows, in which the filler faults for one second of every minute.
+fn long_log() -> Text {
+  var log = "time,machine,state\n"
+  for minute in 0..250_000 {
+    start = Moment.epoch() + 1m * minute
+    log.add("{time.format(start)},Filler,faulted\n{time.format(start + 1s)},Filler,running\n")
+    log.add("{time.format(start + 30s)},Robot,starved\n{time.format(start + 31s)},Robot,running\n")
+  }
+
+  log
+}
+
 fn main() {
+  play(short_log, [
+    ("", "06:00:00 to 06:05:30"),
+    ("+", "· 2s a column"),
+    ("n", "Cause: Filler faulted at 06:00:00 for 5m00s"),
+  ])
+  play(long_log(), [("", "138h53m20s   100%   69h26m40s  250000"), ("t", "others")])
+}
+
+// Each step types some keys, and waits for some text.
+fn play(log: Str, steps: [(Str, Str)]) {
   io.save("line.csv", "machine,travel\nFiller,\nRobot,30\n")
   io.save("log.csv", log)
   program = settings.program("PROGRAM") else panic("PROGRAM isn't set")
@@ -38,9 +61,11 @@ fn main() {
   :started(child) = exec.start("{program} line.csv log.csv", options) else panic("it didn't start")
   terminal = Exec.stream(child, :input) else panic("it has no terminal")
   var screen = tui.Pane.new(80, 24, 0)
-  wait_for(terminal, edit screen, "06:00:00 to 06:05:30")
-  terminal.add("+".bytes)
-  wait_for(terminal, edit screen, "· 2s a column")
+  for (keys, text) in steps {
+    terminal.add(keys.bytes)
+    wait_for(terminal, edit screen, text)
+  }
+
   terminal.add("q".bytes)
 
   // Read to the end, since it can't end while the terminal's buffer is full.
