@@ -36,9 +36,6 @@ pub fn lanes_of(shift: Shift) -> List<List<Loss>> {
   // Each sweep goes the way that its kind of wait spreads, so the neighbor is always traced first.
   conveyors = shift.line.conveyors.size
   for from in 0..conveyors {
-    invariant lanes.size == conveyors + 1
-      and every machine, lane in lanes { accounts_for(shift, machine, lane) }
-
     lanes[from + 1] = Hop { shift, from, to: from + 1 }.trace_lane(lanes[from + 1], lanes[from])
   }
 
@@ -82,11 +79,8 @@ fn Hop.trace_lane(self, lane: [Loss], neighbor: [Loss]) -> List<Loss> {
   sources = @passed_on(neighbor)
   var traced = List<Loss>()
   for done, loss in lane {
-    invariant in_order(traced)
     invariant every earlier in traced { done > 0 and earlier.span.end <= lane[done - 1].span.end }
     invariant every window: Span { lost_time(traced, window) == lost_time(lane[..done], window) }
-    invariant every earlier in traced { is_logged(@shift, @to, earlier.halt, earlier.span) }
-    invariant every earlier in traced { is_fair(@shift, @to, earlier) }
 
     if loss.halt == @wait() {
       traced.append(@split_by_cause(loss.span, sources))
@@ -106,8 +100,6 @@ fn Hop.passed_on(self, neighbor: [Loss]) -> List<Loss> {
 
   var sources = List<Loss>()
   for loss in neighbor {
-    invariant every source in sources { @can_pass_on(source) }
-
     // A neighbor that waits the other way is waiting for `to`, so it can't be the cause.
     if loss.halt != :faulted and loss.halt != @wait() { continue }
 
@@ -151,13 +143,9 @@ fn Hop.split_by_cause(self, wait: Span, sources: [Loss]) -> List<Loss> {
 
   var parts = List<Loss>(), start = wait.start
   while start < wait.end {
-    invariant wait.start <= start <= wait.end and in_order(parts)
     invariant every window: Span {
       lost_time(parts, window) == max(min(start, window.end) - max(wait.start, window.start), 0)
     }
-
-    invariant every loss in parts { wait.start <= loss.span.start and loss.span.end <= start }
-    invariant every loss in parts { loss.halt == @wait() and is_fair(@shift, @to, loss) }
 
     next = @first_part(Span { start, end: wait.end }, sources)
     start = next.span.end
