@@ -21,3 +21,21 @@
    time that the machines stood.
 4. A wait isn't called unexplained when a stop next door fits its start.
 5. A brief stop counts in full, however far out I zoom, and its lane never looks as if it ran clean.
+
+## Other rules
+- Only a fault is an original cause. A wait that leads back to an unexplained one is unexplained too.
+- Blame passes from neighbor to neighbor. It stops at a machine that kept running, or that was
+  waiting the other way.
+- If several stops fit, the one nearest to the usual travel time wins, and a tie goes to the earlier.
+- A fault that began at the same instant as a wait isn't blamed for it, even with a travel time of 0.
+- The shift runs from the first row of any log to the last. A machine's last state holds to the end,
+  and nothing is counted before its first row.
+- Times are kept to the millisecond, and shown in the UTC offset of the earliest row.
+- Of a machine's rows for one instant in one file, the last counts. A state that lasts no time isn't
+  a stop.
+- Files may overlap and come in any order. Names, states and headers are read in any case.
+- Logs are refused if a machine has no rows or isn't on the line, if its time runs backward within a
+  file, if two files give it different states for one instant, or if only some times have an offset.
+- Times in the table are exact. Its percentages are rounded, so they may not add up to 100.
+- The table lists up to nine causes, and adds up the rest as "others".
+- On a line of more than ten machines, colors repeat.
