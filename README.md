@@ -27,6 +27,8 @@ It made other machines wait for 19m10s in all
 Original cause  Line lost  Share  Palletizer lost  Faults  Faulted
 1 Palletizer       24m40s    99%            5m30s       1    5m30s  ━━━━━━━━━━━━
 2 Labeler             11s    <1%               0s       1      11s  ━
+  Unexplained          0s     0%               0s       0       0s
+  Total            24m51s   100%            5m30s       2    5m41s
 ```
 
 Bottles flow from the top lane down. A stop has the color of the machine that caused it. The table
