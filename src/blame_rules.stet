@@ -28,6 +28,13 @@ spec fn is_logged(shift: Shift, machine: Int, halt: Halt, span: Span) -> Bool {
   }
 }
 
+// The fault is one whole stop in its machine's log, so it began when the log says that it did.
+spec fn is_logged_fault(shift: Shift, fault: Fault) -> Bool {
+  fault.machine < shift.histories.size and any stop in shift.histories[fault.machine].stops {
+    stop.halt == :faulted and stop.span == fault.span
+  }
+}
+
 // The least time in which a stop at one machine can be felt at another.
 spec fn soonest(conveyors: [Conveyor], from: Int, to: Int) -> Int {
   claim if 0 <= from <= conveyors.size and 0 <= to <= conveyors.size and from != to { result > 0 }
@@ -64,7 +71,7 @@ spec fn blames_the_right_side(machine: Int, loss: Loss) -> Bool {
 spec fn blames_a_fault_that_fits(shift: Shift, machine: Int, loss: Loss) -> Bool {
   fault = loss.origin else return true
   longest = latest(shift.line.conveyors, fault.machine, machine)
-  is_logged(shift, fault.machine, :faulted, fault.span)
+  is_logged_fault(shift, fault)
     and (loss.halt == :faulted or fault.span.start < loss.span.start)
     and fault.span.start + soonest(shift.line.conveyors, fault.machine, machine) <= loss.span.start
     and loss.span.end <= fault.span.end + longest
@@ -76,7 +83,7 @@ spec fn is_fair(shift: Shift, machine: Int, loss: Loss) -> Bool {
 }
 
 // The lane has each instant that the machine stood exactly once, in its logged state, fairly
-// blamed.
+// blamed. Each of its faults is its own origin.
 spec fn accounts_for(shift: Shift, machine: Int, lane: [Loss]) -> Bool {
   0 <= machine < shift.histories.size
     and in_order(lane)
@@ -84,6 +91,8 @@ spec fn accounts_for(shift: Shift, machine: Int, lane: [Loss]) -> Bool {
       lost_time(lane, window) == stopped_time(shift.histories[machine].stops, window)
     })
     and every loss in lane {
-      is_logged(shift, machine, loss.halt, loss.span) and is_fair(shift, machine, loss)
+      is_logged(shift, machine, loss.halt, loss.span)
+        and is_fair(shift, machine, loss)
+        and (loss.halt != :faulted or loss.origin?.span == loss.span)
     }
 }
