@@ -23,7 +23,7 @@ pub data Loss {
 // Returns a lane for each machine, which has its losses in order of time.
 pub fn lanes_of(shift: Shift) -> List<List<Loss>> {
   claim result.size == shift.histories.size
-  claim every machine, lane in result { accounts_for(shift, machine, lane) }
+  claim is_traced(shift, result)
 
   var lanes = List<List<Loss>>()
   for machine in 0..shift.histories.size {
@@ -36,12 +36,18 @@ pub fn lanes_of(shift: Shift) -> List<List<Loss>> {
   // Each sweep goes the way that its kind of wait spreads, so the neighbor is always traced first.
   conveyors = shift.line.conveyors.size
   for from in 0..conveyors {
+    invariant lanes.size == conveyors + 1
+      and every machine, lane in lanes { accounts_for(shift, machine, lane) }
+    invariant every i in 1..from + 1 { follows(shift, i - 1, i, lanes[i - 1], lanes[i]) }
+
     lanes[from + 1] = Hop { shift, from, to: from + 1 }.trace_lane(lanes[from + 1], lanes[from])
   }
 
   for to in reverse 0..conveyors {
     invariant lanes.size == conveyors + 1
       and every machine, lane in lanes { accounts_for(shift, machine, lane) }
+    invariant every i in 1..lanes.size { follows(shift, i - 1, i, lanes[i - 1], lanes[i]) }
+    invariant every i in to + 1..lanes.size { follows(shift, i, i - 1, lanes[i], lanes[i - 1]) }
 
     lanes[to] = Hop { shift, from: to + 1, to }.trace_lane(lanes[to], lanes[to + 1])
   }
@@ -75,15 +81,24 @@ fn Hop.lag(self) -> Lag {
 fn Hop.trace_lane(self, lane: [Loss], neighbor: [Loss]) -> List<Loss> {
   proved require accounts_for(@shift, @to, lane), accounts_for(@shift, @from, neighbor)
   claim accounts_for(@shift, @to, result)
+  claim follows(@shift, @from, @to, neighbor, result)
+  claim if @wait() == :blocked { spreading(result, :starved) == spreading(lane, :starved) }
 
   sources = @passed_on(neighbor)
   var traced = List<Loss>()
   for done, loss in lane {
     invariant every earlier in traced { done > 0 and earlier.span.end <= lane[done - 1].span.end }
     invariant every window: Span { lost_time(traced, window) == lost_time(lane[..done], window) }
+    invariant every earlier in traced { earlier.halt != @wait() or @links(neighbor, earlier) }
+    invariant if @wait() == :blocked {
+      spreading(traced, :starved) == spreading(lane[..done], :starved)
+    }
 
     if loss.halt == @wait() {
-      traced.append(@split_by_cause(loss.span, sources))
+      parts = @split_by_cause(loss.span, sources)
+      prove if @wait() == :blocked { spreading(parts, :starved) == [] }
+      prove every piece in parts { @links(neighbor, piece) }
+      traced.append(parts)
     } else {
       traced.push(loss)
     }
@@ -97,12 +112,21 @@ fn Hop.trace_lane(self, lane: [Loss], neighbor: [Loss]) -> List<Loss> {
 fn Hop.passed_on(self, neighbor: [Loss]) -> List<Loss> {
   proved require every loss in neighbor { is_fair(@shift, @from, loss) }
   claim every source in result { @can_pass_on(source) }
+  claim every source in result {
+    is_one_stop(spreading(neighbor, @wait()), source.origin, source.span)
+  }
 
   var sources = List<Loss>()
   for loss in neighbor {
+    invariant every source in sources { @can_pass_on(source) }
+    invariant every source in sources {
+      is_one_stop(spreading(neighbor, @wait()), source.origin, source.span)
+    }
+
     // A neighbor that waits the other way is waiting for `to`, so it can't be the cause.
     if loss.halt != :faulted and loss.halt != @wait() { continue }
 
+    prove spreading(neighbor, @wait()).has(loss)
     var start = loss.span.start
     if sources.last() is some(last) and runs_on_until(last, loss) is some(end) {
       sources[sources.size - 1] = Loss { ..last, span: Span { start: last.span.start, end } }
@@ -119,6 +143,17 @@ fn Hop.passed_on(self, neighbor: [Loss]) -> List<Loss> {
 
 spec fn Hop.can_pass_on(self, source: Loss) -> Bool {
   is_fair(@shift, @from, source) and (source.halt == :faulted or source.halt == @wait())
+}
+
+spec fn Hop.links(self, neighbor: [Loss], wait: Loss) -> Bool {
+  is_linked(@shift, @from, @to, spreading(neighbor, @wait()), wait)
+}
+
+spec fn Hop.picks_from(self, sources: [Loss], wait: Loss) -> Bool {
+  via = wait.via else return wait.origin is none
+  (any source in sources { source.span == via and source.origin == wait.origin })
+    and via.start + soonest(@shift.line.conveyors, @from, @to) <= wait.span.start
+    and wait.span.end <= via.end + latest(@shift.line.conveyors, @from, @to)
 }
 
 // Returns how far into a machine's `next` loss the cause of its `last` one reaches, if at all.
@@ -141,6 +176,8 @@ fn Hop.split_by_cause(self, wait: Span, sources: [Loss]) -> List<Loss> {
     loss.halt == @wait() and is_within(loss.span, wait) and is_fair(@shift, @to, loss)
   }
 
+  claim every loss in result { @picks_from(sources, loss) }
+
   var parts = List<Loss>(), start = wait.start
   while start < wait.end {
     invariant every window: Span {
@@ -159,6 +196,7 @@ fn Hop.first_part(self, rest: Span, sources: [Loss]) -> Loss {
   proved require every source in sources { @can_pass_on(source) }
   claim result.span.start == rest.start and result.span.end <= rest.end
   claim result.halt == @wait() and is_fair(@shift, @to, result)
+  claim @picks_from(sources, result)
 
   lag = @lag()
   best = best_fit(sources, lag, rest.start)

@@ -82,6 +82,10 @@ spec fn is_fair(shift: Shift, machine: Int, loss: Loss) -> Bool {
   blames_the_right_side(machine, loss) and blames_a_fault_that_fits(shift, machine, loss)
 }
 
+spec fn has_neighbor(shift: Shift, machine: Int, wait: Halt) -> Bool {
+  (wait == :starved and machine > 0) or (wait == :blocked and machine + 1 < shift.histories.size)
+}
+
 // The lane has each instant that the machine stood exactly once, in its logged state, fairly
 // blamed. Each of its faults is its own origin.
 spec fn accounts_for(shift: Shift, machine: Int, lane: [Loss]) -> Bool {
@@ -94,5 +98,61 @@ spec fn accounts_for(shift: Shift, machine: Int, lane: [Loss]) -> Bool {
       is_logged(shift, machine, loss.halt, loss.span)
         and is_fair(shift, machine, loss)
         and (loss.halt != :faulted or loss.origin?.span == loss.span)
+        and (loss.via is none or has_neighbor(shift, machine, loss.halt))
     }
+}
+
+// The kind of wait that a stop at `from` can bring on at `to`.
+spec fn wait_between(from: Int, to: Int) -> Halt {
+  if from < to { :starved } else { :blocked }
+}
+
+// The losses that can make a neighbor wait in this way.
+spec fn spreading(lane: [Loss], wait: Halt) -> [Loss] {
+  lane.filter(loss => loss.halt == :faulted or loss.halt == wait)
+}
+
+spec fn stood_for(losses: [Loss], origin: Fault?, instant: Int) -> Bool {
+  any loss in losses {
+    loss.span.start <= instant < loss.span.end and loss.origin == origin
+  }
+}
+
+spec fn stood_for_or_faulted(losses: [Loss], origin: Fault?, instant: Int) -> Bool {
+  any loss in losses {
+    loss.span.start <= instant < loss.span.end and (loss.origin == origin or loss.halt == :faulted)
+  }
+}
+
+// The machine stood for all of `span`. That began with this origin, and nothing else came into it
+// but the machine's own faults.
+spec fn is_one_stop(losses: [Loss], origin: Fault?, span: Span) -> Bool {
+  stood_for(losses, origin, span.start)
+    and every instant in span.start..span.end { stood_for_or_faulted(losses, origin, instant) }
+}
+
+// A wait at `to` takes its origin from a stop at `from` that fits the conveyor between them, and
+// has none otherwise. `causes` are the losses at `from` that can spread to `to`.
+spec fn is_linked(shift: Shift, from: Int, to: Int, causes: [Loss], wait: Loss) -> Bool {
+  via = wait.via else return wait.origin is none
+  is_one_stop(causes, wait.origin, via)
+    and via.start + soonest(shift.line.conveyors, from, to) <= wait.span.start
+    and wait.span.end <= via.end + latest(shift.line.conveyors, from, to)
+}
+
+spec fn follows(shift: Shift, from: Int, to: Int, neighbor: [Loss], lane: [Loss]) -> Bool {
+  wait = wait_between(from, to)
+  every loss in spreading(lane, wait) {
+    loss.halt == :faulted or is_linked(shift, from, to, spreading(neighbor, wait), loss)
+  }
+}
+
+// All of the rules above, for a whole line.
+pub spec fn is_traced(shift: Shift, lanes: [List<Loss>]) -> Bool {
+  lanes.size == shift.histories.size
+    and (every machine, lane in lanes { accounts_for(shift, machine, lane) })
+    and (every to in 1..lanes.size { follows(shift, to - 1, to, lanes[to - 1], lanes[to]) })
+    and (every from in 1..lanes.size {
+      follows(shift, from, from - 1, lanes[from], lanes[from - 1])
+    })
 }
