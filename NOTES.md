@@ -1,6 +1,9 @@
 # Notes
 
 ## Open questions
+- **Is a wait explained by a stop that isn't?** I take SPEC.md's "cause" to mean an original one, so
+  no. The wait is linked to that stop and the trail is shown, but its time counts as unexplained.
+  That holds even if a fault next door also fits, so long as the unexplained stop fits better.
 - **Earlier than what?** A long wait can outlast the stop that began it, because a second stop took
   over. SPEC.md hands out lost time by the second, so the wait is split, and each stop has to begin
   before the part that it's blamed for. The second may thus have begun after the wait as a whole did.
@@ -15,17 +18,17 @@
 
 ## Rules that must always hold
 1. Starvation is only ever blamed on a machine upstream, and blockage only on one downstream.
-2. A machine is only blamed for a fault that's in its log, that began earlier, and that fits the
-   travel times.
+2. A machine is only blamed for a fault that's in its log, that began earlier by that log, and that
+   fits the travel times. Blame passes from neighbor to neighbor, and stops at a machine that kept
+   running or was waiting the other way.
 3. Each lost second goes to exactly one cause or is marked unexplained, so the table adds up to the
    time that the machines stood.
-4. A wait isn't called unexplained when a stop next door fits its start.
+4. When a stop next door fits the start of a wait, the wait is linked to such a stop and shares its
+   cause. So a wait is only called unexplained if no stop fits, or the one it's linked to is too.
 5. A brief stop counts in full, however far out I zoom, and its lane never looks as if it ran clean.
 
 ## Other rules
 - Only a fault is an original cause. A wait that leads back to an unexplained one is unexplained too.
-- Blame passes from neighbor to neighbor. It stops at a machine that kept running, or that was
-  waiting the other way.
 - If several stops fit, the one nearest to the usual travel time wins, and a tie goes to the earlier.
 - A fault that began at the same instant as a wait isn't blamed for it, even with a travel time of 0.
 - The shift runs from the first row of any log to the last. A machine's last state holds to the end,

@@ -1,8 +1,8 @@
 // Follows each wait along the line, one conveyor at a time, to the fault that began it.
-part blame_rules
+part blame_rules, blame_lemmas
 
 import ./line { Conveyor, Lag }
-import ./shift { Halt, Shift, Stop }
+import ./shift { Halt, History, Shift, Stop }
 import ./span { Instant, Span }
 
 // A stop that a machine caused itself. Only a fault can be an original cause.
@@ -97,7 +97,10 @@ fn Hop.trace_lane(self, lane: [Loss], neighbor: [Loss]) -> List<Loss> {
     if loss.halt == @wait() {
       parts = @split_by_cause(loss.span, sources)
       prove if @wait() == :blocked { spreading(parts, :starved) == [] }
-      prove every piece in parts { @links(neighbor, piece) }
+      prove every piece in parts { @links(neighbor, piece) } by {
+        picked_is_linked(self, neighbor, sources, piece)
+      }
+
       traced.append(parts)
     } else {
       traced.push(loss)
@@ -116,8 +119,16 @@ fn Hop.passed_on(self, neighbor: [Loss]) -> List<Loss> {
     is_one_stop(spreading(neighbor, @wait()), source.origin, source.span)
   }
 
+  claim if in_order(neighbor) { in_order(result) and covers(result, neighbor, @wait()) }
+
   var sources = List<Loss>()
-  for loss in neighbor {
+  for done, loss in neighbor {
+    invariant if in_order(neighbor) {
+      in_order(sources)
+        and every source in sources { done > 0 and source.span.end <= neighbor[done - 1].span.end }
+    }
+
+    invariant if in_order(neighbor) { covers(sources, neighbor[..done], @wait()) }
     invariant every source in sources { @can_pass_on(source) }
     invariant every source in sources {
       is_one_stop(spreading(neighbor, @wait()), source.origin, source.span)
@@ -143,17 +154,6 @@ fn Hop.passed_on(self, neighbor: [Loss]) -> List<Loss> {
 
 spec fn Hop.can_pass_on(self, source: Loss) -> Bool {
   is_fair(@shift, @from, source) and (source.halt == :faulted or source.halt == @wait())
-}
-
-spec fn Hop.links(self, neighbor: [Loss], wait: Loss) -> Bool {
-  is_linked(@shift, @from, @to, spreading(neighbor, @wait()), wait)
-}
-
-spec fn Hop.picks_from(self, sources: [Loss], wait: Loss) -> Bool {
-  via = wait.via else return wait.origin is none
-  (any source in sources { source.span == via and source.origin == wait.origin })
-    and via.start + soonest(@shift.line.conveyors, @from, @to) <= wait.span.start
-    and wait.span.end <= via.end + latest(@shift.line.conveyors, @from, @to)
 }
 
 // Returns how far into a machine's `next` loss the cause of its `last` one reaches, if at all.

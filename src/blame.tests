@@ -70,6 +70,11 @@ test "a wait is followed as far as the trail goes" {
   expect loss.via == Span { start: 0, end: 3 } and loss.origin is none
 }
 
+test "a fault isn't blamed for a wait that an unexplained stop fits better" {
+  expect blamed(["F.SS....", "......SS"], 4, slack: 3)[1] == "......??"
+  expect blamed(["F.......", "......SS"], 4, slack: 3)[1] == "......aa"
+}
+
 // A machine's stops as its neighbor feels them, worked out a tick at a time.
 fn model_stops(lane: [Loss], wait: Halt) -> List<Loss> {
   var stops = List<Loss>()

@@ -131,13 +131,28 @@ spec fn is_one_stop(losses: [Loss], origin: Fault?, span: Span) -> Bool {
     and every instant in span.start..span.end { stood_for_or_faulted(losses, origin, instant) }
 }
 
-// A wait at `to` takes its origin from a stop at `from` that fits the conveyor between them, and
-// has none otherwise. `causes` are the losses at `from` that can spread to `to`.
+// A stop at `from` that lasted for `span` could be why `to` was waiting at this instant.
+spec fn fits(shift: Shift, from: Int, to: Int, span: Span, at: Int) -> Bool {
+  span.start + soonest(shift.line.conveyors, from, to) <= at
+    and at < span.end + latest(shift.line.conveyors, from, to)
+}
+
+spec fn no_logged_stop_fits(shift: Shift, from: Int, to: Int, at: Int) -> Bool {
+  0 <= from < shift.histories.size and every stop in shift.histories[from].stops {
+    (stop.halt != :faulted and stop.halt != wait_between(from, to))
+      or not fits(shift, from, to, stop.span, at)
+  }
+}
+
+// A wait at `to` takes its origin from a stop at `from` that fits the conveyor between them. It's
+// left with no link only if nothing in that machine's log fits its start. `causes` are the losses
+// at `from` that can spread to `to`.
 spec fn is_linked(shift: Shift, from: Int, to: Int, causes: [Loss], wait: Loss) -> Bool {
-  via = wait.via else return wait.origin is none
+  via = wait.via
+    else return wait.origin is none and no_logged_stop_fits(shift, from, to, wait.span.start)
   is_one_stop(causes, wait.origin, via)
-    and via.start + soonest(shift.line.conveyors, from, to) <= wait.span.start
-    and wait.span.end <= via.end + latest(shift.line.conveyors, from, to)
+    and fits(shift, from, to, via, wait.span.start)
+    and fits(shift, from, to, via, wait.span.end - 1)
 }
 
 spec fn follows(shift: Shift, from: Int, to: Int, neighbor: [Loss], lane: [Loss]) -> Bool {

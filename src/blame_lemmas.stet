@@ -1,0 +1,92 @@
+// Steps toward the claims in blame.stet. None of this is a rule in itself.
+part of blame
+
+spec fn Hop.links(self, neighbor: [Loss], wait: Loss) -> Bool {
+  is_linked(@shift, @from, @to, spreading(neighbor, @wait()), wait)
+}
+
+// Like `links`, but in terms of the stops that `passed_on` returned.
+spec fn Hop.picks_from(self, sources: [Loss], wait: Loss) -> Bool {
+  via = wait.via
+    else return wait.origin is none
+      and (not in_order(sources)
+        or every source in sources { not fits(@shift, @from, @to, source.span, wait.span.start) })
+  (any source in sources { source.span == via and source.origin == wait.origin })
+    and fits(@shift, @from, @to, via, wait.span.start)
+    and fits(@shift, @from, @to, via, wait.span.end - 1)
+}
+
+spec fn has_instant(losses: [Loss], instant: Int) -> Bool {
+  any loss in losses { loss.span.start <= instant < loss.span.end }
+}
+
+// No instant that could make a neighbor wait is missing from `sources`.
+spec fn covers(sources: [Loss], lane: [Loss], wait: Halt) -> Bool {
+  every loss in lane {
+    (loss.halt != :faulted and loss.halt != wait)
+      or every instant in loss.span.start..loss.span.end { has_instant(sources, instant) }
+  }
+}
+
+proof fn stops_are_apart(history: History, i: Int, j: Int) {
+  require 0 <= i < j < history.stops.size
+  claim history.stops[i].span.end <= history.stops[j].span.start
+  decreases j
+
+  if i + 1 < j { stops_are_apart(history, i, j - 1) }
+}
+
+// A lane has as much time as the log in every window, even one of a single instant.
+proof fn logged_instant_is_in_lane(
+  shift: Shift,
+  machine: Int,
+  lane: [Loss],
+  stop: Stop,
+  instant: Instant,
+) {
+  require accounts_for(shift, machine, lane), shift.histories[machine].stops.has(stop)
+  require stop.span.start <= instant < stop.span.end
+  claim any loss in lane {
+    loss.halt == stop.halt and loss.span.start <= instant < loss.span.end
+  }
+
+  history = shift.histories[machine]
+  window = Span { start: instant, end: instant + 1 }
+  prove stopped_time(history.stops, window) > 0
+  prove lost_time(lane, window) > 0
+  prove any loss in lane { shared_time(loss.span, window) > 0 }
+  prove every j in 0..history.stops.size, i in 0..j {
+    history.stops[i].span.end <= history.stops[j].span.start
+  } by {
+    stops_are_apart(history, i, j)
+  }
+}
+
+proof fn picked_is_linked(hop: Hop, neighbor: [Loss], sources: [Loss], wait: Loss) {
+  require accounts_for(hop.shift, hop.from, neighbor)
+  require in_order(sources), covers(sources, neighbor, hop.wait())
+  require every source in sources {
+    is_one_stop(spreading(neighbor, hop.wait()), source.origin, source.span)
+  }
+
+  require hop.picks_from(sources, wait)
+  claim hop.links(neighbor, wait)
+
+  if wait.via is none {
+    at = wait.span.start
+    prove every stop in hop.shift.histories[hop.from].stops {
+      if stop.halt == :faulted or stop.halt == hop.wait() {
+        not fits(hop.shift, hop.from, hop.to, stop.span, at)
+      }
+    } by {
+      if fits(hop.shift, hop.from, hop.to, stop.span, at) {
+        // If a logged stop fitted, so would the source that has this instant of it.
+        instant = max(stop.span.start, at - latest(hop.shift.line.conveyors, hop.from, hop.to))
+        logged_instant_is_in_lane(hop.shift, hop.from, neighbor, stop, instant)
+        prove has_instant(sources, instant)
+        prove soonest(hop.shift.line.conveyors, hop.from, hop.to)
+          <= latest(hop.shift.line.conveyors, hop.from, hop.to)
+      }
+    }
+  }
+}
