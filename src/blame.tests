@@ -199,24 +199,44 @@ test "a link leads to a loss next door with the same origin" (seed: u64) {
   }
 }
 
-// Runs a line by counting bottles, with no thought of causes. A machine handles one each tick,
-// unless it's faulted, none has arrived, or the conveyor after it has no room.
-fn simulated_line(seed: u64) -> Shift {
+// What really stopped a simulated machine for one tick. A fault is known by its machine and start.
+data Held {
+  cause: (Int, Int)? = none,
+  // The faults that were holding back bottles, and holding up room, as its neighbors will feel it.
+  starves: (Int, Int)? = none,
+  blocks: (Int, Int)? = none,
+}
+
+// A machine's own fault only holds up a neighbor once the one that it was passing on has ended.
+fn passes_on(own: (Int, Int)?, arriving: (Int, Int)?, before: (Int, Int)?) -> (Int, Int)? {
+  if arriving is not none and arriving == before { arriving } else { own else arriving }
+}
+
+// Runs a line by counting bottles. A machine handles one each tick, unless it's faulted, none has
+// arrived, or the conveyor after it has no room. Each gap and queue carries the fault that made it,
+// so the second result says what stopped each machine at each tick. The run doesn't use `slack`.
+fn simulated_line(seed: u64, slack: Size) -> (Shift, List<List<Held>>) {
   travel = [3, 9, 5, 7]
   backup = [2, 4, 6, 1]
   spare_room = [4, 0, 12, 6]
-  var rng = random.new(seed), rows = List.filled(5, Text()), repaired_at = [0; 5]
+  var rng = random.new(seed), rows = List.filled(5, ".".repeat(10))
+  var faulted_at = [0; 5], repaired_at = [0; 5]
 
   // How many bottles each machine is short, after each tick. The line has been running smoothly.
-  var short = List.filled(5, List.filled(10, 0))
+  var short = List.filled(5, List.filled(10, 0)), held = List.filled(5, List.filled(10, Held {}))
   for now in 10..600 {
     for machine in 0..5 {
-      if rng.below(90) == 0 { repaired_at[machine] = now + 1 + rng.below(30) }
+      if rng.below(90) == 0 {
+        if now > repaired_at[machine] { faulted_at[machine] = now }
+        repaired_at[machine] = now + 1 + rng.below(30)
+      }
+
       own = short[machine][now - 1]
+      is_faulted = now < repaired_at[machine]
       is_starved = machine > 0 and own < short[machine - 1][now - travel[machine - 1]]
       is_blocked =
         machine < 4 and own + spare_room[machine] < short[machine + 1][now - backup[machine]]
-      mark = if now < repaired_at[machine] {
+      mark = if is_faulted {
         "F"
       } else if is_starved {
         "S"
@@ -228,18 +248,49 @@ fn simulated_line(seed: u64) -> Shift {
 
       rows[machine].add(mark)
       short[machine].push(if mark == "." { own } else { own + 1 })
+
+      fault: (Int, Int)? = if is_faulted { (machine, faulted_at[machine]) } else { none }
+      gap = if is_starved { held[machine - 1][now - travel[machine - 1]].starves } else { none }
+
+      // A queue doesn't pass a machine that's logged as starved.
+      queue = if is_blocked and mark != "S" {
+        held[machine + 1][now - backup[machine]].blocks
+      } else {
+        none
+      }
+
+      before = held[machine][now - 1]
+      held[machine].push(Held {
+        cause: fault else gap else queue,
+        starves: passes_on(fault, gap, before.starves),
+        blocks: passes_on(fault, queue, before.blocks),
+      })
     }
   }
 
-  sketch.shift_with(rows, List.filled_by(4, i => Conveyor {
-    travel: Lag { usual: travel[i], slack: 0 },
-    backup: Lag { usual: backup[i], slack: 0 },
-  }))
+  conveyors = List.filled_by(4, i => Conveyor {
+    travel: Lag { usual: travel[i], slack },
+    backup: Lag { usual: backup[i], slack },
+  })
+
+  (sketch.shift_with(rows, conveyors), held)
 }
 
-test "on a line that only its faults stop, nothing is unexplained" (seed: u64) {
-  for lane in lanes_of(simulated_line(seed)) {
+type Slack = Int where 0 <= it <= 8
+
+test "on a simulated line, each lost tick is blamed on the fault that caused it" (
+  seed: u64,
+  slack: Slack,
+) {
+  (shift, held) = simulated_line(seed, slack)
+  for machine, lane in lanes_of(shift) {
     expect not lane.is_empty()
     expect lane.filter(loss => loss.origin is none) == []
+    for loss in lane {
+      blamed_fault = loss.origin.map(fault => (Int(fault.machine), Int(fault.span.start)))
+      for at in loss.span.start..loss.span.end {
+        expect (machine, at, blamed_fault) == (machine, at, held[machine][at].cause)
+      }
+    }
   }
 }
