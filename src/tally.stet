@@ -1,4 +1,6 @@
 // Adds up lost time by original cause.
+part tally_rules
+
 import ./blame { Fault, Loss }
 import ./span { Span }
 
@@ -27,6 +29,14 @@ pub data Row { cause: Cause, cost: Cost }
 // Returns a row for each cause of the time lost within `window`, with the costliest first.
 pub fn rows(lanes: [List<Loss>], window: Span, grouping: Grouping, selected: Size) -> List<Row> {
   claim result.sum(row => row.cost.total) == lanes.sum(lane => blame.lost_time(lane, window))
+  claim every row in result {
+    row.cost.total > 0
+      and Account { cause: row.cause, grouping, window }.comes_to(row.cost, lanes, selected)
+  }
+
+  claim every i in 0..result.size, j in 0..i {
+    result[j].cause != result[i].cause and result[j].cost.total >= result[i].cost.total
+  }
 
   var listed = costs(lanes, window, grouping, selected).map((cause, cost) => Row { cause, cost })
   listed.sort_by_int(row => -row.cost.total)
@@ -40,16 +50,44 @@ fn costs(
   selected: Size,
 ) -> Map<Cause, Cost> {
   claim result.values().sum(cost => cost.total) == lanes.sum(lane => blame.lost_time(lane, window))
+  claim every _, cost in result { cost.total > 0 }
+  claim every cause: Cause {
+    Account { cause, grouping, window }.comes_to(cost_in(result, cause), lanes, selected)
+  }
 
   var by_cause = Map<Cause, Cost>()
   for machine, lane in lanes {
     invariant by_cause.values().sum(cost => cost.total)
       == lanes[..machine].sum(done => blame.lost_time(done, window))
+    invariant every cause: Cause {
+      Account { cause, grouping, window }.comes_to(
+        cost_in(by_cause, cause),
+        lanes[..machine],
+        selected,
+      )
+    }
 
     for i, loss in lane {
       invariant by_cause.values().sum(cost => cost.total)
         == lanes[..machine].sum(done => blame.lost_time(done, window))
           + blame.lost_time(lane[..i], window)
+      invariant every cause: Cause, figure: Figure {
+        account = Account { cause, grouping, window }
+        cost_in(by_cause, cause).figure(figure)
+          == account.for_line(lanes[..machine], figure) + account.for_lane(lane[..i], figure)
+      }
+
+      invariant every cause: Cause {
+        account = Account { cause, grouping, window }
+        cost_in(by_cause, cause).at_selected
+          == if selected < machine {
+            account.for_lane(lanes[selected], :total)
+          } else if selected == machine {
+            account.for_lane(lane[..i], :total)
+          } else {
+            0
+          }
+      }
 
       if loss.span.overlap(window) == 0 { continue }
       edit cost = by_cause.get_or_insert(cause_of(loss, grouping), Cost {})

@@ -1,0 +1,52 @@
+// What it means for the table to be right, in terms that use none of the code that adds it up.
+part of tally
+
+// What one row of the table is meant to count.
+pub data Account { cause: Cause, grouping: Grouping, window: Span }
+
+// The parts of a Cost that are about the whole line.
+type Figure = total | faulted | faults
+
+spec fn Cost.figure(self, figure: Figure) -> Int {
+  match figure {
+    :total => @total
+    :faulted => @faulted
+    :faults => @faults
+  }
+}
+
+spec fn Account.takes(self, loss: Loss) -> Bool {
+  match @cause {
+    :unexplained => loss.origin is none
+    :machine(machine) => @grouping == :by_machine and loss.origin?.machine == machine
+    :fault(fault) => @grouping == :by_fault and loss.origin == fault
+  }
+}
+
+spec fn Account.for_loss(self, loss: Loss, figure: Figure) -> Int {
+  time = if @takes(loss) { blame.shared_time(loss.span, @window) } else { 0 }
+  match figure {
+    :total => time
+    :faulted => if loss.halt == :faulted { time } else { 0 }
+    :faults => if loss.halt == :faulted and time > 0 { 1 } else { 0 }
+  }
+}
+
+spec fn Account.for_lane(self, lane: [Loss], figure: Figure) -> Int {
+  lane.sum(loss => @for_loss(loss, figure))
+}
+
+spec fn Account.for_line(self, lanes: [List<Loss>], figure: Figure) -> Int {
+  lanes.sum(lane => @for_lane(lane, figure))
+}
+
+// Each part of the cost counts the losses that have this cause, and no others.
+pub spec fn Account.comes_to(self, cost: Cost, lanes: [List<Loss>], selected: Size) -> Bool {
+  (every figure: Figure { cost.figure(figure) == @for_line(lanes, figure) })
+    and cost.at_selected
+      == if selected < lanes.size { @for_lane(lanes[selected], :total) } else { 0 }
+}
+
+spec fn cost_in(by_cause: Map<Cause, Cost>, cause: Cause) -> Cost {
+  by_cause.get(cause) else Cost {}
+}
