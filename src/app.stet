@@ -15,6 +15,8 @@ pub type App {
   pub viewport: Viewport,
   pub shows_help: Bool = false,
 } where machine < lanes.value.size
+  // Whatever keys are pressed, the lanes that are shown are the ones that the rules hold for.
+  claim blame.is_traced(@shift.value, @lanes.value)
 
 // Starts on the last machine, since that's the one that gets the blame.
 pub fn App.new(take shift: Shift) -> App {
@@ -86,6 +88,15 @@ pub fn App.losses_from(self, fault: Fault) -> List<Loss> {
 }
 
 pub fn App.tally(self, grouping: Grouping) -> List<Row> {
+  // The table adds up to the time that the logs have the machines standing.
+  claim result.sum(row => row.cost.total)
+    == @shift.histories.sum(history => blame.stopped_time(history.stops, @viewport.window()))
+  claim every row in result {
+    tally.Account { cause: row.cause, grouping, window: @viewport.window() }.comes_to(
+      row.cost, @lanes.value, @machine,
+    )
+  }
+
   tally.rows(@lanes.value, @viewport.window(), grouping, @machine)
 }
 

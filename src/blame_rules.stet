@@ -13,7 +13,7 @@ pub spec fn lost_time(lane: [Loss], window: Span) -> Int {
   lane.sum(loss => shared_time(loss.span, window))
 }
 
-spec fn stopped_time(stops: [Stop], window: Span) -> Int {
+pub spec fn stopped_time(stops: [Stop], window: Span) -> Int {
   stops.sum(stop => shared_time(stop.span, window))
 }
 

@@ -40,10 +40,10 @@ fn history_of(row: Str, tick: Millis) -> History {
   History { start: 0, stops }
 }
 
-// Up to five machines that change state at random, on conveyors short enough for ties to be common.
-pub fn random_shift(seed: u64, tick: Millis = 1) -> Shift {
+// Machines that change state at random, on conveyors short enough for ties to be common.
+pub fn random_shift(seed: u64, tick: Millis = 1, max_machines: Size = 5) -> Shift {
   var rng = random.new(seed), rows = List<Text>(), conveyors = List<Conveyor>()
-  for machine in 0..=rng.below(5) {
+  for machine in 0..=rng.below(max_machines) {
     var row = ""
     while row.size < 60 {
       row.add([".", ".", "F", "S", "B"][rng.below(5)].repeat(1 + rng.below(7)))

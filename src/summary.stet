@@ -50,6 +50,8 @@ pub fn draw(edit frame: Frame, app: App) {
 
 // The causes that there's no room for share an entry, so the table still adds up.
 fn entries(app: App, rows: [Row], room: Int) -> List<Entry> {
+  claim result.sum(entry => entry.cost.total) == rows.sum(row => row.cost.total)
+
   explained = rows.filter(row => row.cause is not :unexplained)
   ranked = if explained.size <= min(room, max_ranked) {
     explained.size
@@ -58,6 +60,7 @@ fn entries(app: App, rows: [Row], room: Int) -> List<Entry> {
   }
 
   var listed = List.filled_by(ranked, i => entry_for(app, "{i + 1}", explained[i]))
+  prove listed.sum(entry => entry.cost.total) == explained[..ranked].sum(row => row.cost.total)
   others = explained[ranked..]
   if not others.is_empty() {
     listed.push(Entry {
@@ -66,11 +69,14 @@ fn entries(app: App, rows: [Row], room: Int) -> List<Entry> {
     })
   }
 
+  prove listed.sum(entry => entry.cost.total) == explained.sum(row => row.cost.total)
   unexplained = sum_of(rows.filter(row => row.cause is :unexplained))
   listed + [entry_for(app, " ", Row { cause: :unexplained, cost: unexplained })]
 }
 
 fn entry_for(app: App, key: Str, row: Row) -> Entry {
+  claim result.cost == row.cost
+
   (machine, when) = match row.cause {
     :machine(culprit) => (culprit, Text())
     :fault(fault) => (fault.machine, " {app.shift.time_text(fault.span.start)}")
@@ -86,6 +92,8 @@ fn short_name(app: App, machine: Size) -> Text {
 }
 
 fn sum_of(rows: [Row]) -> Cost {
+  claim result.total == rows.sum(row => row.cost.total)
+
   var sum = Cost {}
   for row in rows { sum = sum.plus(row.cost) }
   sum

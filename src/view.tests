@@ -1,5 +1,5 @@
-import extra/tui { Frame }
 import ./look
+import ./play { after, table_on }
 import ./sketch
 
 const up = "\x1b[A"
@@ -16,12 +16,6 @@ fn example() -> App {
     "..........FFFFFF..................S.........................",
     "..............SSSSSS..................S...........SSS.......",
   ])
-}
-
-fn after(edit app: App, keys: Str, size: (Int, Int) = (64, 24)) -> Frame {
-  var session = ui.Session.new(size)
-  session.send_keys(keys)
-  session.render((edit provider) => with ui.View = edit provider { show(edit app) })
 }
 
 fn screen(take app: App, keys: Str, size: (Int, Int) = (64, 24)) -> Text {
@@ -100,14 +94,6 @@ test "an unexplained wait says where its trail ends" {
   expect screen(app, "n").contains("Unexplained: no machine is logged downstream of C")
   expect screen(app, "nn").contains("Unexplained: the trail ends at A, starved at 00:00:01")
   expect screen(app, "nncc").contains("Unexplained: no machine is logged upstream of A")
-}
-
-// Returns the table's rows, with one space between words and without the bars.
-fn table_on(text: Str) -> List<Text> {
-  rows = text.lines().map(line => line.replace("━", "").words().list().join(" "))
-  top = rows.find_where(row => row.contains("Line lost")) else panic("no heading")
-  bottom = rows.find_where(row => row.starts_with("Total")) else panic("no total")
-  rows[top..bottom + 1]
 }
 
 test "the table gives lost time by original cause, for the line and the selected machine" {

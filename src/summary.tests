@@ -1,0 +1,98 @@
+import ./play { Keys, after, table_on }
+import ./sketch
+
+test "the last of five machines is charged for what it caused, and no more" {
+  var app = App.new(
+    sketch.shift_of(
+      [
+        "F..................BB",
+        ".S................BB.",
+        "..S..............BB..",
+        "...S...FFF......BB...",
+        "....S...SSS....FF....",
+      ],
+      1,
+      0,
+      tick: 1000,
+    )
+  )
+  expect table_on(after(edit app, "").text())[1..] == [
+    "1 E 10s 48% 2s 1 2s",
+    "2 D 6s 29% 3s 1 3s",
+    "3 A 5s 24% 1s 1 1s",
+    "Unexplained 0s 0% 0s 0 0s",
+    "Total 21s 100% 6s 3 6s",
+  ]
+}
+
+// The part of a loss that's in view, with the name of the row that it should be counted in.
+data Charge { label: Text, time: Int, is_fault: Bool, is_selected: Bool }
+
+fn charges_in_view(app: App) -> List<Charge> {
+  window = app.viewport.window()
+  var charges = List<Charge>()
+  for machine, lane in app.lanes.value {
+    for loss in lane {
+      time = min(loss.span.end, window.end) - max(loss.span.start, window.start)
+      if time <= 0 { continue }
+      label: Text = match loss.origin {
+        none => "Unexplained"
+        some(fault) if app.grouping is :by_machine => app.shift.name(fault.machine)
+        some(fault) => "{app.shift.name(fault.machine)} {app.shift.time_text(fault.span.start)}"
+      }
+
+      is_fault = loss.halt is :faulted
+      charges.push(Charge { label, time, is_fault, is_selected: machine == app.machine })
+    }
+  }
+
+  charges
+}
+
+fn time_of(charges: [Charge]) -> Int { charges.sum(charge => charge.time) }
+
+fn model_row(label: Str, charges: [Charge], whole: Int) -> Text {
+  lost = time_of(charges)
+  exact = F64(100 * lost) / F64(max(whole, 1))
+  share: Text = if 0.0 < exact < 1.0 { "<1" } else { "{exact.round()}" }
+  selected = time_of(charges.filter(charge => charge.is_selected))
+  faults = charges.filter(charge => charge.is_fault)
+  "{label} {length_text(lost)} {share}% {length_text(selected)}"
+    + " {faults.size} {length_text(time_of(faults))}"
+}
+
+type Height = Int where 16 <= it <= 50
+
+test "each row on the screen adds up its own cause's losses in view" (
+  seed: u64,
+  keys: Keys,
+  height: Height,
+) {
+  var app = App.new(sketch.random_shift(seed, tick: 700, max_machines: 14))
+  shown = table_on(after(edit app, play.typed(keys), (100, height)).text())
+  charges = charges_in_view(app)
+  whole = time_of(charges)
+
+  // Causes that cost the same may come in either order, so the names are read from the screen.
+  var expected = List<Text>(), rest = charges.filter(charge => charge.label != "Unexplained")
+  for i, row in shown[1..shown.size - 2] {
+    words = row.words().list()
+    if words[1].starts_with("other") { break }
+    label = words[1..words.size - 5].join(" ")
+    own = rest.filter(charge => charge.label == label)
+    expect not own.is_empty()
+    expect rest.group_by(charge => charge.label).all((_, other) => time_of(other) <= time_of(own))
+    expected.push(model_row("{i + 1} {label}", own, whole))
+    rest.retain(charge => charge.label != label)
+  }
+
+  expect expected.size <= 9
+  others = rest.group_by(charge => charge.label).size
+  if others > 0 {
+    expected.push(model_row(others.with_noun("other", "others"), rest, whole))
+  }
+
+  unexplained = charges.filter(charge => charge.label == "Unexplained")
+  expect shown[1..]
+    == expected + [model_row("Unexplained", unexplained, whole), model_row("Total", charges, whole)]
+}
