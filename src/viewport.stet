@@ -16,7 +16,13 @@ pub type Viewport {
 
 // Shows the whole shift.
 pub fn Viewport.new(shift: Span, columns: Positive) -> Viewport {
+  claim result.holds_all_of(shift)
+
   Viewport { shift, columns, step: step_to_fit(shift, columns), cursor: shift.start }
+}
+
+pub spec fn Viewport.holds_all_of(self, shift: Span) -> Bool {
+  @shift == shift and @first == 0 and @columns * @step >= shift.end - shift.start
 }
 
 pub fn Viewport.window(self) -> Span {
@@ -26,6 +32,11 @@ pub fn Viewport.window(self) -> Span {
 
 // Returns the time that each column stands for, as far as the end of the shift.
 pub fn Viewport.slots(self) -> List<Span> {
+  // They fit on the screen, and no instant in view falls between two of them.
+  claim 1 <= result.size <= @columns
+  claim result[0].start == @window().start and result[result.size - 1].end == @window().end
+  claim every i in 1..result.size { result[i - 1].end == result[i].start }
+
   window = @window()
   List.filled_by(window.length().ceil_div(@step), column => {
     start = window.start + column * @step
@@ -60,7 +71,11 @@ pub fn Viewport.zoom_out(edit self) {
   @set_step(clock.round_lengths.first_where(step => step > @step) else @widest_step())
 }
 
-pub fn Viewport.show_all(edit self) { @set_step(@widest_step()) }
+pub fn Viewport.show_all(edit self) {
+  claim @holds_all_of(old @shift)
+
+  @set_step(@widest_step())
+}
 
 // Zooms to `span` with a margin on each side, and puts the cursor at its start.
 pub fn Viewport.show(edit self, span: Span) {
