@@ -31,8 +31,9 @@ Original cause  Line lost  Share  Palletizer lost  Faults  Faulted
   Total            24m51s   100%            5m30s       2    5m41s
 ```
 
-Bottles flow from the top lane down. A stop has the color of the machine that caused it. The table
-covers the time in view, for the whole line and for the selected machine.
+Bottles flow from the top lane down. A stop has the color of the machine that caused it. The cursor
+is `◆` if its column has a stop, and `◇` if not. The table covers the time in view, for the whole
+line and for the selected machine.
 
 | Keys | What they do |
 |-|-|

@@ -5,6 +5,8 @@ import ./shift { Halt }
 
 pub const running = "─"
 pub const brief = "╂"
+pub const cursor_on_stop = "◆"
+pub const cursor_on_clear = "◇"
 pub const band_down = "\u{2572}"  // These two are the box-drawing diagonals.
 pub const band_up = "\u{2571}"
 pub const muted = Style { dim: true }

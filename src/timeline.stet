@@ -77,16 +77,19 @@ fn draw_lane(edit frame: Frame, app: App, machine: Size, left: Size, row: Int) {
   followed = app.selected()?.origin
   cursor = app.viewport.column_of(app.viewport.cursor)
   for column, slot in app.viewport.slots() {
-    (shape, style) = match lane.mark(app.lanes.value[machine], slot) {
+    mark = lane.mark(app.lanes.value[machine], slot)
+    (shape, style) = match mark {
       :solid(loss) => (look.shape(loss.halt), style_of(loss, followed))
       :brief(loss) => (look.brief, style_of(loss, followed))
       :clear if slot.end <= app.shift.histories[machine].start => (" ", look.muted)
       :clear => (look.running, look.muted)
     }
 
-    // A full block in reverse would be a hole, so the cursor has a shape of its own.
+    // A full block in reverse would be a hole, so the cursor has shapes of its own. It needs two,
+    // or it would hide a stop that has no color.
     if is_selected and column == cursor {
-      frame.put(left + column, row, "◆", Style { color: style.color, reverse: true })
+      diamond = if mark is :clear { look.cursor_on_clear } else { look.cursor_on_stop }
+      frame.put(left + column, row, diamond, Style { color: style.color, reverse: true })
     } else {
       frame.put(left + column, row, shape, style)
     }

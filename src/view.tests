@@ -30,7 +30,7 @@ test "each machine has a lane, and bands link the waits that are explained" {
     `                //////              \`,
     "  B ──────────██████──────────────────░─────────────────────────",
     `                \\\\\\                  \`,
-    "▸ C ◆─────────────░░░░░░──────────────────░───────────░░░───────",
+    "▸ C ◇─────────────░░░░░░──────────────────░───────────░░░───────",
   ]
 }
 
@@ -53,12 +53,17 @@ test "keys zoom in on the cursor, and back out" {
 
 test "a stop of one second leaves a mark in a view of an hour" {
   app = app_of([".".repeat(150) + "F" + ".".repeat(3449)])
-  expect screen(app, "").contains("▸ A ◆─╂───")
+  expect screen(app, "").contains("▸ A ◇─╂───")
+}
+
+test "the cursor doesn't hide a brief wait that's unexplained" {
+  expect screen(app_of([".S" + ".".repeat(3598)]), "").contains("▸ A ◆─────")
+  expect screen(app_of([".".repeat(3600)]), "").contains("▸ A ◇─────")
 }
 
 test "the edge of a long stop isn't marked as a brief one" {
   app = app_of([".".repeat(170) + "F".repeat(80) + ".".repeat(3350)])
-  expect screen(app, "").contains("▸ A ◆─███──")
+  expect screen(app, "").contains("▸ A ◇─███──")
 }
 
 test "the cursor lands on a brief stop, and zooming in finds it" {
