@@ -39,6 +39,7 @@
 - Files may overlap and come in any order. Names, states and headers are read in any case.
 - Logs are refused if a machine has no rows or isn't on the line, if its time runs backward within a
   file, if two files give it different states for one instant, or if only some times have an offset.
+- A column shows the stop that takes up most of it, and the earlier of two that tie.
 - Times in the table are exact. Its percentages are rounded, so they may not add up to 100.
 - The table lists up to nine causes, and adds up the rest as "others".
 - On a line of more than ten machines, colors repeat.

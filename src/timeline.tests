@@ -1,4 +1,5 @@
 import extra/tui { Color }
+import ./line { Conveyor, Lag }
 import ./play { Keys, after }
 import ./sketch
 
@@ -59,4 +60,136 @@ test "a lane looks clean in just the columns where its log has no stop" (
       expect clean.has(row[left + column].shape) != stood
     }
   }
+}
+
+// Returns the loss that takes up most of the slot, and whether it's too brief to draw in full.
+fn model_mark(losses: [Loss], slot: Span) -> (Loss, Bool)? {
+  var largest: Loss? = none, most = 0, lost = 0
+  for loss in losses {
+    time = loss.span.overlap(slot)
+    lost += time
+    if time > most {
+      most = time
+      largest = loss
+    }
+  }
+
+  loss = try largest
+  (loss, 2 * lost < slot.length() and loss.span.length() < slot.length())
+}
+
+fn model_style(app: App, loss: Loss) -> Style {
+  under_cursor =
+    app.lanes.value[app.machine].first_where(other => other.span.has(app.viewport.cursor))
+  color: Color = if loss.origin is some(fault) { look.machine_color(fault.machine) } else { :usual }
+  Style { color, dim: under_cursor?.origin is some(followed) and loss.origin != followed }
+}
+
+fn model_lane_cell(app: App, machine: Size, slot: Span) -> Cell {
+  has_cursor = machine == app.machine and slot.has(app.viewport.cursor)
+  (loss, is_brief) = model_mark(app.lanes.value[machine], slot) else {
+    if has_cursor { return Cell { shape: "◇", style: Style { reverse: true } } }
+    return Cell { shape: "─", style: Style { dim: true } }
+  }
+
+  style = model_style(app, loss)
+  if has_cursor {
+    return Cell { shape: "◆", style: Style { color: style.color, reverse: true } }
+  }
+
+  shape = match loss.halt {
+    _ if is_brief => "╂"
+    :faulted => "█"
+    :starved => "░"
+    :blocked => "▒"
+  }
+
+  Cell { shape, style }
+}
+
+// The cell is `down` rows below the lane of `above`, and the next lane is `apart` rows below that.
+fn model_band_cell(app: App, above: Size, down: Int, apart: Int, slot: Span) -> Cell {
+  conveyor = app.shift.line.conveyors[above]
+  for (machine, wait, shape, still_to_go) in [
+    (above + 1, Halt.starved, "\u{2572}", conveyor.travel.usual * (apart - down) / apart),
+    (above, Halt.blocked, "\u{2571}", conveyor.backup.usual * down / apart),
+  ] {
+    (loss, is_brief) =
+      model_mark(app.lanes.value[machine], slot.later_by(still_to_go)) else continue
+    if loss.halt == wait and loss.via is not none and not is_brief {
+      return Cell { shape, style: model_style(app, loss) }
+    }
+  }
+
+  Cell { shape: " ", style: Style {} }
+}
+
+test "every cell of the lanes and bands has the shape and color that a model gives it" (
+  seed: u64,
+  keys: Keys,
+  width: Width,
+  height: Height,
+) {
+  var app = sparse_shift(seed)
+  rows = timeline_on(after(edit app, play.typed(keys), (width, height)))
+  lane_rows = List.filled_by(rows.size, i => i).filter(i => machine_on(rows[i], app) is not none)
+  slots = slots_of(app)
+  for i, top in lane_rows {
+    machine = machine_on(rows[top], app) else panic("it's a lane")
+    expect rows[top][2].style.color == look.machine_color(machine)
+    expect (rows[top][0].shape == "▸") == (machine == app.machine)
+    for column, slot in slots {
+      expect rows[top][left + column] == model_lane_cell(app, machine, slot)
+    }
+
+    apart = (lane_rows.get(i + 1) else break) - top
+    expect apart >= 2 and machine_on(rows[top + apart], app) == machine + 1
+    for down in 1..apart {
+      for column, slot in slots {
+        expect rows[top + down][left + column] == model_band_cell(app, machine, down, apart, slot)
+      }
+    }
+  }
+
+  expect rows.count(row => row[0].shape == "▸") == 1
+}
+
+test "a starvation's band slants by the travel time, and a blockage's by the backup time" {
+  conveyor = Conveyor { travel: Lag { usual: 12, slack: 0 }, backup: Lag { usual: 4, slack: 0 } }
+  var app = App.new(
+    sketch.shift_with([".FF.....................BB", ".............SS.....FF...."], [conveyor])
+  )
+  rows = timeline_on(after(edit app, "", (64, 30)))
+  expect rows.map(
+    row => row[left..left + 26]
+      .map(cell => cell.shape)
+      .join("")
+      .replace(look.band_up, "/")
+      .replace(look.band_down, `\`)
+  )
+    == [
+      `─██─────────────────────▒▒`,
+      `    \\                 // `,
+      `       \\             //  `,
+      `          \\         //   `,
+      `◇────────────░░─────██────`,
+    ]
+}
+
+test "ten machines have ten colors, and an unexplained wait has none of them" {
+  colors = List.filled_by(10, machine => look.machine_color(machine))
+  expect colors.all(color => color != :usual and colors.count(other => other == color) == 1)
+  expect look.machine_color(10) == colors[0]
+
+  var app = App.new(sketch.shift_of([".S.F"], 0, 0))
+  expect timeline_on(after(edit app, ""))[0][left + 1] == Cell { shape: "░", style: Style {} }
+}
+
+test "a lane is blank until its machine's log begins" {
+  var shift = sketch.shift_of(["......", "....F."], 1, 0)
+  shift.histories[1].start = 3
+  var app = App.new(shift)
+  text = after(edit app, "").text()
+  expect text.contains("▸ B ◇  ─█─") and text.contains("B has no log before 00:00:00.003")
+  expect after(edit app, "\x1b[C".repeat(3)).text().contains("B running at 00:00:00.003")
 }
