@@ -70,6 +70,11 @@ test "a wait is followed as far as the trail goes" {
   expect loss.via == Span { start: 0, end: 3 } and loss.origin is none
 }
 
+test "a neighbor's stop is one link, even with a fault of its own in the middle" {
+  lanes = lanes_of(sketch.shift_of(["FFFFFF....", "..SSFFSS..", "....SSSSSS"], 2, 0))
+  expect lanes[2].map(loss => loss.via) == [Span { start: 2, end: 8 }]
+}
+
 test "a fault isn't blamed for a wait that an unexplained stop fits better" {
   expect blamed(["F.SS....", "......SS"], 4, slack: 3)[1] == "......??"
   expect blamed(["F.......", "......SS"], 4, slack: 3)[1] == "......aa"
