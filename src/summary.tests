@@ -25,6 +25,17 @@ test "the last of five machines is charged for what it caused, and no more" {
   ]
 }
 
+test "each cause has a bar as long as its share" {
+  var app = App.new(sketch.shift_of(["FFF.....", ".SSS..BB"], 1, 0))
+  rows = after(edit app, "", (120, 24)).text().lines().filter(row => row.contains("━"))
+  expect rows.map(row => (row.words().first(), row.count("━"))) == [("1", 30), ("Unexplained", 10)]
+}
+
+test "nine causes each have a row" {
+  var app = App.new(sketch.shift_of(["F.".repeat(9)], 0, 0, tick: 1000))
+  expect table_on(after(edit app, "t", (64, 19)).text())[9] == "9 A 00:00:16 1s 11% 1s 1 1s"
+}
+
 // The part of a loss that's in view, with the name of the row that it should be counted in.
 data Charge { label: Text, time: Int, is_fault: Bool, is_selected: Bool }
 

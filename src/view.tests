@@ -4,7 +4,11 @@ import ./sketch
 
 const up = "\x1b[A"
 const right = "\x1b[C"
+const left = "\x1b[D"
+const home = "\x1b[H"
 const end = "\x1b[F"
+const page_up = "\x1b[5~"
+const page_down = "\x1b[6~"
 
 // Each mark is a second, and a stop takes four to cross a conveyor.
 fn app_of(rows: [Text]) -> App { App.new(sketch.shift_of(rows, 4, 0, tick: clock.second)) }
@@ -51,6 +55,17 @@ test "keys zoom in on the cursor, and back out" {
   expect screen(example(), each("+-", "+++0")) == screen(example(), "")
 }
 
+test "keys move back as well as forward" {
+  expect screen(example(), "{right}{right}{left}").contains("C running at 00:00:01")
+  expect screen(example(), "{end}{home}") == screen(example(), "")
+  expect screen(example(), "+{page_down}").starts_with("1970-01-01 00:00:30 to 00:01:00")
+  expect screen(example(), "+{page_down}{page_up}") == screen(example(), "+")
+}
+
+test "p goes to the stop just before, even one that touches this one" {
+  expect screen(app_of([".F.FS."]), "nnnp").contains("A faulted from 00:00:03")
+}
+
 test "a stop of one second leaves a mark in a view of an hour" {
   app = app_of([".".repeat(150) + "F" + ".".repeat(3449)])
   expect screen(app, "").contains("▸ A ◇─╂───")
@@ -72,6 +87,11 @@ test "the cursor lands on a brief stop, and zooming in finds it" {
   expect screen(app, "{right}{right}+++++++++").contains("─◆█████████─")
 }
 
+test "the cursor lands on a brief stop that's early in its column" {
+  app = app_of([".".repeat(3490) + "F" + ".".repeat(109)])
+  expect screen(app, "{end}{left}").contains("A faulted from 00:58:10 to 00:58:11 (1s)")
+}
+
 test "a wait is followed back to its cause, one machine at a time" {
   expect screen(example(), "nn").contains(
     "C starved from 00:00:38 to 00:00:39 (1s)\nCause: A faulted at 00:00:30 for 1s, passed on by B"
@@ -91,6 +111,27 @@ test "Enter zooms to the whole of a stoppage, and the others fade" {
   _ = after(edit app, "\r")
   expect app.machine == 1 and app.viewport.cursor == 10_000 and app.viewport.step == 500
   expect app.viewport.window().has(19_999)
+}
+
+test "a view of several days gives their dates" {
+  app = App.new(sketch.shift_of([".".repeat(60)], 0, 0, tick: 2 * clock.hour))
+  expect screen(app, "").lines()[..2] == [
+    "1970-01-01 00:00:00 to 1970-01-06 00:00:00 · 2h00m00s a column",
+    "    ╷1970-01-01 ╷1970-01-02 ╷1970-01-03 ╷1970-01-04 ╷1970-01-05",
+  ]
+}
+
+test "a time on the axis is left out rather than cut short" {
+  app = App.new(sketch.shift_of([".".repeat(54)], 0, 0, tick: 6 * clock.second))
+  expect screen(app, "", (58, 24)).lines()[1]
+    == "    ╷00:00    ╷00:01    ╷00:02    ╷00:03    ╷00:04    ╷"
+}
+
+test "the lanes leave room for the longest name, up to a quarter of the screen" {
+  var shift = sketch.shift_of(["F.", ".."], 1, 0)
+  shift.line.names[1] = "Case packer"
+  expect screen(App.new(shift), "").contains("▸ Case packer ◇─")
+  expect screen(App.new(shift), "", (32, 24)).contains("▸ Case pa… ◇─")
 }
 
 test "an unexplained wait says where its trail ends" {
@@ -150,6 +191,8 @@ test "lanes scroll when they don't all fit" {
   app = app_of(List.filled(26, "...F"))
   expect screen(app, "").contains("▸ Z") and not screen(app, "").contains(" A ─")
   expect screen(app, up.repeat(30)).contains("▸ A")
+  expect screen(app, "").contains(" ↑V ─") and not screen(app, "").contains("↓")
+  expect screen(app, up.repeat(30)).contains(" ↓E ─")
 }
 
 test "any keys work on a screen of any size" (seed: u64, columns: u8, rows: u8, choices: List<u8>) {

@@ -7,6 +7,9 @@ test "zooming keeps the cursor's time and column, and stops at the whole shift" 
   view.zoom_in()
   expect view.step == 5 * clock.minute and view.column_of(view.cursor) == 20
   expect view.cursor == eight_hours.start + 160 * clock.minute
+  view.zoom_in()
+  view.zoom_out()
+  expect view.step == 5 * clock.minute
   for _ in 0..3 { view.zoom_out() }
   expect view.step == 8 * clock.minute and view.window() == eight_hours
 }
@@ -28,12 +31,20 @@ test "a span is shown whole, at a round scale" {
   span = Span { start: 9 * clock.hour + 777, end: 9 * clock.hour + 7 * clock.minute }
   view.show(span)
   expect view.step == 10 * clock.second and view.window().overlap(span) == span.length()
+  expect view.column_of(span.start) == 9  // It takes 42 of the 60 columns.
 }
 
 test "a view of the whole shift stays one after a resize" {
   var view = Viewport.new(eight_hours, 60)
   view.resize(each(1, 30, 200))
   expect view.window() == eight_hours and view.slots().size == view.columns
+}
+
+test "any other view keeps its scale" {
+  var view = Viewport.new(eight_hours, 60)
+  for _ in 0..3 { view.zoom_in() }
+  view.resize(each(30, 200))
+  expect view.step == clock.minute
 }
 
 type Width = Int where 1 <= it <= 200
