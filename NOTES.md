@@ -33,7 +33,8 @@
 - A fault that began at the same instant as a wait isn't blamed for it, even with a travel time of 0.
 - The shift runs from the first row of any log to the last. A machine's last state holds to the end,
   and nothing is counted before its first row.
-- Times are kept to the millisecond, and shown in the UTC offset of the earliest row.
+- Times are kept to the millisecond, and shown in the UTC offset of the earliest row. If several
+  rows are earliest, it's the lowest of their offsets.
 - Of a machine's rows for one instant in one file, the last counts. A state that lasts no time isn't
   a stop.
 - Files may overlap and come in any order. Names, states and headers are read in any case.

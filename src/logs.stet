@@ -65,7 +65,11 @@ fn Logs.read_time(edit self, row: csv.Reader) -> Instant {
     fail BadRow { message: "some times have a UTC offset and some don't" }
   }
 
-  if stamp.instant <= earliest.instant { @earliest = stamp }
+  // The offset settles a tie, or the order of the files would choose the clock that's shown.
+  if (stamp.instant, stamp.offset else 0) <= (earliest.instant, earliest.offset else 0) {
+    @earliest = stamp
+  }
+
   stamp.instant
 }
 

@@ -1,3 +1,7 @@
+import random
+import time
+import ./sketch
+
 // Each file has rows such as "00:05,A,faulted", whose times are in the first hour of 1970.
 fn load(files: [Str]) -> Shift {
   var logs = Logs.new(Line.parse("machine,travel\nA,\nB,10"))
@@ -50,6 +54,11 @@ test "offsets put different clocks on one timeline" {
   expect shift.offset == 30 and shift.histories[0].stops == [stop(:faulted, 0, 5000)]
 }
 
+test "of two clocks that begin together, the one that's further behind is shown" {
+  (ahead, behind) = ("30:00+00:30,A,faulted", "00:00Z,B,running 00:05Z,B,running")
+  expect load([ahead, behind]).offset == 0 and load([behind, ahead]).offset == 0
+}
+
 test "logs that can't be trusted are refused" {
   expect problem(["00:00,C,running"]) == `line 2: the line has no machine "C"`
   expect problem(["00:00,A,idle"]) == `line 2: "idle" isn't running, faulted, starved or blocked`
@@ -79,4 +88,41 @@ test "at every second, a machine is in the state of its latest row" (rows: List<
 
     expect stops.first_where(found => found.span.has(second * 1000))?.halt == expected
   }
+}
+
+// A machine has a row for every tick, in whichever of three files, and sometimes in two. Each file
+// has a clock of its own.
+fn files_for(shift: Shift, tick: Int, edit rng: random.Rng) -> List<Text> {
+  clocks = [(0, "Z"), (60, "+01:00"), (-330, "-05:30")]
+  var files: List<Text> = List.filled(clocks.size, "time,machine,state\n")
+  for at in shift.span.start..=shift.span.end by tick {
+    for machine, history in shift.histories {
+      state = history.stops.first_where(found => found.span.has(at))?.halt.name else "running"
+      for _ in 0..2 {
+        file = rng.below(clocks.size)
+        (minutes, suffix) = clocks[file]
+        reading = time.format(Moment.from_ms(at + minutes * 60_000)).trim_suffix("Z")
+        files[file].add("{reading}{suffix},{shift.name(machine)},{state}\n")
+      }
+    }
+  }
+
+  files
+}
+
+fn read_back(line: Line, files: [Text]) -> Shift {
+  var logs = Logs.new(line)
+  for file in files { logs.add_file(file) }
+  logs.shift()
+}
+
+test "a shift that's spread over files reads back the same, whatever their order" (seed: u64) {
+  written = sketch.random_shift(seed, tick: 700)
+  var rng = random.new(seed)
+  var files = files_for(written, 700, edit rng)
+  loaded = read_back(written.line, files)
+  expect loaded.histories == written.histories and loaded.span == written.span
+
+  rng.shuffle(edit files)
+  expect read_back(written.line, files) == loaded
 }
