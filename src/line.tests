@@ -6,6 +6,14 @@ test "a line has a conveyor into each machine but the first" {
   ]
 }
 
+test "each conveyor has its own row's times" {
+  line = Line.parse("machine,slack,backup,travel\nA,,,\nB,1,2,3\nC,4,,6")
+  expect line.conveyors == [
+    Conveyor { travel: Lag { usual: 3000, slack: 1000 }, backup: Lag { usual: 2000, slack: 1000 } },
+    Conveyor { travel: Lag { usual: 6000, slack: 4000 }, backup: Lag { usual: 6000, slack: 4000 } },
+  ]
+}
+
 test "backup is the travel time, and slack 5 seconds, unless they're given" {
   lag = Lag { usual: 40_000, slack: 5000 }
   expect Line.parse("machine,travel\nFiller,0\nRobot,40").conveyors

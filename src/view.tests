@@ -1,3 +1,5 @@
+import ./line { Line }
+import ./logs { Logs }
 import ./look
 import ./play { after, table_on }
 import ./sketch
@@ -163,6 +165,26 @@ test "stops too brief to draw are counted, and so are causes that there's no roo
   expect table_on(screen(app, ""))[1] == "1 A 1m40s 100% 1m40s 100 1m40s"
   expect table_on(screen(app, "t"))[9..11]
     == ["9 A 00:13:20 1s 1% 1s 1 1s", "91 others 1m31s 91% 1m31s 91 1m31s"]
+}
+
+const sample_line: [u8] = embed "../sample/line.csv"
+const sample_logs = embed "../sample/logs/"
+
+// The last row and the last two columns were also added up from the files by another program.
+test "the sample shift has the figures that README.md gives" {
+  var logs = Logs.new(Line.parse(sample_line.utf8_lossy()))
+  for (_, log) in sample_logs { logs.add_file(log.utf8_lossy()) }
+  app = App.new(logs.shift())
+  expect table_on(screen(app, "", (80, 24)))[1..] == [
+    "1 Filler 3h07m07s 49% 35m41s 6 38m54s",
+    "2 Case packer 1h02m56s 17% 12m42s 8 14m00s",
+    "3 Rinser 48m11s 13% 9m16s 1 10m10s",
+    "4 Labeler 43m10s 11% 7m24s 30 10m39s",
+    "5 Palletizer 30m15s 8% 8m06s 6 8m06s",
+    "Unexplained 9m03s 2% 3m11s 0 0s",
+    "Total 6h20m42s 100% 1h16m20s 51 1h21m49s",
+  ]
+  expect table_on(screen(app, "5", (80, 24)))[1] == "1 Palletizer 24m40s 99% 5m30s 1 5m30s"
 }
 
 test "a narrow table drops whole columns" {
