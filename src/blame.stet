@@ -2,7 +2,7 @@
 part blame_rules, blame_lemmas
 
 import ./line { Conveyor, Lag }
-import ./shift { Halt, History, Shift, Stop }
+import ./shift { Halt, Shift, Stop }
 import ./span { Instant, Span }
 
 // A stop that a machine caused itself. Only a fault can be an original cause.
@@ -36,8 +36,6 @@ pub fn lanes_of(shift: Shift) -> List<List<Loss>> {
   // Each sweep goes the way that its kind of wait spreads, so the neighbor is always traced first.
   conveyors = shift.line.conveyors.size
   for from in 0..conveyors {
-    invariant lanes.size == conveyors + 1
-      and every machine, lane in lanes { accounts_for(shift, machine, lane) }
     invariant every i in 1..from + 1 { follows(shift, i - 1, i, lanes[i - 1], lanes[i]) }
 
     lanes[from + 1] = Hop { shift, from, to: from + 1 }.trace_lane(lanes[from + 1], lanes[from])
@@ -90,9 +88,6 @@ fn Hop.trace_lane(self, lane: [Loss], neighbor: [Loss]) -> List<Loss> {
     invariant every earlier in traced { done > 0 and earlier.span.end <= lane[done - 1].span.end }
     invariant every window: Span { lost_time(traced, window) == lost_time(lane[..done], window) }
     invariant every earlier in traced { earlier.halt != @wait() or @links(neighbor, earlier) }
-    invariant if @wait() == :blocked {
-      spreading(traced, :starved) == spreading(lane[..done], :starved)
-    }
 
     if loss.halt == @wait() {
       parts = @split_by_cause(loss.span, sources)
@@ -128,16 +123,9 @@ fn Hop.passed_on(self, neighbor: [Loss]) -> List<Loss> {
         and every source in sources { done > 0 and source.span.end <= neighbor[done - 1].span.end }
     }
 
-    invariant if in_order(neighbor) { covers(sources, neighbor[..done], @wait()) }
-    invariant every source in sources { @can_pass_on(source) }
-    invariant every source in sources {
-      is_one_stop(spreading(neighbor, @wait()), source.origin, source.span)
-    }
-
     // A neighbor that waits the other way is waiting for `to`, so it can't be the cause.
     if loss.halt != :faulted and loss.halt != @wait() { continue }
 
-    prove spreading(neighbor, @wait()).has(loss)
     var start = loss.span.start
     if sources.last() is some(last) and runs_on_until(last, loss) is some(end) {
       sources[sources.size - 1] = Loss { ..last, span: Span { start: last.span.start, end } }

@@ -28,14 +28,6 @@ spec fn covers(sources: [Loss], lane: [Loss], wait: Halt) -> Bool {
   }
 }
 
-proof fn stops_are_apart(history: History, i: Int, j: Int) {
-  require 0 <= i < j < history.stops.size
-  claim history.stops[i].span.end <= history.stops[j].span.start
-  decreases j
-
-  if i + 1 < j { stops_are_apart(history, i, j - 1) }
-}
-
 // A lane has as much time as the log in every window, even one of a single instant.
 proof fn logged_instant_is_in_lane(
   shift: Shift,
@@ -50,16 +42,8 @@ proof fn logged_instant_is_in_lane(
     loss.halt == stop.halt and loss.span.start <= instant < loss.span.end
   }
 
-  history = shift.histories[machine]
   window = Span { start: instant, end: instant + 1 }
-  prove stopped_time(history.stops, window) > 0
   prove lost_time(lane, window) > 0
-  prove any loss in lane { shared_time(loss.span, window) > 0 }
-  prove every j in 0..history.stops.size, i in 0..j {
-    history.stops[i].span.end <= history.stops[j].span.start
-  } by {
-    stops_are_apart(history, i, j)
-  }
 }
 
 proof fn picked_is_linked(hop: Hop, neighbor: [Loss], sources: [Loss], wait: Loss) {
@@ -84,8 +68,6 @@ proof fn picked_is_linked(hop: Hop, neighbor: [Loss], sources: [Loss], wait: Los
         instant = max(stop.span.start, at - latest(hop.shift.line.conveyors, hop.from, hop.to))
         logged_instant_is_in_lane(hop.shift, hop.from, neighbor, stop, instant)
         prove has_instant(sources, instant)
-        prove soonest(hop.shift.line.conveyors, hop.from, hop.to)
-          <= latest(hop.shift.line.conveyors, hop.from, hop.to)
       }
     }
   }

@@ -59,13 +59,6 @@ fn costs(
   for machine, lane in lanes {
     invariant by_cause.values().sum(cost => cost.total)
       == lanes[..machine].sum(done => blame.lost_time(done, window))
-    invariant every cause: Cause {
-      Account { cause, grouping, window }.comes_to(
-        cost_in(by_cause, cause),
-        lanes[..machine],
-        selected,
-      )
-    }
 
     for i, loss in lane {
       invariant by_cause.values().sum(cost => cost.total)
