@@ -74,13 +74,28 @@ NOTES.md has the finer rules.
 ## What's proved
 For any shift, once it has been read:
 - Starvation is only blamed on a machine upstream, and blockage only on one downstream.
-- A machine that's blamed for a stretch of waiting was faulted in its log, from before that stretch
-  began, and the stretch fits the travel times between the two machines.
+- A stretch of waiting is only blamed on a whole fault in a machine's log, which began before that
+  stretch did, and the stretch fits the travel times between the two machines.
+- Blame passes from neighbor to neighbor. A wait takes its cause from a stop next door that fits that
+  one conveyor, and all through that stop the neighbor was faulted or waiting the same way.
+- A stretch of waiting is always linked to a stop next door if the log has one that fits its start.
+  So it's only unexplained if none does, or if the stop that it's linked to is unexplained.
 - Each instant that a machine stood is in its lane exactly once, in its logged state, with one cause
-  or none. Over any part of the shift, the causes' totals and the unexplained time add up to all the
-  time lost.
-- A column of a lane is judged clear just when the machine lost no time at all in it.
+  or none.
+- A cause's totals count its own losses in the time in view, and no others: the line's loss, the
+  selected machine's, and the number and length of the faults. Each cause has one row, with the
+  costliest first. With the unexplained time, the rows add up to all the time that the logs have the
+  machines standing, and gathering some as "others" leaves that sum alone.
+- The columns skip none of the time in view, and the first view and `0` hold the whole shift. A
+  column is judged clear just when the machine lost no time at all in it, and otherwise stands for
+  the loss that takes up most of it.
 
-Those would also hold if every wait were called unexplained. That a stop which fits is found, and
-which one wins when several do, is only tested, against a slow model and a simulated line. So are
-putting each loss in the right row of the table, reading the files, zooming, and all of the drawing.
+The proofs begin after the files are read, and end before anything is drawn. They don't rule out a
+crash. These are only tested:
+- Which stop wins when several fit, and when a second takes over a wait. That's compared with a slow
+  model, and with a simulated line that knows which fault made each gap and queue.
+- Drawing. On random shifts, the cells of the lanes and bands and the figures in the table are
+  compared with models, and the lanes with the logs. The axis and the bars have examples.
+- Reading the files, the words under the lanes, scrolling, zooming and the keys.
+
+That a machine's stops are in order and don't overlap is checked at run time, as a shift is loaded.
