@@ -8,7 +8,11 @@ fn blamed(rows: [Text], usual: Int, slack: Int = 0) -> List<Text> {
     var row = ""
     for at in 0..rows[0].size {
       row.add(match lane.first_where(loss => loss.span.has(at)) {
-        some(loss) => if loss.origin is some(fault) { ["a", "b", "c"][fault.machine] } else { "?" }
+        some(loss) => if loss.origin is some(fault) {
+          ["a", "b", "c", "d"][fault.machine]
+        } else {
+          "?"
+        }
         none => "."
       })
     }
@@ -63,6 +67,14 @@ test "of two faults that fit, the nearer is blamed" {
 test "blame doesn't pass a machine that kept running, or one that waits the other way" {
   expect blamed(["FFF....", ".......", "....SSS"], 2)[2] == "....???"
   expect blamed(["..BBB..", "FFF.SSS"], 2) == ["..bbb..", "bbb.???"]
+}
+
+test "a fault during a wait takes the blame once a machine in between has stopped passing it on" {
+  // D is down throughout, but C gets going again, as it would if cases were stacked by hand.
+  expect blamed(["...BBBBBBB", "..BBBFFFF.", ".BBB..SSSS", "FFFFFFFFFF"], 1)
+    == ["...dddbbbb", "..dddbbbb.", ".ddd..bbbb", "dddddddddd"]
+  expect blamed(["FFFFFFFFFF", ".SSSS.....", "..SSFFFFF.", "...SSSSSSS"], 1)
+    == ["aaaaaaaaaa", ".aaaa.....", "..aaccccc.", "...aaaaccc"]
 }
 
 test "a wait is followed as far as the trail goes" {
