@@ -109,6 +109,7 @@ fn Hop.trace_lane(self, lane: [Loss], neighbor: [Loss]) -> List<Loss> {
 // waiting, `to` would have waited anyway, so the first cause runs on for as long as it lasts.
 fn Hop.passed_on(self, neighbor: [Loss]) -> List<Loss> {
   proved require every loss in neighbor { is_fair(@shift, @from, loss) }
+  proved require every loss in neighbor { is_logged(@shift, @from, loss.halt, loss.span) }
   claim every source in result { @can_pass_on(source) }
   claim every source in result {
     is_one_stop(spreading(neighbor, @wait()), source.origin, source.span)
@@ -118,6 +119,7 @@ fn Hop.passed_on(self, neighbor: [Loss]) -> List<Loss> {
 
   var sources = List<Loss>()
   for done, loss in neighbor {
+    invariant every source in sources { @can_pass_on(source) }
     invariant if in_order(neighbor) {
       in_order(sources)
         and every source in sources { done > 0 and source.span.end <= neighbor[done - 1].span.end }
@@ -141,7 +143,9 @@ fn Hop.passed_on(self, neighbor: [Loss]) -> List<Loss> {
 }
 
 spec fn Hop.can_pass_on(self, source: Loss) -> Bool {
-  is_fair(@shift, @from, source) and (source.halt == :faulted or source.halt == @wait())
+  is_fair(@shift, @from, source)
+    and (source.halt == :faulted or source.halt == @wait())
+    and every instant in source.span.start..source.span.end { @stood_at(instant) }
 }
 
 // Returns how far into a machine's `next` loss the cause of its `last` one reaches, if at all.
@@ -194,6 +198,12 @@ fn Hop.first_part(self, rest: Span, sources: [Loss]) -> Loss {
   source = sources[best]
   var end = min(rest.end, source.span.end + lag.longest())
   if sources.get(best + 1) is some(next) { end = min(end, next.span.start + lag.likeliest()) }
+  prove every at in rest.start..source.span.end + lag.longest() {
+    if source.origin is some(fault) { is_relayed(@shift, fault.machine, @to, at) }
+  } by {
+    relays_onward(self, source, at)
+  }
+
   Loss {
     halt: @wait(),
     span: Span { start: rest.start, end },

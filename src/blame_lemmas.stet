@@ -16,6 +16,13 @@ spec fn Hop.picks_from(self, sources: [Loss], wait: Loss) -> Bool {
     and fits(@shift, @from, @to, via, wait.span.end - 1)
 }
 
+// By its log, `from` was stopped at this instant in a way that can spread to `to`.
+spec fn Hop.stood_at(self, instant: Int) -> Bool {
+  any stop in @shift.histories[@from].stops {
+    (stop.halt == :faulted or stop.halt == @wait()) and stop.span.start <= instant < stop.span.end
+  }
+}
+
 spec fn has_instant(losses: [Loss], instant: Int) -> Bool {
   any loss in losses { loss.span.start <= instant < loss.span.end }
 }
@@ -69,6 +76,30 @@ proof fn picked_is_linked(hop: Hop, neighbor: [Loss], sources: [Loss], wait: Los
         logged_instant_is_in_lane(hop.shift, hop.from, neighbor, stop, instant)
         prove has_instant(sources, instant)
       }
+    }
+  }
+}
+
+// A fault that reached `from` all through a stop there reaches `to` whenever that stop fits.
+proof fn relays_onward(hop: Hop, source: Loss, at: Int) {
+  require hop.can_pass_on(source)
+  require fits(hop.shift, hop.from, hop.to, source.span, at)
+  claim if source.origin is some(cause) { is_relayed(hop.shift, cause.machine, hop.to, at) }
+
+  fault = source.origin else return
+  conveyors = hop.shift.line.conveyors
+  instant = max(source.span.start, at - latest(conveyors, hop.from, hop.to))
+  prove hop.stood_at(instant)
+  prove is_relayed(hop.shift, fault.machine, hop.from, instant)
+  prove every between in min(fault.machine, hop.to) + 1..max(fault.machine, hop.to) {
+    not no_logged_stop_fits(hop.shift, between, hop.to, at)
+  } by {
+    if between != hop.from {
+      prove not no_logged_stop_fits(hop.shift, between, hop.from, instant)
+      prove soonest(conveyors, between, hop.to)
+        == soonest(conveyors, between, hop.from) + soonest(conveyors, hop.from, hop.to)
+      prove latest(conveyors, between, hop.to)
+        == latest(conveyors, between, hop.from) + latest(conveyors, hop.from, hop.to)
     }
   }
 }

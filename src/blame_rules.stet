@@ -78,8 +78,23 @@ spec fn blames_a_fault_that_fits(shift: Shift, machine: Int, loss: Loss) -> Bool
     and loss.delay <= longest
 }
 
+// Each machine between the two stood when it had to, for a stop at `from` to hold `to` at this
+// instant.
+spec fn is_relayed(shift: Shift, from: Int, to: Int, at: Int) -> Bool {
+  every between in min(from, to) + 1..max(from, to) {
+    not no_logged_stop_fits(shift, between, to, at)
+  }
+}
+
+spec fn skips_no_machine(shift: Shift, machine: Int, loss: Loss) -> Bool {
+  fault = loss.origin else return true
+  every at in loss.span.start..loss.span.end { is_relayed(shift, fault.machine, machine, at) }
+}
+
 spec fn is_fair(shift: Shift, machine: Int, loss: Loss) -> Bool {
-  blames_the_right_side(machine, loss) and blames_a_fault_that_fits(shift, machine, loss)
+  blames_the_right_side(machine, loss)
+    and blames_a_fault_that_fits(shift, machine, loss)
+    and skips_no_machine(shift, machine, loss)
 }
 
 spec fn has_neighbor(shift: Shift, machine: Int, wait: Halt) -> Bool {
