@@ -9,7 +9,8 @@
   before the part that it's blamed for. The second may thus have begun after the wait as a whole did.
   Once no stop next door fits a wait, the rest of it is unexplained, whatever stops later.
 - **Who pays when two faults overlap?** A machine that faults while it's already waiting is charged
-  for its own faulted time. The waits beyond it stay with the first fault for as long as that lasts.
+  for its own faulted time. The waits beyond it stay with the first fault for as long as that would
+  still have held the machine: until one travel time after the stop next door ends.
 - **What fits the travel times?** A stop can explain its neighbor's wait from one travel time after
   it began until one travel time after it ended, give or take the conveyor's slack. SPEC.md gives no
   tolerance, so the slack is 5 seconds unless the line's file says otherwise.

@@ -16,8 +16,8 @@ pub data Loss {
   via: Span?,
   // A fault is its own origin, and an unexplained wait has none.
   origin: Fault?,
-  // The usual time that a stop takes to get here from the origin's machine.
-  delay: Int = 0,
+  // When the end of `via` is due here, even if a fault of this machine's cut the wait short.
+  held_until: Int? = none,
 }
 
 // Returns a lane for each machine, which has its losses in order of time.
@@ -106,7 +106,8 @@ fn Hop.trace_lane(self, lane: [Loss], neighbor: [Loss]) -> List<Loss> {
 }
 
 // Returns the neighbor's stops as they're felt across the conveyor. If it faults while it's already
-// waiting, `to` would have waited anyway, so the first cause runs on for as long as it lasts.
+// waiting, `to` would have waited anyway, so the first cause runs on for as long as it would still
+// have held the neighbor.
 fn Hop.passed_on(self, neighbor: [Loss]) -> List<Loss> {
   proved require every loss in neighbor { is_fair(@shift, @from, loss) }
   proved require every loss in neighbor { is_logged(@shift, @from, loss.halt, loss.span) }
@@ -130,7 +131,12 @@ fn Hop.passed_on(self, neighbor: [Loss]) -> List<Loss> {
 
     var start = loss.span.start
     if sources.last() is some(last) and runs_on_until(last, loss) is some(end) {
-      sources[sources.size - 1] = Loss { ..last, span: Span { start: last.span.start, end } }
+      sources[sources.size - 1] = Loss {
+        ..last,
+        span: Span { start: last.span.start, end },
+        held_until: if loss.halt is :faulted { last.held_until } else { loss.held_until },
+      }
+
       start = end
     }
 
@@ -154,7 +160,7 @@ fn runs_on_until(last: Loss, next: Loss) -> Instant? {
   if last.span.end != next.span.start { return none }
   if next.origin == cause { return next.span.end }
 
-  end = min(cause.span.end + last.delay, next.span.end)
+  end = min(try last.held_until, next.span.end)
   if next.halt is :faulted and end > next.span.start { end } else { none }
 }
 
@@ -209,7 +215,7 @@ fn Hop.first_part(self, rest: Span, sources: [Loss]) -> Loss {
     span: Span { start: rest.start, end },
     via: source.span,
     origin: source.origin,
-    delay: source.delay + lag.usual,
+    held_until: source.span.end + lag.usual,
   }
 }
 

@@ -77,6 +77,11 @@ test "a fault during a wait takes the blame once a machine in between has stoppe
     == ["aaaaaaaaaa", ".aaaa.....", "..aaccccc.", "...aaaaccc"]
 }
 
+test "a first fault keeps the blame if a machine in between has gone back to waiting for it" {
+  expect blamed(["FFFFFFFFFF", ".SS.SSSSSS", "..SSSSFFFF", "...SSSSSSS"], 1, slack: 1)[3]
+    == "...aaaaaaa"
+}
+
 test "a wait is followed as far as the trail goes" {
   loss = lanes_of(sketch.shift_of(["SSS..", "..SSS"], 2, 0))[1][0]
   expect loss.via == Span { start: 0, end: 3 } and loss.origin is none
@@ -96,10 +101,11 @@ test "a fault isn't blamed for a wait that an unexplained stop fits better" {
 fn model_stops(lane: [Loss], wait: Halt) -> List<Loss> {
   var stops = List<Loss>()
   for loss in lane.filter(other => other.halt is :faulted or other.halt == wait) {
+    cut_short = lane.first_where(other => other.span.end == loss.span.start)
     for at in loss.span.start..loss.span.end {
       goes_on = stops.last() is some(last) and last.span.end == at and match last.origin {
-        some(cause) =>
-          loss.origin == cause or (loss.halt is :faulted and at - last.delay < cause.span.end)
+        some(cause) => loss.origin == cause
+          or (loss.halt is :faulted and cut_short?.held_until is some(end) and at < end)
         none => at > loss.span.start
       }
 
@@ -163,8 +169,7 @@ fn model_blame(
   List.filled_by(stop.span.length(), tick => (links.get(tick)?.span, links.get(tick)?.origin))
 }
 
-test "every tick of a random shift is blamed as the model says" (seed: u64) {
-  shift = sketch.random_shift(seed)
+fn check_against_model(shift: Shift) {
   lanes = lanes_of(shift)
   for machine, history in shift.histories {
     for stop in history.stops {
@@ -174,6 +179,29 @@ test "every tick of a random shift is blamed as the model says" (seed: u64) {
       }
     }
   }
+}
+
+test "every tick of a random shift is blamed as the model says" (seed: u64) {
+  check_against_model(sketch.random_shift(seed))
+}
+
+// A random shift seldom has a fault in the middle of a wait that has come from far away.
+test "machines that restart and fault during a long stoppage are blamed as the model says" (
+  seed: u64,
+) {
+  wait = each("S", "B")
+  var rng = random.new(seed), rows: List<Text> = ["F".repeat(60)]
+  for _ in 0..4 {
+    var row = ""
+    while row.size < 60 {
+      row.add([".", "F", wait, wait][rng.below(4)].repeat(1 + rng.below(5)))
+    }
+
+    rows.push(row)
+  }
+
+  if wait == "B" { rows.reverse() }
+  check_against_model(sketch.shift_of(rows, rng.below(4), rng.below(4)))
 }
 
 test "a wait is linked just when a logged stop next door fits its start" (seed: u64) {
@@ -210,8 +238,8 @@ test "a link leads to a loss next door with the same origin" (seed: u64) {
       }
 
       found = lanes[neighbor].filter(other => other.span.has(via.start))
-      expect found.map(other => (other.origin, other.delay + lag.usual))
-        == [(loss.origin, loss.delay)]
+      expect found.map(other => other.origin) == [loss.origin]
+      expect loss.held_until == via.end + lag.usual
     }
   }
 }

@@ -68,14 +68,16 @@ spec fn blames_the_right_side(machine: Int, loss: Loss) -> Bool {
   }
 }
 
+// A wait's cause may be passed on after the wait has ended, so the rules cover that time too.
+spec fn blamed_until(loss: Loss) -> Int { max(loss.span.end, loss.held_until else loss.span.end) }
+
 spec fn blames_a_fault_that_fits(shift: Shift, machine: Int, loss: Loss) -> Bool {
   fault = loss.origin else return true
   longest = latest(shift.line.conveyors, fault.machine, machine)
   is_logged_fault(shift, fault)
     and (loss.halt == :faulted or fault.span.start < loss.span.start)
     and fault.span.start + soonest(shift.line.conveyors, fault.machine, machine) <= loss.span.start
-    and loss.span.end <= fault.span.end + longest
-    and loss.delay <= longest
+    and blamed_until(loss) <= fault.span.end + longest
 }
 
 // Each machine between the two stood when it had to, for a stop at `from` to hold `to` at this
@@ -88,7 +90,7 @@ spec fn is_relayed(shift: Shift, from: Int, to: Int, at: Int) -> Bool {
 
 spec fn skips_no_machine(shift: Shift, machine: Int, loss: Loss) -> Bool {
   fault = loss.origin else return true
-  every at in loss.span.start..loss.span.end { is_relayed(shift, fault.machine, machine, at) }
+  every at in loss.span.start..blamed_until(loss) { is_relayed(shift, fault.machine, machine, at) }
 }
 
 spec fn is_fair(shift: Shift, machine: Int, loss: Loss) -> Bool {
