@@ -47,3 +47,11 @@ test "a travel time has to be seconds that aren't negative" {
   expect problem("machine,travel\nA,\nB,{time}")
     == "line 3: travel should be seconds, such as 40 or 2.5, and not \"{time}\""
 }
+
+test "the first machine can't have a backup time or a slack" {
+  expect problem("machine,travel,backup\nA,,20\nB,60,")
+    == "line 2: backup is for the conveyor from the machine before, so the first has none"
+  expect problem("machine,travel,slack\nA,,30\nB,60,")
+    == "line 2: slack is for the conveyor from the machine before, so the first has none"
+  expect problem("machine,travel,backup,slack\nA,0,0,0\nB,60,,") == "none"
+}
