@@ -55,3 +55,16 @@ test "the first machine can't have a backup time or a slack" {
     == "line 2: slack is for the conveyor from the machine before, so the first has none"
   expect problem("machine,travel,backup,slack\nA,0,0,0\nB,60,,") == "none"
 }
+
+test "no time in the file is ignored: changing one changes the line, or is refused" (seconds: u16) {
+  (row, column) = (each(0..3), each(1..4))
+  lines = [Int(seconds), Int(seconds) + 1].filter_map(time => {
+    var rows: List<List<Text>> = [["A", "", "", ""], ["B", "9", "", ""], ["C", "9", "", ""]]
+    rows[row][column] = "{time}"
+    text = "machine,travel,backup,slack\n" + rows.map(cells => cells.join(",")).join("\n")
+    some(Line.parse(text)) catch _ { none }
+  })
+
+  expect lines.size == 2 or row == 0
+  expect lines.size < 2 or lines[0] != lines[1]
+}
