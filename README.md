@@ -59,6 +59,8 @@ The first lists the machines in the order that bottles pass them, with times in 
 - `slack` is how far off those two may be. If it's left out, it's 5. Raise it if many waits come out
   unexplained.
 
+The first machine has none before it, so its times have to be empty or 0.
+
 Then come the logs, in one file or many. A row says when a machine entered a state, which is
 `running`, `faulted`, `starved` or `blocked`. A time may have a fraction and a UTC offset.
 

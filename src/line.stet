@@ -31,13 +31,7 @@ pub fn Line.parse(text: Str) -> Line {
     if name.is_empty() { fail BadRow { message: "the machine has no name" } }
     if position_of(name, names) is not none { fail BadRow { message: "{name} is listed twice" } }
 
-    if not names.is_empty() {
-      conveyors.push(conveyor_in(row))
-    } else if seconds_in(row, "travel") is some(travel) and travel > 0 {
-      // The file probably gives the time to the next machine, which would shift every conveyor.
-      fail BadRow { message: "travel is the time from the machine before, so the first has none" }
-    }
-
+    if names.is_empty() { check_no_conveyor(row) } else { conveyors.push(conveyor_in(row)) }
     names.push(name)
   })
 
@@ -59,6 +53,21 @@ fn conveyor_in(row: csv.Reader) -> Conveyor {
   backup = seconds_in(row, "backup") else travel
   slack = seconds_in(row, "slack") else default_slack
   Conveyor { travel: Lag { usual: travel, slack }, backup: Lag { usual: backup, slack } }
+}
+
+// A time in the first row is probably meant for the conveyor after it, which would shift them all.
+fn check_no_conveyor(row: csv.Reader) {
+  if seconds_in(row, "travel") is some(travel) and travel > 0 {
+    fail BadRow { message: "travel is the time from the machine before, so the first has none" }
+  }
+
+  for column in ["backup", "slack"] {
+    if seconds_in(row, column) is some(time) and time > 0 {
+      fail BadRow {
+        message: "{column} is for the conveyor from the machine before, so the first has none",
+      }
+    }
+  }
 }
 
 type Seconds = Decimal(3)
