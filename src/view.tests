@@ -144,6 +144,11 @@ test "an unexplained wait says where its trail ends" {
   expect screen(app, "nncc").contains("Unexplained: no machine is logged upstream of A")
 }
 
+test "a fault isn't called harmless just because the wait beside it is unexplained" {
+  expect screen(app_of(["FFFFFFFF..", "SSSSSSSSSS"]), up)
+    .contains("A faulted from 00:00:00 to 00:00:08 (8s)\nNo wait is traced to it")
+}
+
 test "the table gives lost time by original cause, for the line and the selected machine" {
   expect table_on(screen(example(), "")) == [
     "Original cause Line lost Share C lost Faults Faulted",
