@@ -34,3 +34,22 @@ test "from any wait, the story names the fault that following its links leads to
     }
   }
 }
+
+test "from any fault, the story tells of the waits that are traced to it, and no more" (seed: u64) {
+  var app = App.new(sketch.random_shift(seed))
+  lanes = copy app.lanes.value
+  waits = lanes.flat_map(losses => losses.filter(loss => loss.halt is not :faulted))
+  for machine, history in copy app.shift.histories {
+    for stop in history.stops.filter(other => other.halt is :faulted) {
+      app.move_down(machine - app.machine)
+      app.viewport.go_to(stop.span.start)
+      traced = waits.filter(wait => wait.origin == Fault { machine, span: stop.span })
+      if traced.is_empty() {
+        expect lines(app)[1] == "No wait is traced to it"
+      } else {
+        waiting = length_text(traced.sum(wait => wait.span.length()))
+        expect lines(app)[1] == "It made other machines wait for {waiting} in all"
+      }
+    }
+  }
+}
