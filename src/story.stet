@@ -31,7 +31,7 @@ fn no_loss(app: App) -> Text {
 
 fn effect(app: App, fault: Fault) -> Text {
   waiting = app.losses_from(fault).sum(loss => loss.span.length()) - fault.span.length()
-  if waiting == 0 { return "No other machine had to wait for it" }
+  if waiting == 0 { return "No wait is traced to it" }
   "It made other machines wait for {length_text(waiting)} in all"
 }
 
