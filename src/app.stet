@@ -97,6 +97,10 @@ pub fn App.tally(self, grouping: Grouping) -> List<Row> {
     )
   }
 
+  claim every i in 0..result.size, j in 0..i {
+    result[j].cause != result[i].cause and result[j].cost.total >= result[i].cost.total
+  }
+
   tally.rows(@lanes.value, @viewport.window(), grouping, @machine)
 }
 

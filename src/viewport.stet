@@ -26,6 +26,8 @@ pub spec fn Viewport.holds_all_of(self, shift: Span) -> Bool {
 }
 
 pub fn Viewport.window(self) -> Span {
+  claim (result == @shift) == @holds_all_of(@shift)
+
   start = @shift.start + @first * @step
   Span { start, end: min(start + @columns * @step, @shift.end) }
 }
@@ -87,8 +89,10 @@ pub fn Viewport.show(edit self, span: Span) {
 
 // A view of the whole shift stays one, and any other keeps its scale.
 pub fn Viewport.resize(edit self, columns: Positive) {
+  claim if (old self).holds_all_of(old @shift) { @holds_all_of(old @shift) }
+
   if columns == @columns { return }
-  showed_all = @step == @widest_step()
+  showed_all = @window() == @shift
   @columns = columns
   @step = if showed_all { @widest_step() } else { min(@step, @widest_step()) }
   @scroll_cursor_to(columns / 2)
