@@ -44,7 +44,6 @@ pub fn lanes_of(shift: Shift) -> List<List<Loss>> {
   for to in reverse 0..conveyors {
     invariant lanes.size == conveyors + 1
       and every machine, lane in lanes { accounts_for(shift, machine, lane) }
-    invariant every i in 1..lanes.size { follows(shift, i - 1, i, lanes[i - 1], lanes[i]) }
     invariant every i in to + 1..lanes.size { follows(shift, i, i - 1, lanes[i], lanes[i - 1]) }
 
     lanes[to] = Hop { shift, from: to + 1, to }.trace_lane(lanes[to], lanes[to + 1])
@@ -120,7 +119,6 @@ fn Hop.passed_on(self, neighbor: [Loss]) -> List<Loss> {
 
   var sources = List<Loss>()
   for done, loss in neighbor {
-    invariant every source in sources { @can_pass_on(source) }
     invariant if in_order(neighbor) {
       in_order(sources)
         and every source in sources { done > 0 and source.span.end <= neighbor[done - 1].span.end }

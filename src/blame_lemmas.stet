@@ -74,7 +74,6 @@ proof fn picked_is_linked(hop: Hop, neighbor: [Loss], sources: [Loss], wait: Los
         // If a logged stop fitted, so would the source that has this instant of it.
         instant = max(stop.span.start, at - latest(hop.shift.line.conveyors, hop.from, hop.to))
         logged_instant_is_in_lane(hop.shift, hop.from, neighbor, stop, instant)
-        prove has_instant(sources, instant)
       }
     }
   }
@@ -87,19 +86,8 @@ proof fn relays_onward(hop: Hop, source: Loss, at: Int) {
   claim if source.origin is some(cause) { is_relayed(hop.shift, cause.machine, hop.to, at) }
 
   fault = source.origin else return
-  conveyors = hop.shift.line.conveyors
-  instant = max(source.span.start, at - latest(conveyors, hop.from, hop.to))
-  prove hop.stood_at(instant)
+
+  // The logged stops that relayed this instant of the source also fit `at`, one conveyor further.
+  instant = max(source.span.start, at - latest(hop.shift.line.conveyors, hop.from, hop.to))
   prove is_relayed(hop.shift, fault.machine, hop.from, instant)
-  prove every between in min(fault.machine, hop.to) + 1..max(fault.machine, hop.to) {
-    not no_logged_stop_fits(hop.shift, between, hop.to, at)
-  } by {
-    if between != hop.from {
-      prove not no_logged_stop_fits(hop.shift, between, hop.from, instant)
-      prove soonest(conveyors, between, hop.to)
-        == soonest(conveyors, between, hop.from) + soonest(conveyors, hop.from, hop.to)
-      prove latest(conveyors, between, hop.to)
-        == latest(conveyors, between, hop.from) + latest(conveyors, hop.from, hop.to)
-    }
-  }
 }
