@@ -10,12 +10,28 @@
   Once no stop next door fits a wait, the rest of it is unexplained, whatever stops later.
 - **Who pays when two faults overlap?** A machine that faults while it's already waiting is charged
   for its own faulted time. The waits beyond it stay with the first fault for as long as that would
-  still have held the machine: until one travel time after the stop next door ends.
+  still have held the machine: until one travel time after the stop next door ends. If its wait was
+  unexplained, there's no first fault, so its own takes those waits at once.
 - **What fits the travel times?** A stop can explain its neighbor's wait from one travel time after
   it began until one travel time after it ended, give or take the conveyor's slack. SPEC.md gives no
   tolerance, so the slack is 5 seconds unless the line's file says otherwise.
 - **Whose lost time?** Every machine's, so a minute in which five machines stand is five minutes.
   The selected machine's own loss is shown beside that.
+- **Should a wait that begins too soon be unexplained for good?** It is, even if it's one second
+  outside the slack and lasts an hour. So is a wait that's already under way, along with its cause,
+  when the logs begin. The alternative is to blame the stop from the moment that it fits.
+- **What if a machine's log ends early?** Its last state holds to the end of the shift, with no
+  warning, so a file that's cut off during a fault charges that machine for hours. The alternative
+  is to count nothing after its last row, which would lose a stop that really did last to the end.
+- **What if two files contradict each other between their rows?** They're merged, so a `running` row
+  in one ends a fault in the other. Refusing that would also refuse a machine whose faults and waits
+  are logged in separate files.
+- **Is a stop that begins and ends on one timestamp a brief stop?** It's dropped, so in a log of
+  whole seconds, a fault of under a second may be neither counted nor blamed.
+- **Should the line's file refuse a column that it doesn't know?** It's ignored, which allows notes,
+  but a misspelled `backup` or `slack` silently gets the default.
+- **Will logs cover several days, or a change of the clocks?** They load, but the table and the words
+  under the lanes give no dates. Without UTC offsets, a stop gains an hour if clocks go forward in it.
 
 ## Rules that must always hold
 1. Starvation is only ever blamed on a machine upstream, and blockage only on one downstream.
@@ -32,15 +48,15 @@
 - Only a fault is an original cause. A wait that leads back to an unexplained one is unexplained too.
 - If several stops fit, the one nearest to the usual travel time wins, and a tie goes to the earlier.
 - A fault that began at the same instant as a wait isn't blamed for it, even with a travel time of 0.
-- The shift runs from the first row of any log to the last. A machine's last state holds to the end,
-  and nothing is counted before its first row.
+- The shift runs from the first row of any log to the last. Nothing is counted before a machine's
+  first row.
 - Times are kept to the millisecond, and shown in the UTC offset of the earliest row. If several
   rows are earliest, it's the lowest of their offsets.
 - Of a machine's rows for one instant in one file, the last counts. A state that lasts no time isn't
   a stop.
 - Files may overlap and come in any order. Names, states and headers are read in any case.
 - Logs are refused if a machine has no rows or isn't on the line, if its time runs backward within a
-  file, if two files give it different states for one instant, or if only some times have an offset.
+  file, if its rows for one instant in two files disagree, or if only some times have an offset.
 - A column shows the stop that takes up most of it, and the earlier of two that tie.
 - Times in the table are exact. Its percentages are rounded, so they may not add up to 100.
 - The table lists up to nine causes, and adds up the rest as "others".

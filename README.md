@@ -74,12 +74,15 @@ Then come the logs, in one file or many. A row says when a machine entered a sta
 NOTES.md has the finer rules.
 
 ## What's proved
-For any shift, once it has been read:
+A wait is cut into stretches if its cause changes along the way, so a later stretch may be blamed on
+a fault that began during the wait. For any shift, once it has been read:
 - Starvation is only blamed on a machine upstream, and blockage only on one downstream.
 - A stretch of waiting is only blamed on a whole fault in a machine's log, which began before that
   stretch did, and the stretch fits the travel times between the two machines.
 - Blame passes from neighbor to neighbor. A wait takes its cause from a stop next door that fits that
   one conveyor, and all through that stop the neighbor was faulted or waiting the same way.
+- Blame never skips a machine. For every instant of a wait, each machine between it and the blamed
+  fault was faulted or waiting the same way, at a time that fits the travel times.
 - A stretch of waiting is always linked to a stop next door if the log has one that fits its start.
   So it's only unexplained if none does, or if the stop that it's linked to is unexplained.
 - Each instant that a machine stood is in its lane exactly once, in its logged state, with one cause
@@ -90,12 +93,12 @@ For any shift, once it has been read:
   machines standing, and gathering some as "others" leaves that sum alone.
 - The columns skip none of the time in view, and the first view and `0` hold the whole shift. A
   column is judged clear just when the machine lost no time at all in it, and otherwise stands for
-  the loss that takes up most of it.
+  the largest loss in it.
 
 The proofs begin after the files are read, and end before anything is drawn. They don't rule out a
 crash. These are only tested:
-- Which stop wins when several fit, and when a second takes over a wait. That's compared with a slow
-  model, and with a simulated line that knows which fault made each gap and queue.
+- Which stop wins when several fit, and so who pays when two faults overlap. That's compared with a
+  slow model, and with a simulated line that knows which fault made each gap and queue.
 - Drawing. On random shifts, the cells of the lanes and bands and the figures in the table are
   compared with models, and the lanes with the logs. The axis and the bars have examples.
 - Reading the files, the words under the lanes, scrolling, zooming and the keys.
