@@ -1,4 +1,5 @@
 import random
+import ./clock { length_text }
 import ./line { Conveyor }
 import ./sketch
 
@@ -95,6 +96,60 @@ test "a neighbor's stop is one link, even with a fault of its own in the middle"
 test "a fault isn't blamed for a wait that an unexplained stop fits better" {
   expect blamed(["F.SS....", "......SS"], 4, slack: 3)[1] == "......??"
   expect blamed(["F.......", "......SS"], 4, slack: 3)[1] == "......aa"
+}
+
+// Describes each stretch of waiting, from upstream down, in logs that go on until 08:00:00.
+fn stretches(machines: [(Text, Text)]) -> List<Text> {
+  shift = sketch.logged(machines.map(((name, rows)) => (name, "{rows} 08:00:00,running")))
+  waits = lanes_of(shift).flat_map(lane => lane.filter(loss => loss.halt is not :faulted))
+  waits.map(wait => {
+    cause =
+      wait.origin.map(fault => "{shift.name(fault.machine)} {shift.time_text(fault.span.start)}")
+    "{shift.time_text(wait.span.start)} {length_text(wait.span.length())} {cause else "?"}"
+  })
+}
+
+test "a wait that begins a second too soon is only unexplained for that second" {
+  expect stretches([
+    ("Filler", "06:10:00,faulted 07:00:00,running"),
+    ("Palletizer", "06:10:54,starved 07:01:00,running"),
+  ]) == ["06:10:54 1s ?", "06:10:55 50m05s Filler 06:10:00"]
+}
+
+test "a wait that outlasts a failed restart goes to the second fault once that fits" {
+  expect stretches([
+    ("Filler", "06:10:00,faulted 06:11:00,running 06:11:11,faulted 06:21:11,running"),
+    ("Palletizer", "06:11:00,starved 06:22:11,running"),
+  ]) == ["06:11:00 1m05s Filler 06:10:00", "06:12:05 1s ?", "06:12:06 10m05s Filler 06:11:11"]
+}
+
+test "a stop only counts as earlier than a wait that began with it at the start of the shift" {
+  expect stretches([
+    ("Filler", "06:00:00,faulted 06:30:00,running"),
+    ("Palletizer", "06:00:00,starved 06:31:00,running"),
+  ]) == ["06:00:00 55s ?", "06:00:55 30m05s Filler 06:00:00"]
+  expect stretches([
+    ("Filler", "06:10:00,faulted 06:30:00,running"),
+    ("Palletizer", "06:10:00,starved 06:31:00,running"),
+  ]) == ["06:10:00 21m00s ?"]
+  expect stretches([
+    ("Filler", "06:00:00.001,faulted 06:30:00,running"),
+    ("Palletizer", "06:00:00,starved 06:31:00,running"),
+  ]) == ["06:00:00 31m00s ?"]
+}
+
+test "a blockage that begins too soon is traced from when it fits, and so is the one behind it" {
+  expect stretches([
+    ("Filler", "06:11:40,blocked 06:22:00,running"),
+    ("Packer", "06:10:40,blocked 06:21:00,running"),
+    ("Palletizer", "06:10:00,faulted 06:20:00,running"),
+  ])
+    == [
+      "06:11:40 15s ?",
+      "06:11:55 10m05s Palletizer 06:10:00",
+      "06:10:40 15s ?",
+      "06:10:55 10m05s Palletizer 06:10:00",
+    ]
 }
 
 // A machine's stops as its neighbor feels them, worked out a tick at a time.

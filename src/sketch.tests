@@ -1,6 +1,8 @@
-// Builds a shift for a test from a row of marks for each machine, such as "..FF..SSB.".
+// Builds a shift for a test from a row of marks for each machine, such as "..FF..SSB.", or from
+// the rows of a log.
 import random
 import ./line { Conveyor, Lag, Line }
+import ./logs { Logs }
 import ./shift { Halt, History, Shift, Stop }
 import ./span { Millis, Span }
 
@@ -58,4 +60,19 @@ pub fn random_shift(seed: u64, tick: Millis = 1, max_machines: Size = 5) -> Shif
   }
 
   shift_with(rows, conveyors, tick)
+}
+
+// Each machine has a name and rows such as "06:10:00,faulted 07:00:00,running", and runs from
+// 06:00:00 until the first. Every conveyor takes a minute, with the default backup and slack.
+pub fn logged(machines: [(Text, Text)]) -> Shift {
+  var line = "machine,travel\n", log = "machine,time,state\n"
+  for i, (name, rows) in machines {
+    line.add("{name},{if i == 0 { 0 } else { 60 }}\n")
+    log.add("{name},2027-01-07 06:00:00,running\n")
+    for row in rows.words() { log.add("{name},2027-01-07 {row}\n") }
+  }
+
+  var logs = Logs.new(Line.parse(line))
+  logs.add_file(log)
+  logs.shift()
 }
