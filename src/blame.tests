@@ -176,22 +176,32 @@ fn model_stops(lane: [Loss], wait: Halt) -> List<Loss> {
 }
 
 // The rules of tracing, one tick at a time and by searching everything. Returns the neighbor's loss
-// that each tick of a wait should be linked to, until they become unexplained.
-fn model_links(wait: Stop, neighbor: [Loss], lag: Lag) -> List<Loss> {
+// that each tick of a wait should be linked to, if any.
+fn model_links(shift: Shift, wait: Stop, neighbor: [Loss], lag: Lag) -> List<Loss?> {
   usual = max(lag.usual, 1)
   stops = model_stops(neighbor, wait.halt)
-  var links = List<Loss>()
+  var links = List<Loss?>(), unlinked_from = wait.span.start
   for at in wait.span.start..wait.span.end {
     fitting = stops.filter(
       stop => stop.span.start < at
         and at - stop.span.start >= lag.usual - lag.slack
         and at - stop.span.end < usual + lag.slack
     )
+    may_link = at == unlinked_from
+      or fitting.any(
+        stop => stop.span.start < unlinked_from
+          or (stop.span.has(shift.span.start) and unlinked_from == shift.span.start)
+      )
+    if fitting.is_empty() or not may_link {
+      links.push(none)
+      continue
+    }
+
     nearest = fitting.min_by(stop => max(stop.span.start + usual - at, at - usual - stop.span.end))
-      else break
+      else panic("a stop fits")
 
     var link = nearest
-    if links.last() is some(held) and fitting.has(held) {
+    if links.last() is some(some(held)) and fitting.has(held) {
       is_overtaken = stops.any(stop => held.span.start < stop.span.start <= at - usual)
       if not is_overtaken { link = held }
     }
@@ -201,6 +211,7 @@ fn model_links(wait: Stop, neighbor: [Loss], lag: Lag) -> List<Loss> {
     }
 
     links.push(link)
+    unlinked_from = at + 1
   }
 
   links
@@ -213,15 +224,16 @@ fn model_blame(
   stop: Stop,
 ) -> List<(Span?, Fault?)> {
   conveyors = shift.line.conveyors
-  links: List<Loss> = match stop.halt {
+  links: List<Loss?> = match stop.halt {
     :faulted => return List.filled(stop.span.length(), (none, Fault { machine, span: stop.span }))
-    :starved if machine > 0 => model_links(stop, lanes[machine - 1], conveyors[machine - 1].travel)
+    :starved if machine > 0 =>
+      model_links(shift, stop, lanes[machine - 1], conveyors[machine - 1].travel)
     :blocked if machine < conveyors.size =>
-      model_links(stop, lanes[machine + 1], conveyors[machine].backup)
-    else => []
+      model_links(shift, stop, lanes[machine + 1], conveyors[machine].backup)
+    else => List.filled(stop.span.length(), none)
   }
 
-  List.filled_by(stop.span.length(), tick => (links.get(tick)?.span, links.get(tick)?.origin))
+  links.map(link => (link?.span, link?.origin))
 }
 
 fn check_against_model(shift: Shift) {

@@ -161,12 +161,32 @@ spec fn no_logged_stop_fits(shift: Shift, from: Int, to: Int, at: Int) -> Bool {
   }
 }
 
+// If both are under way as the shift begins, the stop counts as the earlier.
+spec fn began_before(shift: Shift, stop: Span, wait: Span) -> Bool {
+  stop.start < wait.start or (stop.start == shift.span.start and wait.start == shift.span.start)
+}
+
+// The stop began before this stretch of waiting, and fits some instant of it.
+spec fn comes_to_fit(shift: Shift, from: Int, to: Int, stop: Span, wait: Span) -> Bool {
+  began_before(shift, stop, wait)
+    and any at in wait.start..wait.end { fits(shift, from, to, stop, at) }
+}
+
+spec fn no_logged_stop_comes_to_fit(shift: Shift, from: Int, to: Int, wait: Span) -> Bool {
+  0 <= from < shift.histories.size and every stop in shift.histories[from].stops {
+    (stop.halt != :faulted and stop.halt != wait_between(from, to))
+      or not comes_to_fit(shift, from, to, stop.span, wait)
+  }
+}
+
 // A wait at `to` takes its origin from a stop at `from` that fits the conveyor between them. It's
-// left with no link only if nothing in that machine's log fits its start. `causes` are the losses
-// at `from` that can spread to `to`.
+// left with no link only if nothing in that machine's log fits its start, and only for as long as
+// no earlier stop there fits. `causes` are the losses at `from` that can spread to `to`.
 spec fn is_linked(shift: Shift, from: Int, to: Int, causes: [Loss], wait: Loss) -> Bool {
   via = wait.via
-    else return wait.origin is none and no_logged_stop_fits(shift, from, to, wait.span.start)
+    else return wait.origin is none
+      and no_logged_stop_fits(shift, from, to, wait.span.start)
+      and no_logged_stop_comes_to_fit(shift, from, to, wait.span)
   is_one_stop(causes, wait.origin, via)
     and fits(shift, from, to, via, wait.span.start)
     and fits(shift, from, to, via, wait.span.end - 1)
