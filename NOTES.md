@@ -17,9 +17,6 @@
   tolerance, so the slack is 5 seconds unless the line's file says otherwise.
 - **Whose lost time?** Every machine's, so a minute in which five machines stand is five minutes.
   The selected machine's own loss is shown beside that.
-- **Should a wait that begins too soon be unexplained for good?** It is, even if it's one second
-  outside the slack and lasts an hour. So is a wait that's already under way, along with its cause,
-  when the logs begin. The alternative is to blame the stop from the moment that it fits.
 - **What if a machine's log ends early?** Its last state holds to the end of the shift, with no
   warning, so a file that's cut off during a fault charges that machine for hours. The alternative
   is to count nothing after its last row, which would lose a stop that really did last to the end.
@@ -36,18 +33,23 @@
 ## Rules that must always hold
 1. Starvation is only ever blamed on a machine upstream, and blockage only on one downstream.
 2. A machine is only blamed for a fault that's in its log, that began earlier by that log, and that
-   fits the travel times. Blame passes from neighbor to neighbor, and stops at a machine that kept
-   running or was waiting the other way.
+   fits the travel times at each second that it's blamed for. Blame passes from neighbor to neighbor,
+   and stops at a machine that kept running or was waiting the other way.
 3. Each lost second goes to exactly one cause or is marked unexplained, so the table adds up to the
    time that the machines stood.
-4. When a stop next door fits the start of a wait, the wait is linked to such a stop and shares its
-   cause. So a wait is only called unexplained if no stop fits, or the one it's linked to is too.
+4. When a stop next door fits the start of a stretch of waiting, the stretch is linked to such a stop
+   and shares its cause. A stretch that no stop fitted never goes on once a stop next door that began
+   before it fits.
 5. A brief stop counts in full, however far out I zoom, and its lane never looks as if it ran clean.
 
 ## Other rules
 - Only a fault is an original cause. A wait that leads back to an unexplained one is unexplained too.
 - If several stops fit, the one nearest to the usual travel time wins, and a tie goes to the earlier.
-- A fault that began at the same instant as a wait isn't blamed for it, even with a travel time of 0.
+- A stretch that no stop fits is unexplained until a stop next door that began before it fits. From
+  then on the wait is traced as usual. A stop that began with the stretch or during it doesn't end
+  it, even with a travel time of 0.
+- But a stop that's under way at the shift's first instant counts as having begun before a wait that's
+  under way then too. Its fit is still reckoned from its logged start.
 - The shift runs from the first row of any log to the last. Nothing is counted before a machine's
   first row.
 - Times are kept to the millisecond, and shown in the UTC offset of the earliest row. If several

@@ -162,8 +162,7 @@ fn runs_on_until(last: Loss, next: Loss) -> Instant? {
   if next.halt is :faulted and end > next.span.start { end } else { none }
 }
 
-// Hands a wait from one source to the next until it ends. Once no source fits, the rest is
-// unexplained, since a later stop can't be why a machine was already waiting.
+// Hands a wait from one source to the next until it ends.
 fn Hop.split_by_cause(self, wait: Span, sources: [Loss]) -> List<Loss> {
   proved require every source in sources { @can_pass_on(source) }
   claim in_order(result)
@@ -196,7 +195,7 @@ fn Hop.first_part(self, rest: Span, sources: [Loss]) -> Loss {
 
   lag = @lag()
   best = best_fit(sources, lag, rest.start)
-    else return Loss { halt: @wait(), span: rest, via: none, origin: none }
+    else return Loss { halt: @wait(), span: @unlinked_part(rest, sources), via: none, origin: none }
 
   // A source's part ends when its effect has to have passed, or when the next one's is due.
   source = sources[best]
@@ -215,6 +214,19 @@ fn Hop.first_part(self, rest: Span, sources: [Loss]) -> Loss {
     origin: source.origin,
     held_until: source.span.end + lag.usual,
   }
+}
+
+// When no source fits the start of `rest`, it's unexplained until one that had already begun fits.
+// A later stop doesn't count, since it can't be why a machine was already waiting.
+fn Hop.unlinked_part(self, rest: Span, sources: [Loss]) -> Span {
+  shortest = @lag().shortest()
+  next = sources.get(sources.partition_point(source => source.span.start + shortest <= rest.start))
+    else return rest
+
+  // The logs can't show which came first if both were under way as the shift began.
+  had_begun = next.span.start < rest.start or next.span.start == rest.start == @shift.span.start
+  if not had_begun { return rest }
+  Span { ..rest, end: min(rest.end, next.span.start + shortest) }
 }
 
 // Looks back one travel time from `at`, for the source that was under way then, or else the nearest

@@ -33,8 +33,12 @@ test "a fault on the wrong side isn't blamed, however well it fits" {
 }
 
 test "a fault that began with the wait, or after it, isn't blamed" {
-  expect blamed(["FFF.", "SSSS"], each(0, 1), slack: 3) == ["aaa.", "????"]
+  expect blamed([".FFF.", ".SSSS"], each(0, 1), slack: 3) == [".aaa.", ".????"]
   expect blamed(["BBBBBBB", "..FFF.."], 2) == ["???????", "..bbb.."]
+}
+
+test "a fault that's under way as the shift begins still can't be felt in no time" {
+  expect blamed(["FFF.", "SSSS"], each(0, 1), slack: 3) == ["aaa.", "?aaa"]
 }
 
 test "a wait that comes too soon or too late is unexplained" {

@@ -9,8 +9,11 @@ spec fn Hop.links(self, neighbor: [Loss], wait: Loss) -> Bool {
 spec fn Hop.picks_from(self, sources: [Loss], wait: Loss) -> Bool {
   via = wait.via
     else return wait.origin is none
-      and (not in_order(sources)
-        or every source in sources { not fits(@shift, @from, @to, source.span, wait.span.start) })
+      and (not in_order(sources) or every source in sources {
+        not fits(@shift, @from, @to, source.span, wait.span.start)
+          and not comes_to_fit(@shift, @from, @to, source.span, wait.span)
+      })
+
   (any source in sources { source.span == via and source.origin == wait.origin })
     and fits(@shift, @from, @to, via, wait.span.start)
     and fits(@shift, @from, @to, via, wait.span.end - 1)
@@ -75,6 +78,15 @@ proof fn picked_is_linked(hop: Hop, neighbor: [Loss], sources: [Loss], wait: Los
         instant = max(stop.span.start, at - latest(hop.shift.line.conveyors, hop.from, hop.to))
         logged_instant_is_in_lane(hop.shift, hop.from, neighbor, stop, instant)
       }
+    }
+
+    prove every stop in hop.shift.histories[hop.from].stops {
+      if stop.halt == :faulted or stop.halt == hop.wait() {
+        not comes_to_fit(hop.shift, hop.from, hop.to, stop.span, wait.span)
+      }
+    } by {
+      // If a logged stop came to fit, so would the source that has its first instant.
+      logged_instant_is_in_lane(hop.shift, hop.from, neighbor, stop, stop.span.start)
     }
   }
 }

@@ -145,8 +145,8 @@ test "an unexplained wait says where its trail ends" {
 }
 
 test "a fault isn't called harmless just because the wait beside it is unexplained" {
-  expect screen(app_of(["FFFFFFFF..", "SSSSSSSSSS"]), up)
-    .contains("A faulted from 00:00:00 to 00:00:08 (8s)\nNo wait is traced to it")
+  expect screen(app_of([".FFFFFFFF..", ".SSSSSSSSSS"]), "{up}n")
+    .contains("A faulted from 00:00:01 to 00:00:09 (8s)\nNo wait is traced to it")
 }
 
 test "the table gives lost time by original cause, for the line and the selected machine" {
@@ -181,12 +181,12 @@ test "the sample shift has the figures that README.md gives" {
   for (_, log) in sample_logs { logs.add_file(log.utf8_lossy()) }
   app = App.new(logs.shift())
   expect table_on(screen(app, "", (80, 24)))[1..] == [
-    "1 Filler 3h07m07s 49% 35m41s 6 38m54s",
+    "1 Filler 3h10m27s 50% 37m21s 6 38m54s",
     "2 Case packer 1h02m56s 17% 12m42s 8 14m00s",
     "3 Rinser 48m11s 13% 9m16s 1 10m10s",
     "4 Labeler 43m10s 11% 7m24s 30 10m39s",
     "5 Palletizer 30m15s 8% 8m06s 6 8m06s",
-    "Unexplained 9m03s 2% 3m11s 0 0s",
+    "Unexplained 5m43s 2% 1m31s 0 0s",
     "Total 6h20m42s 100% 1h16m20s 51 1h21m49s",
   ]
   expect table_on(screen(app, "5", (80, 24)))[1] == "1 Palletizer 24m40s 99% 5m30s 1 5m30s"
