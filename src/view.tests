@@ -149,6 +149,18 @@ test "a fault isn't called harmless just because the wait beside it is unexplain
     .contains("A faulted from 00:00:01 to 00:00:09 (8s)\nNo wait is traced to it")
 }
 
+fn app_with_filler(rows: Str) -> App {
+  App.new(sketch.logged([("Filler", rows), ("Palletizer", "08:00:00,running")]))
+}
+
+test "a log that's cut off during a fault keeps its figures, and gets a warning" {
+  cut_off = screen(app_with_filler("06:10:00,faulted"), "", (80, 24))
+  whole = screen(app_with_filler("06:10:00,faulted 08:00:00,faulted"), "", (80, 24))
+  expect table_on(cut_off)[1] == "1 Filler 1h50m00s 100% 0s 1 1h50m00s"
+  expect table_on(whole) == table_on(cut_off) and not whole.contains("Warning")
+  expect cut_off.lines()[1] == "Warning: Filler's log ends at 06:10:00 during a stop"
+}
+
 test "the table gives lost time by original cause, for the line and the selected machine" {
   expect table_on(screen(example(), "")) == [
     "Original cause Line lost Share C lost Faults Faulted",
