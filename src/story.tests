@@ -1,3 +1,5 @@
+import random
+import ./play { after }
 import ./sketch
 
 test "from any wait, the story names the fault that following its links leads to" (seed: u64) {
@@ -50,6 +52,62 @@ test "from any fault, the story tells of the waits that are traced to it, and no
         waiting = length_text(traced.sum(wait => wait.span.length()))
         expect lines(app)[1] == "It made other machines wait for {waiting} in all"
       }
+    }
+  }
+}
+
+data LastRow { machine: Size, minute: Int, is_stopped: Bool }
+
+// Logs that end at different times, in any state, and may repeat a state.
+fn ragged_logs(seed: u64) -> (App, List<LastRow>) {
+  var rng = random.new(seed), machines = List<(Text, Text)>(), last_rows = List<LastRow>()
+  for machine in 0..=rng.below(6) {
+    var rows = "", minute = 0, state = ""
+    for _ in 0..=rng.below(4) {
+      minute += 1 + rng.below(3)
+      state = ["running", "faulted", "starved", "blocked"][rng.below(4)]
+      rows.add("06:{minute.zero_pad(2)}:00,{state} ")
+    }
+
+    machines.push(("M{machine}", rows))
+    last_rows.push(LastRow { machine, minute, is_stopped: state != "running" })
+  }
+
+  (App.new(sketch.logged(machines)), last_rows)
+}
+
+fn cut_off_among(last_rows: [LastRow]) -> List<LastRow> {
+  last_rows.filter(row => row.is_stopped and last_rows.any(other => other.minute > row.minute))
+}
+
+test "the first view names the first log that's cut off, and counts the others" (seed: u64) {
+  (fresh, last_rows) = ragged_logs(seed)
+  var app = copy fresh
+  warnings =
+    after(edit app, "", (80, each(12, 24))).text().lines().filter(line => line.contains("Warning"))
+  cut_off = cut_off_among(last_rows).sorted_by(row => (row.minute, row.machine))
+  more: Text = match cut_off.size {
+    0 | 1 => ""
+    2 => ", as does 1 more"
+    else => ", as do {cut_off.size - 1} more"
+  }
+
+  expect warnings.map(line => copy line) == cut_off.first_items(1).map(
+    row => "Warning: M{row.machine}'s log ends at 06:{row.minute.zero_pad(2)}:00 during a stop{more}"
+  )
+}
+
+test "a stop is said to have no logged end just when its log is cut off in it" (seed: u64) {
+  (fresh, last_rows) = ragged_logs(seed)
+  var app = copy fresh
+  for machine, history in fresh.shift.histories {
+    is_cut_off = cut_off_among(last_rows).any(row => row.machine == machine)
+    for at in fresh.shift.span.start..fresh.shift.span.end by clock.minute {
+      app.move_down(machine - app.machine)
+      app.viewport.go_to(at)
+      is_in_last_stop = history.stops.last() is some(last) and last.span.has(at)
+      expect after(edit app, "").text().contains("end isn't logged")
+        == (is_cut_off and is_in_last_stop)
     }
   }
 }
