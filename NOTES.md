@@ -17,9 +17,6 @@
   tolerance, so the slack is 5 seconds unless the line's file says otherwise.
 - **Whose lost time?** Every machine's, so a minute in which five machines stand is five minutes.
   The selected machine's own loss is shown beside that.
-- **What if a machine's log ends early?** Its last state holds to the end of the shift, with no
-  warning, so a file that's cut off during a fault charges that machine for hours. The alternative
-  is to count nothing after its last row, which would lose a stop that really did last to the end.
 - **What if two files contradict each other between their rows?** They're merged, so a `running` row
   in one ends a fault in the other. Refusing that would also refuse a machine whose faults and waits
   are logged in separate files.
@@ -52,6 +49,10 @@
   under way then too. Its fit is still reckoned from its logged start.
 - The shift runs from the first row of any log to the last. Nothing is counted before a machine's
   first row.
+- A machine's last state holds to the end of the shift. If its last row is earlier than that and has
+  it stopped, every view warns of it. The warning names the log that ends earliest (in a tie, the
+  furthest upstream) and counts the others. Anywhere on such a stop, the words say that its end isn't
+  logged.
 - Times are kept to the millisecond, and shown in the UTC offset of the earliest row. If several
   rows are earliest, it's the lowest of their offsets.
 - Of a machine's rows for one instant in one file, the last counts. A state that lasts no time isn't

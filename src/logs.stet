@@ -106,6 +106,7 @@ pub fn Logs.shift(self) -> Shift {
 
 // A row that repeats the state changes nothing, and the last state holds until `end`.
 fn history(take changes: List<Change>, end: Instant) -> History {
+  last_row = changes[changes.size - 1].at
   changes.dedup_by(change => change.halt)
   var stops = List<Stop>()
   for i, change in changes {
@@ -115,5 +116,5 @@ fn history(take changes: List<Change>, end: Instant) -> History {
     }
   }
 
-  History { start: changes[0].at, stops }
+  History { start: changes[0].at, end: last_row, stops }
 }

@@ -10,9 +10,16 @@ pub type Halt = faulted | starved | blocked
 // An unbroken time that a machine spent in one of those states.
 pub data Stop { halt: Halt, span: Span }
 
-// Nothing is known before `start`. After it, the machine ran whenever it wasn't stopped.
-pub data History { start: Instant, stops: List<Stop> }
+// `start` and `end` are the times of the machine's first and last rows. Nothing is known before
+// `start`. After it, the machine ran whenever it wasn't stopped.
+pub data History { start: Instant, end: Instant, stops: List<Stop> }
   where every i in 1..stops.size { stops[i - 1].span.end <= stops[i].span.start }
+
+// Returns the stop that the log is cut off in, which is only assumed to last until the shift ends.
+pub fn History.cut_off_stop(self) -> Stop? {
+  last = try @stops.last()
+  if last.span.end > @end { last } else { none }
+}
 
 // `span` runs from the first row of any log to the last, and `offset` is the first row's.
 pub data Shift { line: Line, histories: List<History>, span: Span, offset: time.Offset }

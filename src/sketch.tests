@@ -16,11 +16,11 @@ pub table halt_of(mark: u8) -> Halt? {
 // Each mark lasts for `tick`. The machines are named A, B and so on.
 pub fn shift_with(rows: [Text], take conveyors: List<Conveyor>, tick: Millis = 1) -> Shift {
   names = List.filled_by(rows.size, machine => "{Char(u8(65 + machine))}")
-  length = rows.map(row => row.size).max() else 0
+  end = max(rows.map(row => row.size).max() else 0, 1) * tick
   Shift {
     line: Line { names, conveyors },
-    histories: rows.map(row => history_of(row, tick)),
-    span: Span { start: 0, end: max(length, 1) * tick },
+    histories: rows.map(row => History { start: 0, end, stops: stops_in(row, tick) }),
+    span: Span { start: 0, end },
     offset: 0,
   }
 }
@@ -31,7 +31,7 @@ pub fn shift_of(rows: [Text], usual: Millis, slack: Millis, tick: Millis = 1) ->
   shift_with(rows, List.filled(rows.size - 1, Conveyor { travel: lag, backup: lag }), tick)
 }
 
-fn history_of(row: Str, tick: Millis) -> History {
+fn stops_in(row: Str, tick: Millis) -> List<Stop> {
   var stops = List<Stop>(), start = 0
   for marks in row.bytes.chunks_by(mark => mark) {
     end = start + marks.size * tick
@@ -39,7 +39,7 @@ fn history_of(row: Str, tick: Millis) -> History {
     start = end
   }
 
-  History { start: 0, stops }
+  stops
 }
 
 // Machines that change state at random, on conveyors short enough for ties to be common.

@@ -1,10 +1,12 @@
-// Says in words what's under the cursor, and why it happened.
+// Says in words what's under the cursor, why it happened, and where the logs may mislead.
+import extra/tui
 import ./app { App }
 import ./blame { Fault, Loss }
 import ./clock { length_text }
 import ./lane
+import ./span { Instant }
 
-pub fn lines(app: App) -> [Text; 2] {
+pub fn lines(app: App) -> List<Text> {
   loss = app.selected() else return [no_loss(app), ""]
   what =
     "{app.shift.name(app.machine)} {loss.halt.name} from {app.shift.time_text(loss.span.start)}"
@@ -16,7 +18,33 @@ pub fn lines(app: App) -> [Text; 2] {
     none => "Unexplained: {end_of_trail(app, loss)}"
   }
 
+  history = app.shift.histories[app.machine]
+  if history.cut_off_stop() is some(stop) and stop.span.has(app.viewport.cursor) {
+    log_end = app.shift.time_text(history.end)
+    return [what, why, "This stop's end isn't logged: its last row is at {log_end}"]
+  }
+
   [what, why]
+}
+
+// Names the first log to be cut off during a stop. A long name gives way to the time and the count.
+pub fn warning(app: App, columns: Size) -> Text? {
+  var cut_off = List<(Instant, Size)>()
+  for machine, history in app.shift.histories {
+    if history.cut_off_stop() is not none { cut_off.push((history.end, machine)) }
+  }
+
+  (log_end, first) = try cut_off.min()
+  others: Text = match cut_off.size - 1 {
+    0 => ""
+    1 => ", as does 1 more"
+    count => ", as do {count} more"
+  }
+
+  before = "Warning: "
+  after = "'s log ends at {app.shift.time_text(log_end)} during a stop{others}"
+  room = max(columns - before.size - after.size, columns / 8)
+  "{before}{tui.truncate(app.shift.name(first), room)}{after}"
 }
 
 fn no_loss(app: App) -> Text {

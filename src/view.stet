@@ -9,15 +9,18 @@ import ./story
 import ./summary
 import ./timeline
 
-// The heading, the legend, two for the story, and the keys.
+// The heading, the legend, two for the story, and the keys. If the story needs a third, the table
+// gives it up, so that the lanes don't move with the cursor.
 const text_rows = 5
 
 pub fn show(edit app: App) {
   ui.with_size((columns, rows) => {
     app.viewport.resize(max(columns - timeline.margin(app, columns), 1))
     ui.label(heading(app), style: Style { bold: true })
+    warning = story.warning(app, columns)
+    if warning is some(text) { ui.label(text, style: Style { reverse: true }) }
     ui.canvas(
-      height: :fixed(timeline_rows(app, rows)),
+      height: :fixed(timeline_rows(app, if warning is none { rows } else { rows - 1 })),
       (edit frame) => timeline.draw(edit frame, app),
     )
     ui.label(help.legend(), style: look.muted, align: :right)
@@ -31,7 +34,7 @@ pub fn show(edit app: App) {
 }
 
 // The table keeps a row for each machine, unless that would take over half of the room.
-fn timeline_rows(app: App, rows: Size) -> Size {
+fn timeline_rows(app: App, rows: Int) -> Size {
   machines = app.lanes.value.size
   room = max(rows - text_rows, 0)
   timeline.height(machines, room - min(machines + summary.fixed_rows, room / 2))

@@ -161,6 +161,22 @@ test "a log that's cut off during a fault keeps its figures, and gets a warning"
   expect cut_off.lines()[1] == "Warning: Filler's log ends at 06:10:00 during a stop"
 }
 
+test "a stop that's cut off says so, with the time of its last row" {
+  shown = screen(app_with_filler("06:10:00,faulted 06:20:00,faulted"), "1", (80, each(12, 24)))
+  expect shown.contains("Filler faulted from 06:10:00 to 08:00:00 (1h50m00s)")
+  expect shown.contains("This stop's end isn't logged: its last row is at 06:20:00")
+}
+
+test "a long name doesn't push the time or the count out of the warning" {
+  shift = sketch.logged([
+    ("Rotary filler and capper on the east side", "06:10:00,blocked"),
+    ("Packer", "06:10:00,starved"),
+    ("Palletizer", "08:00:00,faulted"),
+  ])
+  expect screen(App.new(shift), "", (80, 24)).lines()[1]
+    == "Warning: Rotary filler and…'s log ends at 06:10:00 during a stop, as does 1 more"
+}
+
 test "the table gives lost time by original cause, for the line and the selected machine" {
   expect table_on(screen(example(), "")) == [
     "Original cause Line lost Share C lost Faults Faulted",
