@@ -49,6 +49,18 @@ test "files may come in any order, and overlap" {
   expect shift.histories[0].stops == [stop(:faulted, 10_000, 20_000)]
 }
 
+test "a stop is one stop if another file agrees with it, or has its end" {
+  whole = "00:10,A,faulted 00:20,A,running"
+  (first, second) = each(
+    (whole, "00:11,A,faulted"),
+    (whole, "00:11,A,running 00:11,A,faulted"),
+    ("00:10,A,faulted", "00:20,A,running"),
+    (whole, "00:00,A,running 00:30,A,running"),
+  )
+  expect load([first, second, quiet_b]).histories[0].stops == [stop(:faulted, 10_000, 20_000)]
+  expect load([second, first, quiet_b]) == load([first, second, quiet_b])
+}
+
 test "offsets put different clocks on one timeline" {
   shift = load(["30:00+00:30,A,faulted", "00:05Z,B,running"])
   expect shift.offset == 30 and shift.histories[0].stops == [stop(:faulted, 0, 5000)]

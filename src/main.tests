@@ -59,3 +59,19 @@ test "a missing log is reported" {
   _ = Fs.files.swap_remove("robot.csv")
   expect main() == 1 and Log.lines == ["who-stopped: robot.csv: no such file or folder"]
 }
+
+test "logs that contradict each other between rows are refused, in either order" {
+  run_as_written()
+  (long, short) = each(("filler.csv", "robot.csv"), ("robot.csv", "filler.csv"))
+  Fs.files[long] = concat([
+    "time,machine,state\n2027-01-07 06:00:00,Robot,running\n",
+    "2027-01-07 06:30:00,Filler,faulted\n2027-01-07 07:30:00,Filler,running",
+  ])
+  Fs.files[short] = copy "time,machine,state\n2027-01-07 06:30:01,Filler,running".bytes
+  Stdin.after(1s, "q")
+  expect main() == 1 and Stdout.out.is_empty()
+  expect Log.lines == [
+    "who-stopped: {short} has Filler running at 2027-01-07 06:30:01,"
+      + " but {long} has it faulted from 06:30:00 to 07:30:00",
+  ]
+}
