@@ -3,7 +3,7 @@ import time
 import ./sketch
 
 // Each file has rows such as "00:05,A,faulted", whose times are in the first hour of 1970.
-fn load(files: [Str]) -> Shift {
+fn load(files: [Text]) -> Shift {
   var logs = Logs.new(Line.parse("machine,travel\nA,\nB,10"))
   for file in files {
     rows = file.words().map(row => "1970-01-01 00:{row}")
@@ -13,7 +13,7 @@ fn load(files: [Str]) -> Shift {
   logs.shift()
 }
 
-fn problem(files: [Str]) -> Text {
+fn problem(files: [Text]) -> Text {
   _ = load(files) catch e { return e.message }
   "none"
 }
@@ -99,6 +99,68 @@ test "at every second, a machine is in the state of its latest row" (rows: List<
     }
 
     expect stops.first_where(found => found.span.has(second * 1000))?.halt == expected
+  }
+}
+
+data Row { second: Int, state: Text }
+
+// Each file has a few of the rows of one story, so they agree wherever they share an instant.
+fn excerpts(edit rng: random.Rng) -> List<List<Row>> {
+  var files = List.filled(2 + rng.below(3), List<Row>()), state = "faulted"
+  for second in 0..12 {
+    if rng.below(4) == 0 {
+      state = ["running", "faulted", "starved", "blocked"][rng.below(4)]
+    }
+
+    for edit rows in files {
+      if rng.below(3) == 0 { rows.push(Row { second, state }) }
+    }
+  }
+
+  files
+}
+
+// Tries each row against each stop, and returns every true reason to refuse the files.
+fn model_refusals(files: [List<Row>]) -> List<Text> {
+  var reasons = List<Text>()
+  for file, rows in files {
+    for i, from in rows {
+      to = rows.get(i + 1) else break
+      if from.state == "running" { continue }
+      for other, other_rows in files {
+        between = other_rows.filter(row => from.second < row.second < to.second)
+        for row in between.filter(inside => inside.state != from.state) {
+          reasons.push(
+            "log{other} has A {row.state} at 1970-01-01 00:{row.time()}, but log{file} has it"
+              + " {from.state} from 00:{from.time()} to 00:{to.time()}"
+          )
+        }
+      }
+    }
+  }
+
+  reasons
+}
+
+fn Row.time(self) -> Text { "00:{@second.zero_pad(2)}" }
+
+fn texts_of(files: [List<Row>]) -> List<Text> {
+  files.map(rows => rows.map(row => "{row.time()},A,{row.state}").join(" "))
+    + ["{quiet_b} 01:00,A,running"]
+}
+
+test "in any order, files are refused just when one has a row against another's stop" (seed: u64) {
+  var rng = random.new(seed)
+  var files = excerpts(edit rng)
+  first_order = texts_of(files)
+  for _ in 0..4 {
+    rng.shuffle(edit files)
+    reasons = model_refusals(files)
+    if reasons.is_empty() {
+      expect load(texts_of(files)) == load(first_order)
+    } else {
+      expect reasons.has(problem(texts_of(files)))
+    }
   }
 }
 
