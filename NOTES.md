@@ -17,9 +17,6 @@
   tolerance, so the slack is 5 seconds unless the line's file says otherwise.
 - **Whose lost time?** Every machine's, so a minute in which five machines stand is five minutes.
   The selected machine's own loss is shown beside that.
-- **What if two files contradict each other between their rows?** They're merged, so a `running` row
-  in one ends a fault in the other. Refusing that would also refuse a machine whose faults and waits
-  are logged in separate files.
 - **Is a stop that begins and ends on one timestamp a brief stop?** It's dropped, so in a log of
   whole seconds, a fault of under a second may be neither counted nor blamed.
 - **Should the line's file refuse a column that it doesn't know?** It's ignored, which allows notes,
@@ -38,6 +35,7 @@
    and shares its cause. A stretch that no stop fitted never goes on once a stop next door that began
    before it fits.
 5. A brief stop counts in full, however far out I zoom, and its lane never looks as if it ran clean.
+6. The order of the files never changes the figures, or whether they're refused.
 
 ## Other rules
 - Only a fault is an original cause. A wait that leads back to an unexplained one is unexplained too.
@@ -60,6 +58,10 @@
 - Files may overlap and come in any order. Names, states and headers are read in any case.
 - Logs are refused if a machine has no rows or isn't on the line, if its time runs backward within a
   file, if its rows for one instant in two files disagree, or if only some times have an offset.
+- Logs are also refused if one file has a machine stopped from one of its rows until its next, and
+  another has a row for it strictly between them, in a different state. The message names the machine,
+  both files and that row's time, in the offset that the viewer shows. A row that's replaced by a later
+  one for the same instant doesn't count. A stop may begin at the end of one file and end in the next.
 - A column shows the stop that takes up most of it, and the earlier of two that tie.
 - Times in the table are exact. Its percentages are rounded, so they may not add up to 100.
 - The table lists up to nine causes, and adds up the rest as "others".

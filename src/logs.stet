@@ -1,17 +1,27 @@
 // Reads the machines' logs, in which each row says what state a machine entered, and when.
 import csv
+import time
 import ./clock { Stamp }
 import ./line { Line }
 import ./sheet { BadInput, BadRow, cell }
 import ./shift { Halt, History, Shift, Stop }
 import ./span { Instant, Span }
 
-// `halt` is none if the machine is running.
-data Change { at: Instant, halt: Halt? }
+data Change {
+  at: Instant,
+  // This is none if the machine is running.
+  halt: Halt?,
+  file: Size,
+  // The time of the machine's next row in that file, or `at` if there's none.
+  until: Instant,
+}
+
+fn Change.state(self) -> Str { @halt?.name else "running" }
 
 // Collects any number of log files, in any order.
 pub type Logs {
   line: Line,
+  file_names: List<Text> = [],
   // For each machine, the state that it entered at each time.
   states: List<Map<Instant, Change>>,
   earliest: Stamp? = none,
@@ -21,32 +31,37 @@ pub fn Logs.new(take line: Line) -> Logs {
   Logs { states: List.filled(line.names.size, Map<Instant, Change>()), line }
 }
 
-pub fn Logs.add_file(edit self, text: Str) {
-  for machine, changes in @read_changes(text) {
+pub fn Logs.add_file(edit self, file_name: Str, text: Str) {
+  file = @file_names.size
+  @file_names.push(file_name)
+  for machine, changes in @read_changes(file, text) {
     for change in changes {
-      if @states[machine].get(change.at) is some(known) and known != change {
+      edit known = @states[machine].get_or_insert(change.at, change)
+      if known.halt != change.halt {
         name = @line.names[machine]
         fail BadInput { message: "another log has {name} in a different state at the same time" }
       }
 
-      @states[machine][change.at] = change
+      // Of two rows that agree, the one that reaches further rules out all that the other does.
+      if change.until > known.until { known = change }
     }
   }
 }
 
 // Returns each machine's changes in one file. Of its rows for one instant, only the last counts.
-fn Logs.read_changes(edit self, text: Str) -> List<List<Change>> {
+fn Logs.read_changes(edit self, file: Size, text: Str) -> List<List<Change>> {
   var by_machine = List.filled(@line.names.size, List<Change>())
   sheet.each_row(text, ["time", "machine", "state"], row => {
     name = cell(row, "machine")
     machine = @line.find(name) else fail BadRow { message: "the line has no machine \"{name}\"" }
-    change = Change { at: @read_time(row), halt: halt_in(row) }
+    at = @read_time(row)
+    change = Change { at, halt: halt_in(row), file, until: at }
 
     edit changes = by_machine[machine]
     if changes.last() is some(previous) {
       // Sorting would hide a clock that was set back, and shuffle two hours together.
-      if change.at < previous.at { fail BadRow { message: "time runs backward for {name}" } }
-      if change.at == previous.at { _ = changes.pop() }
+      if at < previous.at { fail BadRow { message: "time runs backward for {name}" } }
+      if at == previous.at { _ = changes.pop() } else { changes[changes.size - 1].until = at }
     }
 
     changes.push(change)
@@ -88,6 +103,7 @@ pub fn Logs.shift(self) -> Shift {
     changes = states.values().sorted_by(change => change.at)
     last = changes.last()
       else fail BadInput { message: "no log has a row for {@line.names[machine]}" }
+    @check_stops_agree(machine, changes, earliest.offset else 0)
     end = max(end, last.at)
     by_machine.push(changes)
   }
@@ -101,6 +117,37 @@ pub fn Logs.shift(self) -> Shift {
     histories: by_machine.map(changes => history(changes, end)),
     span: Span { start: earliest.instant, end },
     offset: earliest.offset else 0,
+  }
+}
+
+// Refuses a row that falls within another file's stop, in a different state. `changes` are in order
+// of time. Stops that overlap have agreed so far, so only the one that reaches furthest is kept.
+fn Logs.check_stops_agree(self, machine: Size, changes: [Change], offset: time.Offset) {
+  var furthest: Change? = none
+  for change in changes {
+    if furthest is some(stop) and change.at < stop.until {
+      if change.halt != stop.halt { fail @contradiction(machine, stop, change, offset) }
+      if change.until <= stop.until { continue }
+    }
+
+    if change.halt is not none { furthest = change }
+  }
+}
+
+fn Logs.contradiction(
+  self,
+  machine: Size,
+  stop: Change,
+  row: Change,
+  offset: time.Offset,
+) -> BadInput {
+  at = clock.local(row.at, offset)
+  from = clock.time_text(clock.local(stop.at, offset))
+  to = clock.time_text(clock.local(stop.until, offset))
+  BadInput {
+    message: "{@file_names[row.file]} has {@line.names[machine]} {row.state()}"
+      + " at {clock.date_text(at)} {clock.time_text(at)},"
+      + " but {@file_names[stop.file]} has it {stop.state()} from {from} to {to}",
   }
 }
 

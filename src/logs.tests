@@ -5,9 +5,9 @@ import ./sketch
 // Each file has rows such as "00:05,A,faulted", whose times are in the first hour of 1970.
 fn load(files: [Text]) -> Shift {
   var logs = Logs.new(Line.parse("machine,travel\nA,\nB,10"))
-  for file in files {
+  for i, file in files {
     rows = file.words().map(row => "1970-01-01 00:{row}")
-    logs.add_file("time,machine,state\n" + rows.join("\n"))
+    logs.add_file("log{i}", "time,machine,state\n" + rows.join("\n"))
   }
 
   logs.shift()
@@ -84,6 +84,11 @@ test "logs that can't be trusted are refused" {
   expect problem([""]) == "the logs have no rows"
   expect problem([quiet_b]) == "no log has a row for A"
   expect problem(["00:00,A,running 00:00,B,running"]) == "the logs begin and end at the same time"
+}
+
+test "a contradiction between two clocks is given by the one that the viewer would show" {
+  expect problem(["00:02Z,A,running", "30:00+00:30,A,blocked 30:05+00:30,A,blocked"])
+    == "log0 has A running at 1970-01-01 00:30:02, but log1 has it blocked from 00:30:00 to 00:30:05"
 }
 
 type Second = Int where 0 <= it < 60
@@ -164,16 +169,18 @@ test "in any order, files are refused just when one has a row against another's 
   }
 }
 
-// A machine has a row for every tick, in whichever of three files, and sometimes in two. Each file
-// has a clock of its own.
+// A machine has a row for every tick, in whichever of three files, and sometimes in two. A file
+// that has a row of a stop has the one that ends it too. Each file has a clock of its own.
 fn files_for(shift: Shift, tick: Int, edit rng: random.Rng) -> List<Text> {
   clocks = [(0, "Z"), (60, "+01:00"), (-330, "-05:30")]
   var files: List<Text> = List.filled(clocks.size, "time,machine,state\n")
+  var last_states = List.filled(clocks.size, List<Text>.filled(shift.histories.size, "running"))
   for at in shift.span.start..=shift.span.end by tick {
     for machine, history in shift.histories {
       state = history.stops.first_where(found => found.span.has(at))?.halt.name else "running"
-      for _ in 0..2 {
-        file = rng.below(clocks.size)
+      owed = [0, 1, 2].filter(file => not ["running", state].has(last_states[file][machine]))
+      for file in owed + [rng.below(clocks.size), rng.below(clocks.size)] {
+        last_states[file][machine] = state
         (minutes, suffix) = clocks[file]
         reading = time.format(Moment.from_ms(at + minutes * 60_000)).trim_suffix("Z")
         files[file].add("{reading}{suffix},{shift.name(machine)},{state}\n")
@@ -186,7 +193,7 @@ fn files_for(shift: Shift, tick: Int, edit rng: random.Rng) -> List<Text> {
 
 fn read_back(line: Line, files: [Text]) -> Shift {
   var logs = Logs.new(line)
-  for file in files { logs.add_file(file) }
+  for i, file in files { logs.add_file("log{i}", file) }
   logs.shift()
 }
 

@@ -29,7 +29,7 @@ const time_to_stop = 5s
 
 fn load(options: Options) -> Shift {
   var logs = Logs.new(parse_file(options.line, text => Line.parse(text)))
-  for file in options.logs { parse_file(file, text => logs.add_file(text)) }
+  for file in options.logs { parse_file(file, text => logs.add_file(file.text(), text)) }
   logs.shift()
 }
 

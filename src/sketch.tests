@@ -73,6 +73,6 @@ pub fn logged(machines: [(Text, Text)]) -> Shift {
   }
 
   var logs = Logs.new(Line.parse(line))
-  logs.add_file(log)
+  logs.add_file("log.csv", log)
   logs.shift()
 }

@@ -206,7 +206,7 @@ const sample_logs = embed "../sample/logs/"
 // The last row and the last two columns were also added up from the files by another program.
 test "the sample shift has the figures that README.md gives" {
   var logs = Logs.new(Line.parse(sample_line.utf8_lossy()))
-  for (_, log) in sample_logs { logs.add_file(log.utf8_lossy()) }
+  for (name, log) in sample_logs { logs.add_file(name, log.utf8_lossy()) }
   app = App.new(logs.shift())
   expect table_on(screen(app, "", (80, 24)))[1..] == [
     "1 Filler 3h10m27s 50% 37m21s 6 38m54s",
