@@ -68,3 +68,15 @@ test "no time in the file is ignored: changing one changes the line, or is refus
   expect lines.size == 2 or row == 0
   expect lines.size < 2 or lines[0] != lines[1]
 }
+
+test "a misspelled column is refused, and notes are ignored" {
+  expect problem("machine,travel,slak\nA,,\nB,60,30")
+    == `the column "slak" isn't one of machine, travel, backup, slack, notes`
+  expect Line.parse("machine,travel,Notes\nA,,new in May\nB,60,30")
+    == Line.parse("machine,travel\nA,\nB,60")
+}
+
+test "a column with no heading has to be empty" {
+  expect problem("machine,travel,\nA,,\nB,60,30") == "column 3 has no heading, and isn't empty"
+  expect problem("machine,,travel, \nA,,,\nB, ,60,") == "none"
+}
