@@ -80,3 +80,14 @@ test "a column with no heading has to be empty" {
   expect problem("machine,travel,\nA,,\nB,60,30") == "column 3 has no heading, and isn't empty"
   expect problem("machine,,travel, \nA,,,\nB, ,60,") == "none"
 }
+
+test "a slip in any heading is refused, and quoted as it was typed" (position: u8, letter: u8) {
+  var headings: List<Text> = ["Machine", "travel", "BACKUP", "slack", "notes"]
+  column = each(0..5)
+  word = copy headings[column]
+  at = position % word.size
+  slip = word[..at] + each(copy word[at + 1..], "{Char(u8(97 + letter % 26))}{word[at..]}")
+  headings[column] = slip
+  rows = each("", "\nA,,,,\nB,9,,,", "\nA,,,,\nB,9,8,7,6")
+  expect problem(headings.join(",") + rows).starts_with("the column \"{slip}\" isn't")
+}
