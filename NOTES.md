@@ -19,8 +19,6 @@
   The selected machine's own loss is shown beside that.
 - **Is a stop that begins and ends on one timestamp a brief stop?** It's dropped, so in a log of
   whole seconds, a fault of under a second may be neither counted nor blamed.
-- **Should the line's file refuse a column that it doesn't know?** It's ignored, which allows notes,
-  but a misspelled `backup` or `slack` silently gets the default.
 - **Will logs cover several days, or a change of the clocks?** They load, but the table and the words
   under the lanes give no dates. Without UTC offsets, a stop gains an hour if clocks go forward in it.
 

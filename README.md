@@ -58,11 +58,14 @@ The first lists the machines in the order that bottles pass them, with times in 
 - `backup` is how long a stop here takes to block the machine before. If it's left out, it's `travel`.
 - `slack` is how far off those two may be. If it's left out, it's 5. Raise it if many waits come out
   unexplained.
+- `notes` is yours, and is ignored. So is a column with no heading and nothing in it. Any other column
+  is refused, so that a misspelled one can't pass unnoticed.
 
 The first machine has none before it, so its times have to be empty or 0.
 
 Then come the logs, in one file or many. A row says when a machine entered a state, which is
-`running`, `faulted`, `starved` or `blocked`. A time may have a fraction and a UTC offset.
+`running`, `faulted`, `starved` or `blocked`. A time may have a fraction and a UTC offset. Other
+columns are ignored. Files may overlap, but are refused if they contradict each other.
 
     time,machine,state
     2027-01-06 06:00:00,Filler,faulted

@@ -25,6 +25,7 @@ pub data Line { names: List<Text>, conveyors: List<Conveyor> }
 
 // Reads a row for each machine, in the order that bottles pass them.
 pub fn Line.parse(text: Str) -> Line {
+  sheet.check_columns(text, ["machine", "travel", "backup", "slack", "notes"])
   var names = List<Text>(), conveyors = List<Conveyor>()
   sheet.each_row(text, ["machine", "travel"], row => {
     name = cell(row, "machine")

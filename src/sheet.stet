@@ -24,9 +24,26 @@ pub fn each_row(text: Str, required: [Str], handle: fn(csv.Reader) fails BadRow)
   }
 }
 
+// Refuses any column that isn't in `known`, unless it has no heading and nothing in it.
+pub fn check_columns(text: Str, known: [Str]) {
+  rows = csv.rows(text, csv.guess_separator(text)) catch e { fail BadInput { message: "{e}" } }
+  headings = rows.first() else return
+  for i, heading in headings {
+    if heading.is_blank() {
+      if rows.any(row => i < row.size and not row[i].is_blank()) {
+        fail BadInput { message: "column {i + 1} has no heading, and isn't empty" }
+      }
+    } else if not known.has(column_name(heading)) {
+      fail BadInput { message: "the column \"{heading.trim()}\" isn't one of {known.join(", ")}" }
+    }
+  }
+}
+
+fn column_name(heading: Str) -> Text { heading.trim().lower_ascii() }
+
 fn open(text: Str) -> csv.Reader {
   var rows = csv.named_reader(text, csv.guess_separator(text))
-  rows.rename_columns(name => name.trim().lower_ascii())
+  rows.rename_columns(heading => column_name(heading))
   rows
 }
 
