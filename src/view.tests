@@ -203,11 +203,15 @@ test "stops too brief to draw are counted, and so are causes that there's no roo
 const sample_line: [u8] = embed "../sample/line.csv"
 const sample_logs = embed "../sample/logs/"
 
-// The last row and the last two columns were also added up from the files by another program.
-test "the sample shift has the figures that README.md gives" {
+fn sample() -> App {
   var logs = Logs.new(Line.parse(sample_line.utf8_lossy()))
   for (name, log) in sample_logs { logs.add_file(name, log.utf8_lossy()) }
-  app = App.new(logs.shift())
+  App.new(logs.shift())
+}
+
+// The last row and the last two columns were also added up from the files by another program.
+test "the sample shift has the figures that README.md gives" {
+  app = sample()
   expect table_on(screen(app, "", (80, 24)))[1..] == [
     "1 Filler 3h10m27s 50% 37m21s 6 38m54s",
     "2 Case packer 1h02m56s 17% 12m42s 8 14m00s",
@@ -218,6 +222,11 @@ test "the sample shift has the figures that README.md gives" {
     "Total 6h20m42s 100% 1h16m20s 51 1h21m49s",
   ]
   expect table_on(screen(app, "5", (80, 24)))[1] == "1 Palletizer 24m40s 99% 5m30s 1 5m30s"
+}
+
+test "the sample's table keeps its total on a terminal of 12 rows" {
+  expect table_on(screen(sample(), "", (80, 12))).last()
+    == "Total 6h20m42s 100% 1h16m20s 51 1h21m49s"
 }
 
 test "a narrow table drops whole columns" {
