@@ -107,3 +107,39 @@ test "each row on the screen adds up its own cause's losses in view" (
   expect shown[1..]
     == expected + [model_row("Unexplained", unexplained, whole), model_row("Total", charges, whole)]
 }
+
+test "a table that shows any row ends with its total, and has all of its parts or none" (
+  seed: u64,
+) {
+  var shift = sketch.random_shift(seed, tick: 10, max_machines: 14)
+
+  // A log that's cut off takes a row for its warning, and may take another for the story.
+  if each(false, true) { shift.histories[shift.histories.size - 1].end = 0 }
+  var app = App.new(shift)
+  keys = each("", "\x1b[F")
+  total = table_on(after(edit app, keys, (100, 50)).text()).last() else panic("it has a total")
+  for height in 1..16 {
+    rows = after(edit app, "", (100, height))
+      .text()
+      .lines()
+      .filter(row => row.contains("%") or row.contains("Line lost"))
+      .map(row => row.words().list())
+    last = rows.last() else {
+      expect height < 12
+      continue
+    }
+
+    expect last.join(" ") == total
+    times = rows.filter_map(words => line_lost(words))
+    expect times.size == 1 or times[..times.size - 1].sum() == times.last()
+  }
+}
+
+type Seconds = Decimal(3)
+
+// Reads the figure before a row's share, which is under a minute.
+fn line_lost(words: [Str]) -> Int? {
+  share = try words.find_where(word => word.ends_with("%"))
+  seconds = Seconds.read(words[share - 1].trim_suffix("s")) else panic("it's in seconds")
+  seconds.units
+}
