@@ -63,4 +63,6 @@
 - A column shows the stop that takes up most of it, and the earlier of two that tie.
 - Times in the table are exact. Its percentages are rounded, so they may not add up to 100.
 - The table lists up to nine causes, and adds up the rest as "others".
+- A table that shows any row shows its Total. If there's no room for the rows that add up to it, it
+  has just the heading and the Total, or with one row, just the Total.
 - On a line of more than ten machines, colors repeat.

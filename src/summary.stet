@@ -18,14 +18,19 @@ data Entry { label: Text, cost: Cost, style: Style = Style {} }
 pub fn draw(edit frame: Frame, app: App) {
   rows = app.tally(app.grouping)
   total = sum_of(rows)
-  causes = entries(app, rows, frame.rows - fixed_rows)
+  var causes = entries(app, rows, frame.rows - fixed_rows)
+
+  // If they don't all fit between the heading and the total, none is shown, as a few wouldn't add
+  // up.
+  if causes.size + 2 > frame.rows { causes.clear() }
   listed = causes + [Entry { label: "  Total", cost: total, style: Style { bold: true } }]
 
   heading = if app.grouping is :by_machine { "Original cause" } else { "Worst stoppages" }
-  frame.put(0, 0, heading, look.muted)
+  top = first_entry_row(frame)
+  frame.put(0, top - 1, heading, look.muted)
   var left = heading.size
   for i, entry in listed {
-    frame.put(0, i + 1, entry.label, entry.style)
+    frame.put(0, top + i, entry.label, entry.style)
     left = max(left, tui.display_width(entry.label))
   }
 
@@ -41,11 +46,16 @@ pub fn draw(edit frame: Frame, app: App) {
     if entry.cost.total == 0 { continue }
     frame.put(
       left + 2,
-      i + 1,
+      top + i,
       "━".repeat((entry.cost.total * room).ceil_div(total.total)),
       entry.style,
     )
   }
+}
+
+// If there's only one row, the total gets it, and the heading falls outside the frame.
+fn first_entry_row(frame: Frame) -> Int {
+  if frame.rows > 1 { 1 } else { 0 }
 }
 
 // The causes that there's no room for share an entry, so the table still adds up.
@@ -113,9 +123,10 @@ fn put_column(
   left += 2 + width
   if left > frame.columns { return }
 
-  frame.put(left - tui.display_width(title), 0, title, look.muted)
+  top = first_entry_row(frame)
+  frame.put(left - tui.display_width(title), top - 1, title, look.muted)
   for i, cell in cells {
-    frame.put(left - cell.size, i + 1, cell, Style { bold: listed[i].style.bold })
+    frame.put(left - cell.size, top + i, cell, Style { bold: listed[i].style.bold })
   }
 }
 
