@@ -25,6 +25,24 @@ test "the last of five machines is charged for what it caused, and no more" {
   ]
 }
 
+// Returns the table's first row, and its row of unexplained time.
+fn worst_and_unexplained(machines: [(Text, Text)]) -> List<Text> {
+  var app = App.new(sketch.logged(machines))
+  table_on(after(edit app, "", (80, 24)).text())[1..3]
+}
+
+test "a near miss only keeps the seconds before the fit out of its cause's row" {
+  expect worst_and_unexplained([
+    ("Filler", "06:10:00,faulted 07:00:00,running 08:00:00,running"),
+    ("Palletizer", "06:10:54,starved 07:01:00,running 08:00:00,running"),
+  ]) == ["1 Filler 1h40m05s 100% 50m05s 1 50m00s", "Unexplained 1s <1% 1s 0 0s"]
+  expect worst_and_unexplained([
+    ("Filler", "06:11:40,blocked 06:22:00,running 08:00:00,running"),
+    ("Packer", "06:10:40,blocked 06:21:00,running 08:00:00,running"),
+    ("Palletizer", "06:10:00,faulted 06:20:00,running 08:00:00,running"),
+  ]) == ["1 Palletizer 30m10s 98% 10m00s 1 10m00s", "Unexplained 30s 2% 0s 0 0s"]
+}
+
 test "each cause has a bar as long as its share" {
   var app = App.new(sketch.shift_of(["FFF.....", ".SSS..BB"], 1, 0))
   rows = after(edit app, "", (120, 24)).text().lines().filter(row => row.contains("━"))
