@@ -1,26 +1,7 @@
 # Notes
 
 ## Open questions
-- **Is a wait explained by a stop that isn't?** I take SPEC.md's "cause" to mean an original one, so
-  no. The wait is linked to that stop and the trail is shown, but its time counts as unexplained.
-  That holds even if a fault next door also fits, so long as the unexplained stop fits better.
-- **Earlier than what?** A long wait can outlast the stop that began it, because a second stop took
-  over. SPEC.md hands out lost time by the second, so the wait is split, and each stop has to begin
-  before the part that it's blamed for. The second may thus have begun after the wait as a whole did.
-  Once no stop next door fits a wait, the rest of it is unexplained, whatever stops later.
-- **Who pays when two faults overlap?** A machine that faults while it's already waiting is charged
-  for its own faulted time. The waits beyond it stay with the first fault for as long as that would
-  still have held the machine: until one travel time after the stop next door ends. If its wait was
-  unexplained, there's no first fault, so its own takes those waits at once.
-- **What fits the travel times?** A stop can explain its neighbor's wait from one travel time after
-  it began until one travel time after it ended, give or take the conveyor's slack. SPEC.md gives no
-  tolerance, so the slack is 5 seconds unless the line's file says otherwise.
-- **Whose lost time?** Every machine's, so a minute in which five machines stand is five minutes.
-  The selected machine's own loss is shown beside that.
-- **Is a stop that begins and ends on one timestamp a brief stop?** It's dropped, so in a log of
-  whole seconds, a fault of under a second may be neither counted nor blamed.
-- **Will logs cover several days, or a change of the clocks?** They load, but the table and the words
-  under the lanes give no dates. Without UTC offsets, a stop gains an hour if clocks go forward in it.
+None.
 
 ## Rules that must always hold
 1. Starvation is only ever blamed on a machine upstream, and blockage only on one downstream.
@@ -36,13 +17,21 @@
 6. The order of the files never changes the figures, or whether they're refused.
 
 ## Other rules
-- Only a fault is an original cause. A wait that leads back to an unexplained one is unexplained too.
+- Only a fault is an original cause. A wait that's linked to an unexplained stop is unexplained too,
+  even if a fault fits less well.
+- A stop fits its neighbor's wait from one travel time after it began until one travel time after it
+  ended, give or take the conveyor's slack. That's 5 seconds unless the line's file says otherwise.
+- "Began earlier" is judged for each stretch, so a second stop may take over a long wait.
 - If several stops fit, the one nearest to the usual travel time wins, and a tie goes to the earlier.
 - A stretch that no stop fits is unexplained until a stop next door that began before it fits. From
   then on the wait is traced as usual. A stop that began with the stretch or during it doesn't end
   it, even with a travel time of 0.
 - But a stop that's under way at the shift's first instant counts as having begun before a wait that's
   under way then too. Its fit is still reckoned from its logged start.
+- A machine that faults while it's already waiting is charged for its own faulted time. The waits
+  beyond it stay with the first fault until one travel time after the stop next door ends. If its wait
+  was unexplained, its own fault takes those waits at once.
+- Lost time is summed over the machines, so a minute in which five of them stand is five minutes.
 - The shift runs from the first row of any log to the last. Nothing is counted before a machine's
   first row.
 - A machine's last state holds to the end of the shift. If its last row is earlier than that and has
@@ -50,9 +39,10 @@
   furthest upstream) and counts the others. Anywhere on such a stop, the words say that its end isn't
   logged.
 - Times are kept to the millisecond, and shown in the UTC offset of the earliest row. If several
-  rows are earliest, it's the lowest of their offsets.
-- Of a machine's rows for one instant in one file, the last counts. A state that lasts no time isn't
-  a stop.
+  rows are earliest, it's the lowest of their offsets. Times without one are taken as written across
+  a change of the clocks. Stoppages have no dates.
+- Of a machine's rows for one instant in one file, the last counts. So a stop within one timestamp is
+  dropped.
 - Files may overlap and come in any order. Names, states and headers are read in any case.
 - Logs are refused if a machine has no rows or isn't on the line, if its time runs backward within a
   file, if its rows for one instant in two files disagree, or if only some times have an offset.

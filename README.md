@@ -74,6 +74,17 @@ columns are ignored. Files may overlap, but are refused if they contradict each 
     2027-01-06 06:05:00,Filler,running
     2027-01-06 06:06:00,Palletizer,running
 
+## Limits
+- If a log is cut off during a stop, that stop is counted to the end of the shift, which may charge a
+  machine for hours. A warning at the top gives the machine and the time of its last row, and with the
+  cursor on the stop, the words say that its end isn't logged. If it really lasted that long, repeat
+  its row at the shift's end.
+- A stop that begins and ends within one timestamp is dropped. In a log of whole seconds, a fault of
+  under a second may be neither counted nor blamed.
+- Stoppages have no dates, since the viewer is meant for a shift.
+- Times without a UTC offset are taken as written across a change of the clocks. So a stop gains an
+  hour if they go forward during it, and a file whose times run backward is refused.
+
 NOTES.md has the finer rules.
 
 ## What's proved
@@ -88,6 +99,8 @@ a fault that began during the wait. For any shift, once it has been read:
   fault was faulted or waiting the same way, at a time that fits the travel times.
 - A stretch of waiting is always linked to a stop next door if the log has one that fits its start.
   So it's only unexplained if none does, or if the stop that it's linked to is unexplained.
+- A stretch that no stop fitted never goes on once a stop next door that began before it fits. If both
+  are under way as the shift begins, the stop counts as the earlier.
 - Each instant that a machine stood is in its lane exactly once, in its logged state, with one cause
   or none.
 - A cause's totals count its own losses in the time in view, and no others: the line's loss, the
@@ -102,8 +115,11 @@ The proofs begin after the files are read, and end before anything is drawn. The
 crash. These are only tested:
 - Which stop wins when several fit, and so who pays when two faults overlap. That's compared with a
   slow model, and with a simulated line that knows which fault made each gap and queue.
+- That a stop which began with an unexplained stretch, or during it, doesn't end it. That's compared
+  with the same slow model.
 - Drawing. On random shifts, the cells of the lanes and bands and the figures in the table are
   compared with models, and the lanes with the logs. The axis and the bars have examples.
-- Reading the files, the words under the lanes, scrolling, zooming and the keys.
+- Reading the files, including which are refused, and that their order doesn't matter.
+- The warning of a log that's cut off, the words under the lanes, scrolling, zooming and the keys.
 
 That a machine's stops are in order and don't overlap is checked at run time, as a shift is loaded.

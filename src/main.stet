@@ -16,7 +16,7 @@ import ./view
 
 // Follows each wait on a bottling line to the stoppage that began it.
 data Options {
-  line: cli.File,  // CSV of machine,travel[,backup][,slack], from upstream down, in seconds
+  line: cli.File,  // CSV of machine,travel[,backup][,slack][,notes], from upstream down, in seconds
   logs: LogFiles,  // CSV of time,machine,state
 }
 
