@@ -7,18 +7,23 @@ None.
 1. Starvation is only ever blamed on a machine upstream, and blockage only on one downstream.
 2. A machine is only blamed for a fault that's in its log, that began earlier by that log, and that
    fits the travel times at each second that it's blamed for. Blame passes from neighbor to neighbor,
-   and stops at a machine that kept running or was waiting the other way.
-3. Each lost second goes to exactly one cause or is marked unexplained, so the table adds up to the
-   time that the machines stood.
+   and stops at a machine that kept running or was waiting the other way. A planned stop isn't a wait,
+   whatever state is logged during it.
+3. Each lost second goes to exactly one fault or planned stop, or is marked unexplained, so the table
+   adds up to the time that the machines stood. A plan never changes that Total.
 4. When a stop next door fits the start of a stretch of waiting, the stretch is linked to such a stop
    and shares its cause. A stretch that no stop fitted never goes on once a stop next door that began
    before it fits.
 5. A brief stop counts in full, however far out I zoom, and its lane never looks as if it ran clean.
-6. The order of the files never changes the figures, or whether they're refused.
+6. The order of the files, or of the plan's rows, never changes the figures, or whether they're
+   refused.
+7. A second is planned only if its machine stood within a window that covers it, or its wait is traced
+   to such a stop. Faulted time outside a machine's windows is never excused.
+8. Without a plan, nothing is planned, and no stop is cut by a window.
 
 ## Other rules
-- Only a fault is an original cause. A wait that's linked to an unexplained stop is unexplained too,
-  even if a fault fits less well.
+- Only a fault or a planned stop is an original cause. A wait that's linked to an unexplained stop is
+  unexplained too, even if a fault fits less well.
 - A stop fits its neighbor's wait from one travel time after it began until one travel time after it
   ended, give or take the conveyor's slack. That's 5 seconds unless the line's file says otherwise.
 - "Began earlier" is judged for each stretch, so a second stop may take over a long wait.
@@ -31,13 +36,22 @@ None.
 - A machine that faults while it's already waiting is charged for its own faulted time. The waits
   beyond it stay with the first fault until one travel time after the stop next door ends. If its wait
   was unexplained, its own fault takes those waits at once.
+- A planned stop is an unbroken run of standing under one window, in any logged states. It spreads both
+  ways as a fault does, and the rule above applies if it begins while its machine is already waiting.
+- What's left of a wait after a window is a new stretch, and is traced from there.
+- Each part of a fault that windows cut spreads as a stop of its own, but they're one stoppage. It's
+  named by its logged start, and a wait's words give its logged length. It counts as one fault if any
+  of its unplanned time is in view. Enter and the digits go to the first of that time in the shift.
+- Planned time is never in the Faults or Faulted columns, not even the Total's.
+- Faulted time that directly follows a planned stop is an overrun, even if the fault began before the
+  window or just as it ended. The overrun lasts until the fault ends or another window begins.
 - Lost time is summed over the machines, so a minute in which five of them stand is five minutes.
 - The shift runs from the first row of any log to the last. Nothing is counted before a machine's
   first row.
 - A machine's last state holds to the end of the shift. If its last row is earlier than that and has
   it stopped, every view warns of it. The warning names the log that ends earliest (in a tie, the
-  furthest upstream) and counts the others. Anywhere on such a stop, the words say that its end isn't
-  logged.
+  furthest upstream) and counts the others. Anywhere on such a stop, or on a planned stop that has
+  part of it, the words say that its end isn't logged.
 - Times are kept to the millisecond, and shown in the UTC offset of the earliest row. If several
   rows are earliest, it's the lowest of their offsets. Times without one are taken as written across
   a change of the clocks. Stoppages have no dates.
@@ -53,6 +67,9 @@ None.
 - A column shows the stop that takes up most of it, and the earlier of two that tie.
 - Times in the table are exact. Its percentages are rounded, so they may not add up to 100.
 - The table lists up to nine causes, and adds up the rest as "others".
+- Windows that cost the same are listed by `from`, and then from upstream down, with the whole line
+  last. A window's digit zooms to its lost time in the whole shift, and selects its first planned stop.
+- A row with no share has no bar.
 - A table that shows any row shows its Total. If there's no room for the rows that add up to it, it
   has just the heading and the Total, or with one row, just the Total.
 - On a line of more than ten machines, colors repeat.
