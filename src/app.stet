@@ -1,5 +1,5 @@
 // A traced shift, and where the user is in it.
-import ./blame { Fault, Loss }
+import ./blame { Origin, Loss }
 import ./lane
 import ./shift { Shift }
 import ./span { Span }
@@ -75,7 +75,7 @@ pub fn App.follow_link(edit self) {
 }
 
 // Selects a fault, and zooms to all that it caused.
-pub fn App.show_fault(edit self, fault: Fault) {
+pub fn App.show_origin(edit self, fault: Origin) {
   var end = fault.span.end
   for loss in @losses_from(fault) { end = max(end, loss.span.end) }
   @machine = fault.machine
@@ -83,7 +83,7 @@ pub fn App.show_fault(edit self, fault: Fault) {
 }
 
 // Returns the fault itself, and every wait that's blamed on it.
-pub fn App.losses_from(self, fault: Fault) -> List<Loss> {
+pub fn App.losses_from(self, fault: Origin) -> List<Loss> {
   @lanes.value.flat_map(losses => losses.filter(loss => loss.origin == fault))
 }
 
@@ -114,7 +114,7 @@ pub fn App.show_ranked(edit self, rank: Size) {
   chosen = explained.get(rank)?.cause else return
   for row in @tally(:by_fault) {
     if row.cause is :fault(fault) and (chosen == row.cause or chosen == :machine(fault.machine)) {
-      return @show_fault(fault)
+      return @show_origin(fault)
     }
   }
 }

@@ -6,7 +6,7 @@ import ./shift { Halt, Shift, Stop }
 import ./span { Instant, Span }
 
 // A stop that a machine caused itself. Only a fault can be an original cause.
-pub data Fault { machine: Size, span: Span }
+pub data Origin { machine: Size, span: Span }
 
 // A stop, or the part of a wait that has one cause.
 pub data Loss {
@@ -15,7 +15,7 @@ pub data Loss {
   // The neighbor's stop that brought this one on. It may itself be unexplained.
   via: Span?,
   // A fault is its own origin, and an unexplained wait has none.
-  origin: Fault?,
+  origin: Origin?,
   // When the end of `via` is due here, even if a fault of this machine's cut the wait short.
   held_until: Int? = none,
 }
@@ -57,7 +57,7 @@ fn untraced(shift: Shift, machine: Size) -> List<Loss> {
   claim accounts_for(shift, machine, result)
 
   shift.histories[machine].stops.map(stop => {
-    origin: Fault? = if stop.halt is :faulted { Fault { machine, span: stop.span } } else { none }
+    origin: Origin? = if stop.halt is :faulted { Origin { machine, span: stop.span } } else { none }
     Loss { halt: stop.halt, span: stop.span, via: none, origin }
   })
 }

@@ -226,10 +226,10 @@ fn model_blame(
   lanes: [List<Loss>],
   machine: Size,
   stop: Stop,
-) -> List<(Span?, Fault?)> {
+) -> List<(Span?, Origin?)> {
   conveyors = shift.line.conveyors
   links: List<Loss?> = match stop.halt {
-    :faulted => return List.filled(stop.span.length(), (none, Fault { machine, span: stop.span }))
+    :faulted => return List.filled(stop.span.length(), (none, Origin { machine, span: stop.span }))
     :starved if machine > 0 =>
       model_links(shift, stop, lanes[machine - 1], conveyors[machine - 1].travel)
     :blocked if machine < conveyors.size =>

@@ -29,7 +29,7 @@ spec fn is_logged(shift: Shift, machine: Int, halt: Halt, span: Span) -> Bool {
 }
 
 // The fault is one whole stop in its machine's log, so it began when the log says that it did.
-spec fn is_logged_fault(shift: Shift, fault: Fault) -> Bool {
+spec fn is_logged_fault(shift: Shift, fault: Origin) -> Bool {
   fault.machine < shift.histories.size and any stop in shift.histories[fault.machine].stops {
     stop.halt == :faulted and stop.span == fault.span
   }
@@ -129,13 +129,13 @@ spec fn spreading(lane: [Loss], wait: Halt) -> [Loss] {
   lane.filter(loss => loss.halt == :faulted or loss.halt == wait)
 }
 
-spec fn stood_for(losses: [Loss], origin: Fault?, instant: Int) -> Bool {
+spec fn stood_for(losses: [Loss], origin: Origin?, instant: Int) -> Bool {
   any loss in losses {
     loss.span.start <= instant < loss.span.end and loss.origin == origin
   }
 }
 
-spec fn stood_for_or_faulted(losses: [Loss], origin: Fault?, instant: Int) -> Bool {
+spec fn stood_for_or_faulted(losses: [Loss], origin: Origin?, instant: Int) -> Bool {
   any loss in losses {
     loss.span.start <= instant < loss.span.end and (loss.origin == origin or loss.halt == :faulted)
   }
@@ -143,7 +143,7 @@ spec fn stood_for_or_faulted(losses: [Loss], origin: Fault?, instant: Int) -> Bo
 
 // The machine stood for all of `span`. That began with this origin, and nothing else came into it
 // but the machine's own faults.
-spec fn is_one_stop(losses: [Loss], origin: Fault?, span: Span) -> Bool {
+spec fn is_one_stop(losses: [Loss], origin: Origin?, span: Span) -> Bool {
   stood_for(losses, origin, span.start)
     and every instant in span.start..span.end { stood_for_or_faulted(losses, origin, instant) }
 }

@@ -1,7 +1,7 @@
 // Says in words what's under the cursor, why it happened, and where the logs may mislead.
 import extra/tui
 import ./app { App }
-import ./blame { Fault, Loss }
+import ./blame { Origin, Loss }
 import ./clock { length_text }
 import ./lane
 import ./span { Instant }
@@ -57,13 +57,13 @@ fn no_loss(app: App) -> Text {
   "{name} running at {app.shift.time_text(app.viewport.cursor)}"
 }
 
-fn effect(app: App, fault: Fault) -> Text {
+fn effect(app: App, fault: Origin) -> Text {
   waiting = app.losses_from(fault).sum(loss => loss.span.length()) - fault.span.length()
   if waiting == 0 { return "No wait is traced to it" }
   "It made other machines wait for {length_text(waiting)} in all"
 }
 
-fn cause(app: App, wait: Loss, fault: Fault) -> Text {
+fn cause(app: App, wait: Loss, fault: Origin) -> Text {
   text = "{app.shift.name(fault.machine)} faulted at {app.shift.time_text(fault.span.start)}"
     + " for {length_text(fault.span.length())}"
   neighbor = app.shift.waited_for(app.machine, wait.halt) else panic("a linked wait has a neighbor")

@@ -45,7 +45,7 @@ test "from any fault, the story tells of the waits that are traced to it, and no
     for stop in history.stops.filter(other => other.halt is :faulted) {
       app.move_down(machine - app.machine)
       app.viewport.go_to(stop.span.start)
-      traced = waits.filter(wait => wait.origin == Fault { machine, span: stop.span })
+      traced = waits.filter(wait => wait.origin == Origin { machine, span: stop.span })
       if traced.is_empty() {
         expect lines(app)[1] == "No wait is traced to it"
       } else {

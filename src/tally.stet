@@ -1,11 +1,11 @@
 // Adds up lost time by original cause.
 part tally_rules
 
-import ./blame { Fault, Loss }
+import ./blame { Origin, Loss }
 import ./span { Span }
 
 pub type Grouping = by_machine | by_fault
-pub type Cause = machine(Size) | fault(Fault) | unexplained
+pub type Cause = machine(Size) | fault(Origin) | unexplained
 
 // What one cause cost, in milliseconds.
 pub data Cost {

@@ -13,7 +13,7 @@ test "a machine is charged for its faults and for the waits that they caused" {
 }
 
 test "a wait in the window is charged to a fault outside it" {
-  first = Fault { machine: 0, span: Span { start: 0, end: 3 } }
+  first = Origin { machine: 0, span: Span { start: 0, end: 3 } }
   expect rows(example(), Span { start: 3, end: 5 }, :by_fault, 1)
     == [Row { cause: :fault(first), cost: Cost { total: 3, at_selected: 1 } }]
 }

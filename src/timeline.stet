@@ -2,7 +2,7 @@
 // between the lanes link each wait to the stop next door that brought it on.
 import extra/tui { Frame, Style }
 import ./app { App }
-import ./blame { Fault, Loss }
+import ./blame { Origin, Loss }
 import ./clock
 import ./lane
 import ./look
@@ -121,6 +121,6 @@ fn band(app: App, machine: Size, wait: Halt, slot: Span) -> Loss? {
 }
 
 // While the cursor is on a stoppage, all the others fade.
-fn style_of(loss: Loss, followed: Fault?) -> Style {
+fn style_of(loss: Loss, followed: Origin?) -> Style {
   Style { color: look.blame_color(loss), dim: followed is not none and loss.origin != followed }
 }
