@@ -42,6 +42,10 @@ pub fn Line.parse(text: Str) -> Line {
 
 pub fn Line.find(self, name: Str) -> Size? { position_of(name, @names) }
 
+pub fn Line.machine_named(self, name: Str) -> Size {
+  @find(name) else fail BadRow { message: "the line has no machine \"{name}\"" }
+}
+
 fn position_of(name: Str, names: [Text]) -> Size? {
   // Nearly every row of a log spells the name exactly, which is much quicker to test.
   if names.find_where(other => other == name) is some(position) { return position }

@@ -53,7 +53,7 @@ fn Logs.read_changes(edit self, file: Size, text: Str) -> List<List<Change>> {
   var by_machine = List.filled(@line.names.size, List<Change>())
   sheet.each_row(text, ["time", "machine", "state"], row => {
     name = cell(row, "machine")
-    machine = @line.find(name) else fail BadRow { message: "the line has no machine \"{name}\"" }
+    machine = @line.machine_named(name)
     at = @read_time(row)
     change = Change { at, halt: halt_in(row), file, until: at }
 
@@ -71,10 +71,7 @@ fn Logs.read_changes(edit self, file: Size, text: Str) -> List<List<Change>> {
 }
 
 fn Logs.read_time(edit self, row: csv.Reader) -> Instant {
-  text = cell(row, "time")
-  stamp = Stamp.parse(text)
-    else fail BadRow { message: "\"{text}\" isn't a time such as 2027-01-07 06:00:00" }
-
+  stamp = sheet.stamp_in(row, "time")
   earliest = @earliest else stamp
   if (stamp.offset is none) != (earliest.offset is none) {
     fail BadRow { message: "some times have a UTC offset and some don't" }

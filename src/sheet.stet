@@ -1,5 +1,6 @@
 // Reads the CSV files that people and spreadsheets write, and says where one is wrong.
 import csv
+import ./clock { Stamp }
 
 // What's wrong with a row. `each_row` adds the row's line number.
 pub data BadRow { message: Text }
@@ -49,3 +50,9 @@ fn open(text: Str) -> csv.Reader {
 
 // An optional column that the file leaves out reads as an empty cell.
 pub fn cell(row: csv.Reader, column: Str) -> Str { (row.get(column) else "").trim() }
+
+pub fn stamp_in(row: csv.Reader, column: Str) -> Stamp {
+  text = cell(row, column)
+  Stamp.parse(text)
+    else fail BadRow { message: "\"{text}\" isn't a time such as 2027-01-07 06:00:00" }
+}

@@ -1,0 +1,77 @@
+// The shift's plan, which says when machines are meant to stand, and why.
+import csv
+import ./line { Line }
+import ./sheet { BadInput, BadRow, cell }
+import ./span { Instant, Span }
+
+// `machine` is none if the window is for the whole line.
+pub data Window { span: Span, machine: Size?, reason: Text }
+
+const whole_line = Int.max_value()
+
+// Puts windows in order from upstream down, with the whole line's last.
+pub fn Window.place(self) -> Int { @machine else whole_line }
+
+// Says whether it sorts ahead of any window for `place` that has or follows the instant `at`.
+fn Window.comes_before(self, place: Int, at: Int) -> Bool {
+  @place() < place or (@place() == place and @span.end <= at)
+}
+
+// A window is known by its position here. They're in order of place and then of time, and no two
+// for one place overlap.
+pub type Plan { pub readonly windows: List<Window> }
+  where every i in 1..windows.size {
+    windows[i - 1].comes_before(windows[i].place(), windows[i].span.start)
+  }
+
+// Reads a row for each window, in any order. `has_offsets` says whether the logs' times have them.
+pub fn Plan.parse(text: Str, line: Line, has_offsets: Bool) -> Plan {
+  sheet.check_columns(text, ["from", "to", "machine", "reason", "notes"])
+  var rows = List<Row>()
+  sheet.each_row(text, ["from", "to", "machine", "reason"], row => {
+    rows.push(Row { line_number: row.line, window: window_in(row, line, has_offsets) })
+  })
+
+  rows.sort_by(row => (row.window.place(), row.window.span.start))
+  for i in 1..rows.size { check_apart(rows[i - 1], rows[i], line) }
+  Plan { windows: rows.map(row => row.window) }
+}
+
+data Row { line_number: Size, window: Window }
+
+fn window_in(row: csv.Reader, line: Line, has_offsets: Bool) -> Window {
+  start = time_in(row, "from", has_offsets)
+  end = time_in(row, "to", has_offsets)
+  if end <= start { fail BadRow { message: "\"to\" isn't after \"from\"" } }
+
+  reason = cell(row, "reason")
+  if reason.is_empty() { fail BadRow { message: "the reason is missing" } }
+
+  name = cell(row, "machine")
+  machine: Size? = if name.is_empty() { none } else { line.machine_named(name) }
+  Window { span: Span { start, end }, machine, reason }
+}
+
+fn time_in(row: csv.Reader, column: Str, has_offsets: Bool) -> Instant {
+  stamp = sheet.stamp_in(row, column)
+  if has_offsets and stamp.offset is none {
+    fail BadRow { message: "\"{column}\" has no UTC offset, but the logs' times do" }
+  }
+
+  if not has_offsets and stamp.offset is not none {
+    fail BadRow { message: "\"{column}\" has a UTC offset, but the logs' times don't" }
+  }
+
+  stamp.instant
+}
+
+fn check_apart(earlier: Row, later: Row, line: Line) {
+  machine = later.window.machine
+  if earlier.window.machine == machine and earlier.window.span.overlap(later.window.span) > 0 {
+    whose: Str = if machine is some(position) { line.names[position] } else { "the whole line" }
+    fail BadInput {
+      message: "line {later.line_number}: this window for {whose}"
+        + " overlaps the one on line {earlier.line_number}",
+    }
+  }
+}
