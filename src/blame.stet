@@ -1,22 +1,23 @@
-// Follows each wait along the line, one conveyor at a time, to the fault that began it.
+// Follows each wait along the line, one conveyor at a time, to the stop that began it.
 part blame_rules, blame_lemmas
 
 import ./line { Conveyor, Lag }
 import ./shift { Halt, Shift, Stop }
 import ./span { Instant, Span }
 
-// A stop that a machine caused itself. Only a fault can be an original cause.
-pub data Origin { machine: Size, span: Span }
+// An original cause. It's a planned stop if it has one of the plan's windows, and otherwise a
+// fault. A fault's span is the one in its log, even if windows cut it.
+pub data Origin { machine: Size, span: Span, window: Size? = none }
 
-// A stop, or the part of a wait that has one cause.
+// A planned stop, the part of a fault between windows, or the part of a wait that has one cause.
 pub data Loss {
   halt: Halt,
   span: Span,
   // The neighbor's stop that brought this one on. It may itself be unexplained.
   via: Span?,
-  // A fault is its own origin, and an unexplained wait has none.
+  // A fault or a planned stop is its own origin, and an unexplained wait has none.
   origin: Origin?,
-  // When the end of `via` is due here, even if a fault of this machine's cut the wait short.
+  // When the end of `via` is due here, even if a stop of this machine's own cut the wait short.
   held_until: Int? = none,
 }
 
@@ -56,10 +57,39 @@ pub fn lanes_of(shift: Shift) -> List<List<Loss>> {
 fn untraced(shift: Shift, machine: Size) -> List<Loss> {
   claim accounts_for(shift, machine, result)
 
-  shift.histories[machine].stops.map(stop => {
-    origin: Origin? = if stop.halt is :faulted { Origin { machine, span: stop.span } } else { none }
-    Loss { halt: stop.halt, span: stop.span, via: none, origin }
-  })
+  var lane = List<Loss>()
+  for stop in shift.histories[machine].stops {
+    var start = stop.span.start
+    while start < stop.span.end {
+      cover = shift.cover(machine, start)
+      span = Span { start, end: min(stop.span.end, cover.until) }
+      if cover.window is some(window) {
+        add_planned(edit lane, machine, span, window)
+      } else {
+        lane.push(unplanned_part(machine, stop, span))
+      }
+
+      start = span.end
+    }
+  }
+
+  lane
+}
+
+fn unplanned_part(machine: Size, stop: Stop, span: Span) -> Loss {
+  origin: Origin? = if stop.halt is :faulted { Origin { machine, span: stop.span } } else { none }
+  Loss { halt: stop.halt, span, via: none, origin }
+}
+
+// A planned stop goes on through a change of state, for as long as it's under the same window.
+fn add_planned(edit lane: List<Loss>, machine: Size, added: Span, window: Size) {
+  var span = added
+  if lane.last() is some(last) and last.span.end == added.start and last.origin?.window == window {
+    span = Span { start: last.span.start, end: added.end }
+    _ = lane.pop()
+  }
+
+  lane.push(Loss { halt: :planned, span, via: none, origin: Origin { machine, span, window } })
 }
 
 // One conveyor, crossed in one direction: a stop at `from` makes `to` wait.
@@ -104,9 +134,9 @@ fn Hop.trace_lane(self, lane: [Loss], neighbor: [Loss]) -> List<Loss> {
   traced
 }
 
-// Returns the neighbor's stops as they're felt across the conveyor. If it faults while it's already
-// waiting, `to` would have waited anyway, so the first cause runs on for as long as it would still
-// have held the neighbor.
+// Returns the neighbor's stops as they're felt across the conveyor. If it faults or begins a
+// planned stop while it's already waiting, `to` would have waited anyway, so the first cause runs
+// on for as long as it would still have held the neighbor.
 fn Hop.passed_on(self, neighbor: [Loss]) -> List<Loss> {
   proved require every loss in neighbor { is_fair(@shift, @from, loss) }
   proved require every loss in neighbor { is_logged(@shift, @from, loss.halt, loss.span) }
@@ -125,14 +155,14 @@ fn Hop.passed_on(self, neighbor: [Loss]) -> List<Loss> {
     }
 
     // A neighbor that waits the other way is waiting for `to`, so it can't be the cause.
-    if loss.halt != :faulted and loss.halt != @wait() { continue }
+    if loss.halt.is_wait() and loss.halt != @wait() { continue }
 
     var start = loss.span.start
     if sources.last() is some(last) and runs_on_until(last, loss) is some(end) {
       sources[sources.size - 1] = Loss {
         ..last,
         span: Span { start: last.span.start, end },
-        held_until: if loss.halt is :faulted { last.held_until } else { loss.held_until },
+        held_until: if loss.halt.is_wait() { loss.held_until } else { last.held_until },
       }
 
       start = end
@@ -159,7 +189,7 @@ fn runs_on_until(last: Loss, next: Loss) -> Instant? {
   if next.origin == cause { return next.span.end }
 
   end = min(try last.held_until, next.span.end)
-  if next.halt is :faulted and end > next.span.start { end } else { none }
+  if not next.halt.is_wait() and end > next.span.start { end } else { none }
 }
 
 // Hands a wait from one source to the next until it ends.

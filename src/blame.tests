@@ -5,14 +5,23 @@ import ./sketch
 
 // Redraws a sketch with the name of the machine that's blamed for each lost tick, or ? for none.
 fn blamed(rows: [Text], usual: Int, slack: Int = 0) -> List<Text> {
-  lanes_of(sketch.shift_of(rows, usual, slack)).map(lane => {
+  redrawn(sketch.shift_of(rows, usual, slack))
+}
+
+// The name is a capital if the cause is that machine's planned stop.
+fn blamed_under(plan: [Text], rows: [Text], usual: Int) -> List<Text> {
+  redrawn(sketch.planned(sketch.shift_of(rows, usual, 0), plan))
+}
+
+fn redrawn(shift: Shift) -> List<Text> {
+  lanes_of(shift).map(lane => {
     var row = ""
-    for at in 0..rows[0].size {
+    for at in 0..shift.span.end {
       row.add(match lane.first_where(loss => loss.span.has(at)) {
-        some(loss) => if loss.origin is some(fault) {
-          ["a", "b", "c", "d"][fault.machine]
-        } else {
-          "?"
+        some(loss) => match loss.origin {
+          some(origin) if origin.window is none => ["a", "b", "c", "d"][origin.machine]
+          some(origin) => ["A", "B", "C", "D"][origin.machine]
+          none => "?"
         }
         none => "."
       })
@@ -156,15 +165,41 @@ test "a blockage that begins too soon is traced from when it fits, and so is the
     ]
 }
 
+test "a planned stop spreads both ways, whatever state is logged during it" {
+  stood = each("FFF..", "SSS..", "BBB..", "SFB..")
+  expect blamed_under(["", "xxxxx"], ["..BBB", stood, "..SSS"], 2) == ["..BBB", "BBB..", "..BBB"]
+}
+
+test "faulted time on either side of a window is the machine's own, and spreads" {
+  expect blamed_under(["..xx"], ["FFFFFF..", "..SSSSSS"], 2) == ["aaAAaa..", "..aaAAaa"]
+}
+
+test "a planned stop that begins during a wait takes over only as a fault would" {
+  plan: List<Text> = ["", "....xxxxxx"]
+  expect blamed_under(plan, ["FFFF......", "..SSSSFF..", "....SSSSSS"], 2)
+    == ["aaaa......", "..aaBBBB..", "....aaaaBB"]
+  expect blamed_under(plan, ["..........", "..SSSSFF..", "....SSSSSS"], 2)
+    == ["..........", "..??BBBB..", "....??BBBB"]
+}
+
+test "a machine's own window cuts the whole line's into two planned stops" {
+  shift = sketch.planned(sketch.shift_of(["SFFFFB.F"], 0, 0), ["..xx", "yyyyyyyy"])
+  expect lanes_of(shift)[0].map(loss => (Int(loss.span.start), Int(loss.span.end)))
+    == [(0, 2), (2, 4), (4, 6), (7, 8)]
+}
+
 // A machine's stops as its neighbor feels them, worked out a tick at a time.
 fn model_stops(lane: [Loss], wait: Halt) -> List<Loss> {
   var stops = List<Loss>()
-  for loss in lane.filter(other => other.halt is :faulted or other.halt == wait) {
-    cut_short = lane.first_where(other => other.span.end == loss.span.start)
+  for loss in lane.filter(other => other.halt is :faulted | :planned or other.halt == wait) {
+    cut_short = wait_cut_short(lane, loss)
     for at in loss.span.start..loss.span.end {
       goes_on = stops.last() is some(last) and last.span.end == at and match last.origin {
         some(cause) => loss.origin == cause
-          or (loss.halt is :faulted and cut_short?.held_until is some(end) and at < end)
+          or (loss.halt != wait
+            and cut_short?.origin == cause
+            and cut_short?.held_until is some(end)
+            and at < end)
         none => at > loss.span.start
       }
 
@@ -177,6 +212,12 @@ fn model_stops(lane: [Loss], wait: Halt) -> List<Loss> {
   }
 
   stops
+}
+
+// The wait that a machine was in before this loss, with only its own stops in between.
+fn wait_cut_short(lane: [Loss], loss: Loss) -> Loss? {
+  before = try lane.first_where(other => other.span.end == loss.span.start)
+  if before.halt is :faulted | :planned { wait_cut_short(lane, before) } else { before }
 }
 
 // The rules of tracing, one tick at a time and by searching everything. Returns the neighbor's loss
@@ -225,11 +266,14 @@ fn model_blame(
   shift: Shift,
   lanes: [List<Loss>],
   machine: Size,
-  stop: Stop,
+  logged: Stop,
+  unplanned: Span,
 ) -> List<(Span?, Origin?)> {
   conveyors = shift.line.conveyors
+  stop = Stop { ..logged, span: unplanned }
   links: List<Loss?> = match stop.halt {
-    :faulted => return List.filled(stop.span.length(), (none, Origin { machine, span: stop.span }))
+    :faulted =>
+      return List.filled(stop.span.length(), (none, Origin { machine, span: logged.span }))
     :starved if machine > 0 =>
       model_links(shift, stop, lanes[machine - 1], conveyors[machine - 1].travel)
     :blocked if machine < conveyors.size =>
@@ -240,20 +284,50 @@ fn model_blame(
   links.map(link => (link?.span, link?.origin))
 }
 
+// The window that a machine stood under at this tick, if it did.
+fn model_window(shift: Shift, machine: Size, at: Int) -> Size? {
+  windows = (try shift.plan).windows
+  if not shift.histories[machine].stops.any(stop => stop.span.has(at)) { return none }
+  windows.find_where(window => window.machine == machine and window.span.has(at))
+    else windows.find_where(window => window.machine is none and window.span.has(at))
+}
+
+// Cuts a span wherever that changes.
+fn model_runs(shift: Shift, machine: Size, span: Span) -> List<(Span, Size?)> {
+  ticks = List.filled_by(span.length(), i => span.start + i)
+  ticks
+    .chunks_by(at => model_window(shift, machine, at))
+    .map(
+      run => (Span { start: run[0], end: run[0] + run.size }, model_window(shift, machine, run[0]))
+    )
+}
+
 fn check_against_model(shift: Shift) {
   lanes = lanes_of(shift)
   for machine, history in shift.histories {
+    planned = model_runs(shift, machine, shift.span).filter(((_, window)) => window is not none)
+    expect lanes[machine].filter(loss => loss.halt is :planned)
+      == planned.map(((span, window)) => Loss {
+        halt: :planned,
+        span,
+        via: none,
+        origin: Origin { machine, span, window },
+      })
+
     for stop in history.stops {
-      for tick, (via, origin) in model_blame(shift, lanes, machine, stop) {
-        found = lanes[machine].filter(loss => loss.span.has(stop.span.start + tick))
-        expect found.map(loss => (loss.halt, loss.via, loss.origin)) == [(stop.halt, via, origin)]
+      for (span, window) in model_runs(shift, machine, stop.span) {
+        if window is not none { continue }
+        for tick, (via, origin) in model_blame(shift, lanes, machine, stop, span) {
+          found = lanes[machine].filter(loss => loss.span.has(span.start + tick))
+          expect found.map(loss => (loss.halt, loss.via, loss.origin)) == [(stop.halt, via, origin)]
+        }
       }
     }
   }
 }
 
 test "every tick of a random shift is blamed as the model says" (seed: u64) {
-  check_against_model(sketch.random_shift(seed))
+  check_against_model(sketch.maybe_planned(sketch.random_shift(seed), seed))
 }
 
 // A random shift seldom has a fault in the middle of a wait that has come from far away.
@@ -272,7 +346,8 @@ test "machines that restart and fault during a long stoppage are blamed as the m
   }
 
   if wait == "B" { rows.reverse() }
-  check_against_model(sketch.shift_of(rows, rng.below(4), rng.below(4)))
+  shift = sketch.shift_of(rows, rng.below(4), rng.below(4))
+  check_against_model(sketch.maybe_planned(shift, seed))
 }
 
 test "a wait is linked just when a logged stop next door fits its start" (seed: u64) {
@@ -297,7 +372,7 @@ test "a wait is linked just when a logged stop next door fits its start" (seed: 
 }
 
 test "a link leads to a loss next door with the same origin" (seed: u64) {
-  shift = sketch.random_shift(seed)
+  shift = sketch.maybe_planned(sketch.random_shift(seed), seed)
   lanes = lanes_of(shift)
   for machine, lane in lanes {
     for loss in lane {

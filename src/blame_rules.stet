@@ -62,7 +62,7 @@ spec fn latest(conveyors: [Conveyor], from: Int, to: Int) -> Int {
 spec fn blames_the_right_side(machine: Int, loss: Loss) -> Bool {
   fault = loss.origin else return loss.halt != :faulted
   match loss.halt {
-    :faulted => fault.machine == machine
+    :faulted | :planned => fault.machine == machine
     :starved => fault.machine < machine
     :blocked => fault.machine > machine
   }

@@ -21,8 +21,9 @@ const all_keys = [
   ("Esc q", "Close this help, after which q quits"),
 ]
 
-pub fn legend() -> Text {
-  halts = Halt.all.map(halt => "{look.shape(halt)} {halt.name}").join("  ")
+pub fn legend(has_plan: Bool) -> Text {
+  possible = Halt.all.filter(halt => has_plan or halt != :planned)
+  halts = possible.map(halt => "{look.shape(halt)} {halt.name}").join("  ")
   "{halts}  {look.brief} brief  color: the cause"
 }
 

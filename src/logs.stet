@@ -4,13 +4,13 @@ import time
 import ./clock { Stamp }
 import ./line { Line }
 import ./sheet { BadInput, BadRow, cell }
-import ./shift { Halt, History, Shift, Stop }
+import ./shift { Halt, History, LoggedHalt, Shift, Stop }
 import ./span { Instant, Span }
 
 data Change {
   at: Instant,
   // This is none if the machine is running.
-  halt: Halt?,
+  halt: LoggedHalt?,
   file: Size,
   // The time of the machine's next row in that file, or `at` if there's none.
   until: Instant,
@@ -85,12 +85,11 @@ fn Logs.read_time(edit self, row: csv.Reader) -> Instant {
   stamp.instant
 }
 
-fn halt_in(row: csv.Reader) -> Halt? {
+fn halt_in(row: csv.Reader) -> LoggedHalt? {
   state = cell(row, "state").lower_ascii()
   if state == "running" { return none }
-  halt = Halt.from_name(state)
-    else fail BadRow { message: "\"{state}\" isn't running, faulted, starved or blocked" }
-  halt
+  if Halt.from_name(state) is some(halt) and halt != :planned { return halt }
+  fail BadRow { message: "\"{state}\" isn't running, faulted, starved or blocked" }
 }
 
 pub fn Logs.shift(self) -> Shift {

@@ -41,6 +41,11 @@ test "a state that lasts no time isn't a stop" {
   expect shift.histories[0].stops.is_empty()
 }
 
+test "a log can't say that a stop is planned" {
+  expect problem(["00:01,A,planned", quiet_b])
+    == `line 2: "planned" isn't running, faulted, starved or blocked`
+}
+
 test "files may come in any order, and overlap" {
   early = "00:00,A,running 00:10,A,starved 00:10,A,faulted"
   late = "00:10,A,faulted 00:20,A,running"
@@ -93,7 +98,9 @@ test "a contradiction between two clocks is given by the one that the viewer wou
 
 type Second = Int where 0 <= it < 60
 
-test "at every second, a machine is in the state of its latest row" (rows: List<(Second, Halt?)>) {
+test "at every second, a machine is in the state of its latest row" (
+  rows: List<(Second, LoggedHalt?)>,
+) {
   in_order = rows.sorted_by(row => row.0)
   lines = in_order.map(((second, halt)) => "00:{second.zero_pad(2)},A,{halt?.name else "running"}")
   stops = load(["00:00,A,running " + lines.join(" "), quiet_b]).histories[0].stops

@@ -15,6 +15,7 @@ pub table shape(halt: Halt) -> Str {
   :faulted => "█"
   :starved => "░"
   :blocked => "▒"
+  :planned => "▚"
 }
 
 // Neighbors differ in lightness as well as hue. A longer line uses them again.

@@ -24,6 +24,30 @@ pub type Plan { pub readonly windows: List<Window> }
     windows[i - 1].comes_before(windows[i].place(), windows[i].span.start)
   }
 
+// Which window a machine is under, if any, from some instant until just before `until`.
+pub data Cover { window: Size? = none, until: Int = Int.max_value() }
+
+// A machine's own window wins over the whole line's.
+pub fn Plan.cover(self, machine: Size, at: Instant) -> Cover {
+  own = @cover_for(machine, at)
+  if own.window is not none { return own }
+
+  common = @cover_for(whole_line, at)
+  Cover { window: common.window, until: min(own.until, common.until) }
+}
+
+fn Plan.cover_for(self, place: Int, at: Instant) -> Cover {
+  next = @windows.partition_point(window => window.comes_before(place, at))
+  if next == @windows.size or @windows[next].place() != place { return Cover {} }
+
+  span = @windows[next].span
+  if at < span.start {
+    Cover { until: span.start }
+  } else {
+    Cover { window: next, until: span.end }
+  }
+}
+
 // Reads a row for each window, in any order. `has_offsets` says whether the logs' times have them.
 pub fn Plan.parse(text: Str, line: Line, has_offsets: Bool) -> Plan {
   sheet.check_columns(text, ["from", "to", "machine", "reason", "notes"])

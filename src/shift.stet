@@ -1,14 +1,20 @@
-// What the machines' logs say happened, before anything is blamed.
+// What the machines' logs say happened, and what was planned, before anything is blamed.
 import time
 import ./clock
 import ./line { Line }
+import ./plan { Cover, Plan }
 import ./span { Instant, Span }
 
 // The ways that a machine can be stopped. Being starved or blocked is a wait.
-pub type Halt = faulted | starved | blocked
+pub type Halt = faulted | starved | blocked | planned
+
+pub fn Halt.is_wait(self) -> Bool { self is :starved | :blocked }
+
+// Only the plan can say that a stop is planned.
+pub type LoggedHalt = Halt where it != :planned
 
 // An unbroken time that a machine spent in one of those states.
-pub data Stop { halt: Halt, span: Span }
+pub data Stop { halt: LoggedHalt, span: Span }
 
 // `start` and `end` are the times of the machine's first and last rows. Nothing is known before
 // `start`. After it, the machine ran whenever it wasn't stopped.
@@ -22,8 +28,13 @@ pub fn History.cut_off_stop(self) -> Stop? {
 }
 
 // `span` runs from the first row of any log to the last, and `offset` is the first row's.
-pub data Shift { line: Line, histories: List<History>, span: Span, offset: time.Offset }
-  where histories.size == line.names.size
+pub data Shift {
+  line: Line,
+  histories: List<History>,
+  span: Span,
+  offset: time.Offset,
+  plan: Plan? = none,
+} where histories.size == line.names.size
 
 pub fn Shift.name(self, machine: Size) -> Str { @line.names[machine] }
 
@@ -31,10 +42,14 @@ pub fn Shift.time_text(self, instant: Instant) -> Text {
   clock.time_text(clock.local(instant, @offset))
 }
 
+pub fn Shift.cover(self, machine: Size, at: Instant) -> Cover {
+  if @plan is some(given) { given.cover(machine, at) } else { Cover {} }
+}
+
 // Returns the neighbor that a machine waits for in this state, unless that's beyond the line's end.
 pub fn Shift.waited_for(self, machine: Size, halt: Halt) -> Size? {
   match halt {
-    :faulted => none
+    :faulted | :planned => none
     :starved => Size.of(machine - 1)
     :blocked => if machine + 1 < @histories.size { machine + 1 } else { none }
   }

@@ -1,8 +1,10 @@
 // Builds a shift for a test from a row of marks for each machine, such as "..FF..SSB.", or from
 // the rows of a log.
 import random
+import ./clock
 import ./line { Conveyor, Lag, Line }
 import ./logs { Logs }
+import ./plan { Plan }
 import ./shift { Halt, History, Shift, Stop }
 import ./span { Millis, Span }
 
@@ -75,4 +77,49 @@ pub fn logged(machines: [(Text, Text)]) -> Shift {
   var logs = Logs.new(Line.parse(line))
   logs.add_file("log.csv", log)
   logs.shift()
+}
+
+fn with_plan(take shift: Shift, rows: [Text]) -> Shift {
+  shift.plan = Plan.parse("from,to,machine,reason\n" + rows.join("\n"), shift.line, false)
+  shift
+}
+
+fn stamp(at: Int) -> Text { "{clock.date_text(at)} {clock.time_text(at)}" }
+
+// Gives a shift a plan from a row of marks for each machine, and then one for the whole line. A run
+// of one letter is a window, whose reason is that letter.
+pub fn planned(take shift: Shift, rows: [Text], tick: Millis = 1) -> Shift {
+  var windows = List<Text>()
+  for machine, row in rows {
+    name: Str = if machine < shift.histories.size { shift.name(machine) } else { "" }
+    var start = 0
+    for marks in row.bytes.chunks_by(mark => mark) {
+      end = start + marks.size * tick
+      if marks[0] != '.' {
+        windows.push("{stamp(start)},{stamp(end)},{name},{Char(marks[0])}")
+      }
+
+      start = end
+    }
+  }
+
+  with_plan(shift, windows)
+}
+
+// Has a test run twice: with the shift as it is, and with a random plan. Its windows may touch,
+// overlap the whole line's, and outlast the logs.
+pub fn maybe_planned(take shift: Shift, seed: u64, tick: Millis = 1) -> Shift {
+  if each(true, false) { return shift }
+
+  var rng = random.new(~seed), rows = List<Text>()
+  for _ in 0..=shift.histories.size {
+    var row = ""
+    while row.size < 70 {
+      row.add([".", ".", ".", ".", ".", "x", "y"][rng.below(7)].repeat(1 + rng.below(6)))
+    }
+
+    rows.push(row)
+  }
+
+  planned(shift, rows, tick)
 }

@@ -102,6 +102,7 @@ fn model_lane_cell(app: App, machine: Size, slot: Span) -> Cell {
     :faulted => "█"
     :starved => "░"
     :blocked => "▒"
+    :planned => "▚"
   }
 
   Cell { shape, style }

@@ -23,7 +23,7 @@ pub fn show(edit app: App) {
       height: :fixed(timeline_rows(app, if warning is none { rows } else { rows - 1 })),
       (edit frame) => timeline.draw(edit frame, app),
     )
-    ui.label(help.legend(), style: look.muted, align: :right)
+    ui.label(help.legend(app.shift.plan is not none), style: look.muted, align: :right)
     for line in story.lines(app) { ui.label(line) }
     ui.canvas((edit frame) => summary.draw(edit frame, app))
     ui.label(help.main_keys, style: look.muted)
