@@ -110,8 +110,8 @@ pub fn App.switch_grouping(edit self) {
 
 // Shows the stoppage at this rank in the table. For a machine, that's the worst of those in view.
 pub fn App.show_ranked(edit self, rank: Size) {
-  explained = @tally(@grouping).filter(row => row.cause is not :unexplained)
-  chosen = explained.get(rank)?.cause else return
+  ranked = @tally(@grouping).filter(row => row.cause.is_ranked())
+  chosen = ranked.get(rank)?.cause else return
   for row in @tally(:by_fault) {
     if row.cause is :fault(fault) and (chosen == row.cause or chosen == :machine(fault.machine)) {
       return @show_origin(fault)

@@ -21,6 +21,9 @@ pub table shape(halt: Halt) -> Str {
 // Neighbors differ in lightness as well as hue. A longer line uses them again.
 const palette: [u8; 10] = [33, 208, 36, 170, 178, 63, 197, 70, 44, 131]
 
+// No machine has this one.
+pub const planned_color: Color = :numbered(109)
+
 pub fn machine_color(machine: Size) -> Color { :numbered(palette[machine % palette.size]) }
 
 pub fn blame_color(loss: Loss) -> Color {

@@ -42,6 +42,8 @@ pub fn Shift.time_text(self, instant: Instant) -> Text {
   clock.time_text(clock.local(instant, @offset))
 }
 
+pub fn Shift.has_plan(self) -> Bool { @plan is not none }
+
 pub fn Shift.cover(self, machine: Size, at: Instant) -> Cover {
   if @plan is some(given) { given.cover(machine, at) } else { Cover {} }
 }

@@ -123,3 +123,40 @@ pub fn maybe_planned(take shift: Shift, seed: u64, tick: Millis = 1) -> Shift {
 
   planned(shift, rows, tick)
 }
+
+// Gives a shift from `logged` a plan, whose rows are like "06:30:00,07:00:00,Packer,Changeover".
+pub fn with_windows(take shift: Shift, rows: [Text]) -> Shift {
+  with_plan(shift, rows.map(row => {
+    (from, rest) = row.cut(',')
+    "2027-01-07 {from},2027-01-07 {rest else ""}"
+  }))
+}
+
+// The logs go on until 08:00:00.
+pub fn three_machines(filler: Str, packer: Str, palletizer: Str) -> Shift {
+  logged([
+    ("Filler", "{filler} 08:00:00,running"),
+    ("Packer", "{packer} 08:00:00,running"),
+    ("Palletizer", "{palletizer} 08:00:00,running"),
+  ])
+}
+
+// The packer stands for half an hour, and later the palletizer has a brief fault.
+pub fn changeover(windows: [Text]) -> Shift {
+  shift = three_machines(
+    "06:31:00,blocked 07:01:00,running",
+    "06:30:00,faulted 07:00:00,running",
+    "06:31:00,starved 07:01:00,running 07:30:00,faulted 07:30:30,running",
+  )
+  with_windows(shift, windows)
+}
+
+// The filler stands for 50 minutes, and starves the others.
+pub fn breakdown(windows: [Text]) -> Shift {
+  shift = three_machines(
+    "06:10:00,faulted 07:00:00,running",
+    "06:11:00,starved 07:01:00,running",
+    "06:12:00,starved 07:02:00,running",
+  )
+  with_windows(shift, windows)
+}

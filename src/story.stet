@@ -12,7 +12,7 @@ pub fn lines(app: App) -> List<Text> {
     "{app.shift.name(app.machine)} {loss.halt.name} from {app.shift.time_text(loss.span.start)}"
       + " to {app.shift.time_text(loss.span.end)} ({length_text(loss.span.length())})"
   why = match loss.origin {
-    some(fault) if loss.halt is :faulted => effect(app, fault)
+    some(origin) if not loss.halt.is_wait() => effect(app, origin)
     some(fault) => "Cause: {cause(app, loss, fault)}"
     none if loss.via is none => "Unexplained: {no_link(app, loss)}"
     none => "Unexplained: {end_of_trail(app, loss)}"

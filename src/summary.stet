@@ -5,25 +5,35 @@ import ./clock { length_text }
 import ./look
 import ./tally { Cost, Row }
 
-// The heading, the unexplained time and the total.
-pub const fixed_rows = 3
-
 // Each has a digit for its key.
 const max_ranked = 9
 const max_name_width = 20
 const max_bar_width = 40
 
-data Entry { label: Text, cost: Cost, style: Style = Style {} }
+data Entry { label: Text, cost: Cost, style: Style = Style {}, has_share: Bool = true }
+
+// The heading, the unexplained time, any planned time and the total.
+pub fn fixed_rows(app: App) -> Size {
+  if app.shift.has_plan() { 4 } else { 3 }
+}
 
 pub fn draw(edit frame: Frame, app: App) {
   rows = app.tally(app.grouping)
   total = sum_of(rows)
-  var causes = entries(app, rows, frame.rows - fixed_rows)
+  var causes = entries(app, rows, frame.rows - 2)
+  whole = causes.filter(entry => entry.has_share).sum(entry => entry.cost.total)
 
   // If they don't all fit between the heading and the total, none is shown, as a few wouldn't add
   // up.
   if causes.size + 2 > frame.rows { causes.clear() }
-  listed = causes + [Entry { label: "  Total", cost: total, style: Style { bold: true } }]
+  listed = causes + [
+    Entry {
+      label: "  Total",
+      cost: total,
+      style: Style { bold: true },
+      has_share: not app.shift.has_plan(),
+    },
+  ]
 
   heading = if app.grouping is :by_machine { "Original cause" } else { "Worst stoppages" }
   top = first_entry_row(frame)
@@ -35,21 +45,16 @@ pub fn draw(edit frame: Frame, app: App) {
   }
 
   selected = "{short_name(app, app.machine)} lost"
-  put_column(edit frame, edit left, "Line lost", listed, cost => length_text(cost.total))
-  put_column(edit frame, edit left, "Share", listed, cost => percent(cost.total, total.total))
-  put_column(edit frame, edit left, selected, listed, cost => length_text(cost.at_selected))
-  put_column(edit frame, edit left, "Faults", listed, cost => "{cost.faults}")
-  put_column(edit frame, edit left, "Faulted", listed, cost => length_text(cost.faulted))
+  put_column(edit frame, edit left, "Line lost", listed, entry => length_text(entry.cost.total))
+  put_column(edit frame, edit left, "Share", listed, entry => share_text(entry, whole))
+  put_column(edit frame, edit left, selected, listed, entry => length_text(entry.cost.at_selected))
+  put_column(edit frame, edit left, "Faults", listed, entry => "{entry.cost.faults}")
+  put_column(edit frame, edit left, "Faulted", listed, entry => length_text(entry.cost.faulted))
 
   room = (frame.columns - left - 2).clamp(0, max_bar_width)
   for i, entry in causes {
-    if entry.cost.total == 0 { continue }
-    frame.put(
-      left + 2,
-      top + i,
-      "━".repeat((entry.cost.total * room).ceil_div(total.total)),
-      entry.style,
-    )
+    if entry.cost.total == 0 or not entry.has_share { continue }
+    frame.put(left + 2, top + i, "━".repeat((entry.cost.total * room).ceil_div(whole)), entry.style)
   }
 }
 
@@ -59,10 +64,12 @@ fn first_entry_row(frame: Frame) -> Int {
 }
 
 // The causes that there's no room for share an entry, so the table still adds up.
-fn entries(app: App, rows: [Row], room: Int) -> List<Entry> {
+fn entries(app: App, rows: [Row], height: Int) -> List<Entry> {
   claim result.sum(entry => entry.cost.total) == rows.sum(row => row.cost.total)
 
-  explained = rows.filter(row => row.cause is not :unexplained)
+  closing = closing_entries(app, rows.filter(row => not row.cause.is_ranked()))
+  room = height - closing.size
+  explained = rows.filter(row => row.cause.is_ranked())
   ranked = if explained.size <= min(room, max_ranked) {
     explained.size
   } else {
@@ -80,8 +87,21 @@ fn entries(app: App, rows: [Row], room: Int) -> List<Entry> {
   }
 
   prove listed.sum(entry => entry.cost.total) == explained.sum(row => row.cost.total)
-  unexplained = sum_of(rows.filter(row => row.cause is :unexplained))
-  listed + [entry_for(app, " ", Row { cause: :unexplained, cost: unexplained })]
+  listed + closing
+}
+
+// These are shown even if they have no time.
+fn closing_entries(app: App, unranked: [Row]) -> List<Entry> {
+  rows: List<Row> = if app.shift.has_plan() {
+    [
+      Row { cause: :unexplained, cost: sum_of(unranked.filter(row => row.cause is not :planned)) },
+      Row { cause: :planned, cost: sum_of(unranked.filter(row => row.cause is :planned)) },
+    ]
+  } else {
+    [Row { cause: :unexplained, cost: sum_of(unranked) }]
+  }
+
+  rows.map(row => entry_for(app, " ", row))
 }
 
 fn entry_for(app: App, key: Str, row: Row) -> Entry {
@@ -91,6 +111,12 @@ fn entry_for(app: App, key: Str, row: Row) -> Entry {
     :machine(culprit) => (culprit, Text())
     :fault(fault) => (fault.machine, " {app.shift.time_text(fault.span.start)}")
     :unexplained => return Entry { label: "{key} Unexplained", cost: row.cost }
+    :planned => return Entry {
+      label: "{key} Planned",
+      cost: row.cost,
+      style: Style { color: look.planned_color },
+      has_share: false,
+    }
   }
 
   style = Style { color: look.machine_color(machine) }
@@ -115,9 +141,9 @@ fn put_column(
   edit left: Int,
   title: Str,
   listed: [Entry],
-  text_of: fn(Cost) -> Text,
+  text_of: fn(Entry) -> Text,
 ) {
-  cells = listed.map(entry => text_of(entry.cost))
+  cells = listed.map(entry => text_of(entry))
   var width = tui.display_width(title)
   for cell in cells { width = max(width, cell.size) }
   left += 2 + width
@@ -128,6 +154,10 @@ fn put_column(
   for i, cell in cells {
     frame.put(left - cell.size, top + i, cell, Style { bold: listed[i].style.bold })
   }
+}
+
+fn share_text(entry: Entry, whole: Int) -> Text {
+  if entry.has_share { percent(entry.cost.total, whole) } else { "" }
 }
 
 fn percent(share: Int, whole: Int) -> Text {

@@ -1,4 +1,7 @@
+import ./blame { Origin }
+import ./plan { Plan }
 import ./play { Keys, after, table_on }
+import ./shift { Shift }
 import ./sketch
 
 test "the last of five machines is charged for what it caused, and no more" {
@@ -54,8 +57,98 @@ test "nine causes each have a row" {
   expect table_on(after(edit app, "t", (64, 19)).text())[9] == "9 A 00:00:16 1s 11% 1s 1 1s"
 }
 
+fn table_of(take shift: Shift, keys: Str = "") -> List<Text> {
+  var app = App.new(shift)
+  table_on(after(edit app, keys, (80, 24)).text())[1..]
+}
+
+test "a changeover and the waits behind it are planned, which leaves the real fault on top" {
+  expect table_of(sketch.changeover(["06:30:00,07:00:00,Packer,Changeover"])) == [
+    "1 Palletizer 30s 100% 30s 1 30s",
+    "Unexplained 0s 0% 0s 0 0s",
+    "Planned 1h30m00s 30m00s 0 0s",
+    "Total 1h30m30s 30m30s 1 30s",
+  ]
+}
+
+test "a machine pays for its overrun, under its fault's logged start" {
+  shift = sketch.changeover(["06:30:00,06:50:00,Packer,Changeover"])
+  expect table_of(shift) == [
+    "1 Packer 30m00s 98% 10m00s 1 10m00s",
+    "2 Palletizer 30s 2% 30s 1 30s",
+    "Unexplained 0s 0% 0s 0 0s",
+    "Planned 1h00m00s 20m00s 0 0s",
+    "Total 1h30m30s 30m30s 2 10m30s",
+  ]
+  expect table_of(shift, "t")[0] == "1 Packer 06:30:00 30m00s 98% 10m00s 1 10m00s"
+}
+
+test "a break is all planned, and a window on another day changes nothing" {
+  var shift = sketch.three_machines(
+    "07:00:00,faulted 07:15:00,running",
+    "07:00:00,starved 07:16:00,running",
+    "07:00:00,starved 07:17:00,running",
+  )
+  expect table_of(shift)[..2]
+    == ["1 Filler 15m00s 31% 0s 1 15m00s", "Unexplained 33m00s 69% 17m00s 0 0s"]
+
+  one_day = sketch.with_windows(shift, ["07:00:00,07:15:00,,Break"])
+  expect table_of(one_day)
+    == ["Unexplained 0s 0% 0s 0 0s", "Planned 48m00s 17m00s 0 0s", "Total 48m00s 17m00s 0 0s"]
+
+  two_days = """
+    from,to,machine,reason
+    2027-01-08 07:00:00,2027-01-08 07:15:00,{each("", "Filler")},Break
+    2027-01-07 07:00:00,2027-01-07 07:15:00,,Break
+    """
+  shift.plan = Plan.parse(two_days, shift.line, false)
+  var short = App.new(one_day), long = App.new(shift)
+  keys = each("", "n", "t", "tt", "tt1")
+  expect after(edit long, keys).runs() == after(edit short, keys).runs()
+}
+
+test "a breakdown that lasts through lunch is one fault" {
+  shift = sketch.breakdown(["06:20:00,06:50:00,,Lunch"])
+  (keys, label) = each(("", "Filler"), ("t", "Filler 06:10:00"))
+  expect table_of(shift, keys) == [
+    "1 {label} 57m00s 100% 18m00s 1 20m00s",
+    "Unexplained 0s 0% 0s 0 0s",
+    "Planned 1h33m00s 32m00s 0 0s",
+    "Total 2h30m00s 50m00s 1 20m00s",
+  ]
+}
+
+test "one machine's window doesn't excuse another's fault" {
+  expect table_of(sketch.breakdown(["06:20:00,06:30:00,Packer,Cleaning"]))[..3] == [
+    "1 Filler 2h20m00s 100% 50m00s 1 50m00s",
+    "Unexplained 0s 0% 0s 0 0s",
+    "Planned 10m00s 0s 0 0s",
+  ]
+}
+
+test "a plan doesn't explain what the travel times can't" {
+  shift = sketch.three_machines(
+    "06:30:00,faulted 06:40:00,running",
+    "06:31:00,starved 06:50:00,running",
+    "",
+  )
+  expect table_of(sketch.with_windows(shift, ["06:25:00,06:45:00,Filler,Cleaning"]))
+    == ["Unexplained 8m55s 100% 0s 0 0s", "Planned 20m05s 0s 0 0s", "Total 29m00s 0s 0 0s"]
+}
+
+test "a plan with no windows still has its row" {
+  expect table_of(sketch.changeover([])).last_items(2)
+    == ["Planned 0s 0s 0 0s", "Total 1h30m30s 30m30s 2 30m30s"]
+}
+
+test "planned time has no bar, and takes none of the others' room" {
+  var app = App.new(sketch.planned(sketch.shift_of(["FFFFFFF.B"], 0, 0), ["xxxx"]))
+  rows = after(edit app, "", (120, 24)).text().lines().filter(row => row.contains("━"))
+  expect rows.map(row => (row.words().first(), row.count("━"))) == [("1", 30), ("Unexplained", 10)]
+}
+
 // The part of a loss that's in view, with the name of the row that it should be counted in.
-data Charge { label: Text, time: Int, is_fault: Bool, is_selected: Bool }
+data Charge { label: Text, time: Int, own_fault: Origin?, is_selected: Bool }
 
 fn charges_in_view(app: App) -> List<Charge> {
   window = app.viewport.window()
@@ -66,12 +159,13 @@ fn charges_in_view(app: App) -> List<Charge> {
       if time <= 0 { continue }
       label: Text = match loss.origin {
         none => "Unexplained"
+        some(origin) if origin.window is not none => "Planned"
         some(fault) if app.grouping is :by_machine => app.shift.name(fault.machine)
         some(fault) => "{app.shift.name(fault.machine)} {app.shift.time_text(fault.span.start)}"
       }
 
-      is_fault = loss.halt is :faulted
-      charges.push(Charge { label, time, is_fault, is_selected: machine == app.machine })
+      own_fault = if loss.halt is :faulted { loss.origin } else { none }
+      charges.push(Charge { label, time, own_fault, is_selected: machine == app.machine })
     }
   }
 
@@ -80,14 +174,19 @@ fn charges_in_view(app: App) -> List<Charge> {
 
 fn time_of(charges: [Charge]) -> Int { charges.sum(charge => charge.time) }
 
-fn model_row(label: Str, charges: [Charge], whole: Int) -> Text {
+fn model_share(lost: Int, whole: Int?) -> Text {
+  exact = F64(100 * lost) / F64(max(whole else return "", 1))
+  if 0.0 < exact < 1.0 { " <1%" } else { " {exact.round()}%" }
+}
+
+// `whole` is none if the row has no share.
+fn model_row(label: Str, charges: [Charge], whole: Int?) -> Text {
   lost = time_of(charges)
-  exact = F64(100 * lost) / F64(max(whole, 1))
-  share: Text = if 0.0 < exact < 1.0 { "<1" } else { "{exact.round()}" }
   selected = time_of(charges.filter(charge => charge.is_selected))
-  faults = charges.filter(charge => charge.is_fault)
-  "{label} {length_text(lost)} {share}% {length_text(selected)}"
-    + " {faults.size} {length_text(time_of(faults))}"
+  faults = charges.filter(charge => charge.own_fault is not none)
+  count = Set.of(faults.map(charge => charge.own_fault)).size
+  "{label} {length_text(lost)}{model_share(lost, whole)} {length_text(selected)}"
+    + " {count} {length_text(time_of(faults))}"
 }
 
 type Height = Int where 16 <= it <= 50
@@ -97,14 +196,27 @@ test "each row on the screen adds up its own cause's losses in view" (
   keys: Keys,
   height: Height,
 ) {
-  var app = App.new(sketch.random_shift(seed, tick: 700, max_machines: 14))
+  shift = sketch.random_shift(seed, tick: 700, max_machines: 14)
+  var app = App.new(sketch.maybe_planned(shift, seed, tick: 700))
   shown = table_on(after(edit app, play.typed(keys), (100, height)).text())
   charges = charges_in_view(app)
-  whole = time_of(charges)
+  unexplained = charges.filter(charge => charge.label == "Unexplained")
+  planned = charges.filter(charge => charge.label == "Planned")
+  whole = time_of(charges) - time_of(planned)
+  closing: List<Text> = if app.shift.plan is none {
+    [model_row("Unexplained", unexplained, whole), model_row("Total", charges, whole)]
+  } else {
+    [
+      model_row("Unexplained", unexplained, whole),
+      model_row("Planned", planned, none),
+      model_row("Total", charges, none),
+    ]
+  }
 
   // Causes that cost the same may come in either order, so the names are read from the screen.
-  var expected = List<Text>(), rest = charges.filter(charge => charge.label != "Unexplained")
-  for i, row in shown[1..shown.size - 2] {
+  var expected = List<Text>()
+  var rest = charges.filter(charge => charge.label is not "Unexplained" | "Planned")
+  for i, row in shown[1..shown.size - closing.size] {
     words = row.words().list()
     if words[1].starts_with("other") { break }
     label = words[1..words.size - 5].join(" ")
@@ -121,9 +233,7 @@ test "each row on the screen adds up its own cause's losses in view" (
     expected.push(model_row(others.with_noun("other", "others"), rest, whole))
   }
 
-  unexplained = charges.filter(charge => charge.label == "Unexplained")
-  expect shown[1..]
-    == expected + [model_row("Unexplained", unexplained, whole), model_row("Total", charges, whole)]
+  expect shown[1..] == expected + closing
 }
 
 test "a table that shows any row ends with its total, and has all of its parts or none" (
@@ -160,4 +270,16 @@ fn line_lost(words: [Str]) -> Int? {
   share = try words.find_where(word => word.ends_with("%"))
   seconds = Seconds.read(words[share - 1].trim_suffix("s")) else panic("it's in seconds")
   seconds.units
+}
+
+test "with a plan too, a short table has all of its parts or just its total" {
+  var app = App.new(sketch.changeover(["06:30:00,06:50:00,Packer,Changeover"]))
+  total = "Total 1h30m30s 30m30s 2 10m30s"
+  expect table_on(after(edit app, "", (80, each(9..15))).text())[1..] == [total]
+  expect table_on(after(edit app, "", (80, 15)).text())[1..] == [
+    "2 others 30m30s 100% 10m30s 2 10m30s",
+    "Unexplained 0s 0% 0s 0 0s",
+    "Planned 1h00m00s 20m00s 0 0s",
+    total,
+  ]
 }

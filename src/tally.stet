@@ -5,12 +5,15 @@ import ./blame { Origin, Loss }
 import ./span { Span }
 
 pub type Grouping = by_machine | by_fault
-pub type Cause = machine(Size) | fault(Origin) | unexplained
+pub type Cause = machine(Size) | fault(Origin) | unexplained | planned
+
+// The others have rows of their own, below those that are ranked by cost.
+pub fn Cause.is_ranked(self) -> Bool { self is :machine(_) | :fault(_) }
 
 // What one cause cost, in milliseconds.
 pub data Cost {
   total: Int = 0,
-  faulted: Int = 0,      // The part of the total that isn't other machines' waiting.
+  faulted: Int = 0,      // The part of the total that's neither waiting nor planned.
   at_selected: Int = 0,  // The part of the total that the selected machine lost.
   faults: Int = 0,       // A count, and not a time.
 }
@@ -60,6 +63,8 @@ fn costs(
     invariant by_cause.values().sum(cost => cost.total)
       == lanes[..machine].sum(done => blame.lost_time(done, window))
 
+    // The parts of a fault that windows cut follow one another, and only the first in view counts.
+    var last_fault: Origin? = none
     for i, loss in lane {
       invariant by_cause.values().sum(cost => cost.total)
         == lanes[..machine].sum(done => blame.lost_time(done, window))
@@ -84,7 +89,8 @@ fn costs(
 
       if loss.span.overlap(window) == 0 { continue }
       edit cost = by_cause.get_or_insert(cause_of(loss, grouping), Cost {})
-      cost = cost.plus(cost_of(loss, window, machine == selected))
+      cost = cost.plus(cost_of(loss, window, machine == selected, last_fault))
+      if loss.halt is :faulted { last_fault = loss.origin }
     }
   }
 
@@ -92,18 +98,20 @@ fn costs(
 }
 
 fn cause_of(loss: Loss, grouping: Grouping) -> Cause {
-  fault = loss.origin else return :unexplained
+  origin = loss.origin else return :unexplained
+  if origin.window is not none { return :planned }
   match grouping {
-    :by_machine => :machine(fault.machine)
-    :by_fault => :fault(fault)
+    :by_machine => :machine(origin.machine)
+    :by_fault => :fault(origin)
   }
 }
 
-fn cost_of(loss: Loss, window: Span, is_selected: Bool) -> Cost {
+fn cost_of(loss: Loss, window: Span, is_selected: Bool, last_fault: Origin?) -> Cost {
   total = loss.span.overlap(window)
   at_selected = if is_selected { total } else { 0 }
   if loss.halt is :faulted {
-    return Cost { total, faulted: total, at_selected, faults: 1 }
+    faults = if loss.origin == last_fault { 0 } else { 1 }
+    return Cost { total, faulted: total, at_selected, faults }
   }
 
   Cost { total, at_selected }

@@ -18,6 +18,13 @@ test "a wait in the window is charged to a fault outside it" {
     == [Row { cause: :fault(first), cost: Cost { total: 3, at_selected: 1 } }]
 }
 
+test "a fault that windows cut counts once, if any of its unplanned time is in view" {
+  lanes = blame.lanes_of(sketch.planned(sketch.shift_of(["FFFFFFF.F"], 0, 0), [".xx.yy"]))
+  (start, end, faults) = each((0, 9, 2), (0, 7, 1), (2, 5, 1), (4, 7, 1), (1, 3, 0))
+  expect rows(lanes, Span { start, end }, each(Grouping.all), 0).sum(row => row.cost.faults)
+    == faults
+}
+
 type Tick = Int where 0 <= it < 70
 
 test "the rows add up to the ticks that machines stood" (seed: u64, start: Tick, more: Tick) {

@@ -16,10 +16,13 @@ spec fn Cost.figure(self, figure: Figure) -> Int {
 }
 
 spec fn Account.takes(self, loss: Loss) -> Bool {
+  is_planned = loss.origin?.window is not none
   match @cause {
     :unexplained => loss.origin is none
-    :machine(machine) => @grouping == :by_machine and loss.origin?.machine == machine
-    :fault(fault) => @grouping == :by_fault and loss.origin == fault
+    :planned => is_planned
+    :machine(machine) =>
+      @grouping == :by_machine and not is_planned and loss.origin?.machine == machine
+    :fault(fault) => @grouping == :by_fault and not is_planned and loss.origin == fault
   }
 }
 

@@ -23,7 +23,7 @@ pub fn show(edit app: App) {
       height: :fixed(timeline_rows(app, if warning is none { rows } else { rows - 1 })),
       (edit frame) => timeline.draw(edit frame, app),
     )
-    ui.label(help.legend(app.shift.plan is not none), style: look.muted, align: :right)
+    ui.label(help.legend(app.shift.has_plan()), style: look.muted, align: :right)
     for line in story.lines(app) { ui.label(line) }
     ui.canvas((edit frame) => summary.draw(edit frame, app))
     ui.label(help.main_keys, style: look.muted)
@@ -37,7 +37,7 @@ pub fn show(edit app: App) {
 fn timeline_rows(app: App, rows: Int) -> Size {
   machines = app.lanes.value.size
   room = max(rows - text_rows, 0)
-  timeline.height(machines, room - min(machines + summary.fixed_rows, room / 2))
+  timeline.height(machines, room - min(machines + summary.fixed_rows(app), room / 2))
 }
 
 fn heading(app: App) -> Text {
