@@ -2,7 +2,7 @@
 import ./blame { Origin, Loss }
 import ./lane
 import ./shift { Shift }
-import ./span { Span }
+import ./span { Instant, Span }
 import ./tally { Grouping, Row }
 import ./viewport { Viewport }
 
@@ -74,17 +74,26 @@ pub fn App.follow_link(edit self) {
   @viewport.go_to(via.start)
 }
 
-// Selects a fault, and zooms to all that it caused.
-pub fn App.show_origin(edit self, fault: Origin) {
-  var end = fault.span.end
-  for loss in @losses_from(fault) { end = max(end, loss.span.end) }
-  @machine = fault.machine
-  @viewport.show(Span { start: fault.span.start, end })
+// Selects a fault or a planned stop, and zooms to all that it caused.
+pub fn App.show_origin(edit self, origin: Origin) { @show_losses(loss => loss.origin == origin) }
+
+// Zooms to all of these losses, and selects the first. A tie goes to the furthest upstream.
+fn App.show_losses(edit self, is_shown: fn(Loss) -> Bool) {
+  var firsts = List<(Instant, Size)>(), end = @shift.span.start
+  for machine, losses in @lanes.value {
+    if losses.first_where(is_shown) is some(first) { firsts.push((first.span.start, machine)) }
+    if losses.last_where(is_shown) is some(last) { end = max(end, last.span.end) }
+  }
+
+  (start, machine) = firsts.min() else panic("a cause has a loss")
+  @machine = machine
+  @viewport.show(Span { start, end })
 }
 
-// Returns the fault itself, and every wait that's blamed on it.
-pub fn App.losses_from(self, fault: Origin) -> List<Loss> {
-  @lanes.value.flat_map(losses => losses.filter(loss => loss.origin == fault))
+pub fn App.waits_from(self, origin: Origin) -> List<Loss> {
+  @lanes.value.flat_map(
+    losses => losses.filter(loss => loss.origin == origin and loss.halt.is_wait())
+  )
 }
 
 pub fn App.tally(self, grouping: Grouping) -> List<Row> {

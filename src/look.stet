@@ -26,6 +26,9 @@ pub const planned_color: Color = :numbered(109)
 
 pub fn machine_color(machine: Size) -> Color { :numbered(palette[machine % palette.size]) }
 
-pub fn blame_color(loss: Loss) -> Color {
-  if loss.origin is some(fault) { machine_color(fault.machine) } else { :usual }
+// Planned time is underlined too, since a terminal with few colors may not keep its color apart.
+pub fn blame_style(loss: Loss) -> Style {
+  origin = loss.origin else return Style {}
+  if origin.window is not none { return Style { color: planned_color, underline: true } }
+  Style { color: machine_color(origin.machine) }
 }

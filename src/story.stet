@@ -57,8 +57,8 @@ fn no_loss(app: App) -> Text {
   "{name} running at {app.shift.time_text(app.viewport.cursor)}"
 }
 
-fn effect(app: App, fault: Origin) -> Text {
-  waiting = app.losses_from(fault).sum(loss => loss.span.length()) - fault.span.length()
+fn effect(app: App, origin: Origin) -> Text {
+  waiting = app.waits_from(origin).sum(wait => wait.span.length())
   if waiting == 0 { return "No wait is traced to it" }
   "It made other machines wait for {length_text(waiting)} in all"
 }

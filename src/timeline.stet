@@ -122,5 +122,5 @@ fn band(app: App, machine: Size, wait: Halt, slot: Span) -> Loss? {
 
 // While the cursor is on a stoppage, all the others fade.
 fn style_of(loss: Loss, followed: Origin?) -> Style {
-  Style { color: look.blame_color(loss), dim: followed is not none and loss.origin != followed }
+  Style { ..look.blame_style(loss), dim: followed is not none and loss.origin != followed }
 }

@@ -39,7 +39,7 @@ type Height = Int where 16 <= it <= 50
 fn sparse_shift(seed: u64) -> App {
   var shift = sketch.random_shift(seed, max_machines: 12)
   shift.span.end *= 1 + Int(seed % 40)
-  App.new(shift)
+  App.new(sketch.maybe_planned(shift, seed))
 }
 
 test "a lane looks clean in just the columns where its log has no stop" (
@@ -81,8 +81,14 @@ fn model_mark(losses: [Loss], slot: Span) -> (Loss, Bool)? {
 fn model_style(app: App, loss: Loss) -> Style {
   under_cursor =
     app.lanes.value[app.machine].first_where(other => other.span.has(app.viewport.cursor))
-  color: Color = if loss.origin is some(fault) { look.machine_color(fault.machine) } else { :usual }
-  Style { color, dim: under_cursor?.origin is some(followed) and loss.origin != followed }
+  color: Color = match loss.origin {
+    some(origin) if origin.window is none => look.machine_color(origin.machine)
+    some(_) => look.planned_color
+    none => :usual
+  }
+
+  dim = under_cursor?.origin is some(followed) and loss.origin != followed
+  Style { color, dim, underline: color == look.planned_color }
 }
 
 fn model_lane_cell(app: App, machine: Size, slot: Span) -> Cell {
@@ -184,6 +190,23 @@ test "ten machines have ten colors, and an unexplained wait has none of them" {
 
   var app = App.new(sketch.shift_of([".S.F"], 0, 0))
   expect timeline_on(after(edit app, ""))[0][left + 1] == Cell { shape: "░", style: Style {} }
+}
+
+test "a planned stop has its own mark, and shares a look with its waits and their bands" {
+  expect look.planned_color != each(Color.usual, look.machine_color(each(0..10)))
+
+  var app = App.new(sketch.planned(sketch.shift_of([".FFF..", "..SSS."], 1, 0), ["xxx"]))
+  frame = after(edit app, "", (80, 16))
+  rows = timeline_on(frame)
+  planned = Style { color: look.planned_color, underline: true }
+  expect rows.map(row => row.filter(cell => cell.style == planned).map(cell => cell.shape).join(""))
+    == ["▚▚"] + List.filled(rows.size - 2, look.band_down.repeat(2)) + ["░░"]
+  expect frame.text().contains("A ─▚▚█──") and frame.text().contains("▚ planned")
+}
+
+test "the legend has no mark for a planned stop unless there's a plan" {
+  var app = App.new(sketch.shift_of(["F."], 0, 0))
+  expect not after(edit app, "", (80, 24)).text().contains("planned")
 }
 
 test "a lane is blank until its machine's log begins" {

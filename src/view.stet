@@ -65,7 +65,7 @@ fn handle_keys(edit app: App) {
   if ui.is_pressed(:char('n')) { app.next_stop() }
   if ui.is_pressed(:char('p')) { app.previous_stop() }
   if ui.is_pressed(:char('c')) { app.follow_link() }
-  if ui.is_pressed(:enter) and app.selected()?.origin is some(fault) { app.show_origin(fault) }
+  if ui.is_pressed(:enter) and app.selected()?.origin is some(origin) { app.show_origin(origin) }
   if ui.is_pressed(:char('t')) { app.switch_grouping() }
   for rank, digit in "123456789".char_list() {
     if ui.is_pressed(:char(digit)) { app.show_ranked(rank) }

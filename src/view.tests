@@ -115,6 +115,29 @@ test "Enter zooms to the whole of a stoppage, and the others fade" {
   expect app.viewport.window().has(19_999)
 }
 
+test "a planned stop of one second is marked and counted like any brief stop" {
+  shift = sketch.shift_of([".".repeat(150) + "S" + ".".repeat(3449)], 4, 0, tick: clock.second)
+  shown = screen(App.new(sketch.planned(shift, ["x"], tick: clock.hour)), "")
+  expect shown.contains("▸ A ◇─╂───") and table_on(shown).has("Planned 1s 1s 0 0s")
+}
+
+test "the keys treat a planned stop as one stop, through its changes of state" {
+  shift = sketch.shift_of([".FFBB.....F.....", ".....SSSS......."], 4, 0, tick: clock.second)
+  app = App.new(sketch.planned(shift, ["xxxxxx"], tick: clock.second))
+  expect screen(app, each("{up}n", "{up}nnp", "nc", "ncc", "n\r"))
+    .contains(" from 00:00:01 to 00:00:05 (4s)")
+  expect screen(app, "{up}nn").contains("A faulted from 00:00:10")
+}
+
+test "the keys go to a fault's unplanned time, even if it was logged during a window" {
+  var app = App.new(sketch.changeover(["06:30:00,06:50:00,Packer,Changeover"]))
+  shown = after(edit app, each("1", "t1", "nn\r", "nnc\r"), (80, 24)).text()
+  expect shown.contains("Packer faulted from 06:50:00 to 07:00:00 (10m00s)")
+  expect shown.contains("It made other machines wait for 20m00s in all")
+  expect table_on(shown)[1].ends_with(" 30m00s 100% 10m00s 1 10m00s")
+  expect app.viewport.step == 15 * clock.second
+}
+
 test "a view of several days gives their dates" {
   app = App.new(sketch.shift_of([".".repeat(60)], 0, 0, tick: 2 * clock.hour))
   expect screen(app, "").lines()[..2] == [
