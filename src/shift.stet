@@ -2,7 +2,7 @@
 import time
 import ./clock
 import ./line { Line }
-import ./plan { Cover, Plan }
+import ./plan { Cover, Plan, Window }
 import ./span { Instant, Span }
 
 // The ways that a machine can be stopped. Being starved or blocked is a wait.
@@ -43,6 +43,11 @@ pub fn Shift.time_text(self, instant: Instant) -> Text {
 }
 
 pub fn Shift.has_plan(self) -> Bool { @plan is not none }
+
+pub fn Shift.window(self, position: Size) -> read Window {
+  given = @plan else panic("only a plan has windows")
+  given.windows[position]
+}
 
 pub fn Shift.cover(self, machine: Size, at: Instant) -> Cover {
   if @plan is some(given) { given.cover(machine, at) } else { Cover {} }

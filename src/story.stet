@@ -6,20 +6,23 @@ import ./clock { length_text }
 import ./lane
 import ./span { Instant }
 
-pub fn lines(app: App) -> List<Text> {
+pub fn lines(app: App, columns: Size) -> List<Text> {
   loss = app.selected() else return [no_loss(app), ""]
-  what =
-    "{app.shift.name(app.machine)} {loss.halt.name} from {app.shift.time_text(loss.span.start)}"
-      + " to {app.shift.time_text(loss.span.end)} ({length_text(loss.span.length())})"
+  state = if loss.halt is :planned { "stood" } else { loss.halt.name }
+  what = "{app.shift.name(app.machine)} {state} from {app.shift.time_text(loss.span.start)}"
+    + " to {app.shift.time_text(loss.span.end)} ({length_text(loss.span.length())})"
   why = match loss.origin {
-    some(origin) if not loss.halt.is_wait() => effect(app, origin)
-    some(fault) => "Cause: {cause(app, loss, fault)}"
+    some(origin) if loss.halt.is_wait() => cause(app, loss, origin)
+    some(origin) if origin.window is some(window) =>
+      "Planned: {app.shift.window(window).reason}. {effect(app, origin)}"
+    some(fault) if overrun(app, loss, columns) is some(text) => "{text}. {effect(app, fault)}"
+    some(fault) => effect(app, fault)
     none if loss.via is none => "Unexplained: {no_link(app, loss)}"
     none => "Unexplained: {end_of_trail(app, loss)}"
   }
 
   history = app.shift.histories[app.machine]
-  if history.cut_off_stop() is some(stop) and stop.span.has(app.viewport.cursor) {
+  if history.cut_off_stop() is some(stop) and stop.span.overlap(loss.span) > 0 {
     log_end = app.shift.time_text(history.end)
     return [what, why, "This stop's end isn't logged: its last row is at {log_end}"]
   }
@@ -63,11 +66,28 @@ fn effect(app: App, origin: Origin) -> Text {
   "It made other machines wait for {length_text(waiting)} in all"
 }
 
-fn cause(app: App, wait: Loss, fault: Origin) -> Text {
-  text = "{app.shift.name(fault.machine)} faulted at {app.shift.time_text(fault.span.start)}"
-    + " for {length_text(fault.span.length())}"
+// Says so if faulted time directly follows a planned stop. A long reason gives way to the length.
+fn overrun(app: App, faulted: Loss, columns: Size) -> Text? {
+  before = try lane.loss_at(app.lanes.value[app.machine], faulted.span.start - 1)
+  if before.halt is not :planned { return none }
+
+  window = before.origin?.window else panic("a planned stop has a window")
+  after = " overran by {length_text(faulted.span.length())}"
+  room = max(columns - after.size - 1, columns / 8)  // The last column may be an ellipsis.
+  tui.truncate(app.shift.window(window).reason, room) + after
+}
+
+fn cause(app: App, wait: Loss, origin: Origin) -> Text {
+  name = app.shift.name(origin.machine)
+  what = match origin.window {
+    some(window) => "Planned: {app.shift.window(window).reason} stopped {name}"
+    none => "Cause: {name} faulted"
+  }
+
+  text =
+    "{what} at {app.shift.time_text(origin.span.start)} for {length_text(origin.span.length())}"
   neighbor = app.shift.waited_for(app.machine, wait.halt) else panic("a linked wait has a neighbor")
-  if neighbor == fault.machine { text } else { "{text}, passed on by {app.shift.name(neighbor)}" }
+  if neighbor == origin.machine { text } else { "{text}, passed on by {app.shift.name(neighbor)}" }
 }
 
 fn no_link(app: App, wait: Loss) -> Text {

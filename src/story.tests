@@ -1,17 +1,18 @@
 import random
 import ./play { after }
+import ./shift { Shift }
 import ./sketch
 
-test "from any wait, the story names the fault that following its links leads to" (seed: u64) {
-  fresh = App.new(sketch.random_shift(seed, max_machines: 8))
+test "from any wait, the story names the stop that following its links leads to" (seed: u64) {
+  fresh = App.new(sketch.maybe_planned(sketch.random_shift(seed, max_machines: 8), seed))
   for machine, losses in fresh.lanes.value {
-    for wait in losses.filter(loss => loss.halt is not :faulted) {
+    for wait in losses.filter(loss => loss.halt is :starved | :blocked) {
       var app = copy fresh
       app.viewport.resize(100)
       app.move_down(machine - app.machine)
       app.viewport.go_to(wait.span.end - 1)
       expect app.selected() == wait
-      why = lines(app)[1]
+      why = lines(app, 80)[1]
 
       var last = wait, steps = 0
       while last.via is not none {
@@ -21,12 +22,19 @@ test "from any wait, the story names the fault that following its links leads to
       }
 
       expect app.machine == if wait.halt is :starved { machine - steps } else { machine + steps }
-      expect last.origin == wait.origin and (last.halt is :faulted) == (wait.origin is not none)
+      expect last.origin == wait.origin
+        and (last.halt is :faulted | :planned) == (wait.origin is not none)
       (name, began) = (app.shift.name(app.machine), app.shift.time_text(last.span.start))
       if last.halt is :faulted {
-        expect why.starts_with(
-          "Cause: {name} faulted at {began} for {length_text(last.span.length())}"
-        )
+        logged = app.shift.histories[app.machine].stops.first_where(
+          stop => stop.span.has(last.span.start)
+        ) else panic("a fault is in its log")
+        (at, length) = (app.shift.time_text(logged.span.start), length_text(logged.span.length()))
+        expect why.starts_with("Cause: {name} faulted at {at} for {length}")
+        expect why.contains("passed on by") == (steps > 1)
+      } else if last.origin?.window is some(window) {
+        (reason, length) = (app.shift.window(window).reason, length_text(last.span.length()))
+        expect why.starts_with("Planned: {reason} stopped {name} at {began} for {length}")
         expect why.contains("passed on by") == (steps > 1)
       } else if steps > 0 {
         expect why == "Unexplained: the trail ends at {name}, {wait.halt.name} at {began}"
@@ -47,13 +55,76 @@ test "from any fault, the story tells of the waits that are traced to it, and no
       app.viewport.go_to(stop.span.start)
       traced = waits.filter(wait => wait.origin == Origin { machine, span: stop.span })
       if traced.is_empty() {
-        expect lines(app)[1] == "No wait is traced to it"
+        expect lines(app, 80)[1] == "No wait is traced to it"
       } else {
         waiting = length_text(traced.sum(wait => wait.span.length()))
-        expect lines(app)[1] == "It made other machines wait for {waiting} in all"
+        expect lines(app, 80)[1] == "It made other machines wait for {waiting} in all"
       }
     }
   }
+}
+
+// The words for a machine, so many minutes after the shift began.
+fn words_at(take shift: Shift, machine: Size, minutes: Int) -> List<Text> {
+  var app = App.new(shift)
+  app.move_down(machine - app.machine)
+  app.viewport.go_to(app.shift.span.start + minutes * clock.minute)
+  lines(app, 80)
+}
+
+test "a planned stop and its waits give the reason, and c goes from one to the other" {
+  var app = App.new(sketch.changeover(["06:30:00,07:00:00,Packer,Changeover"]))
+  expect after(edit app, "n", (80, 24))
+    .text()
+    .contains(
+      "Palletizer starved from 06:31:00 to 07:01:00 (30m00s)\n"
+        + "Planned: Changeover stopped Packer at 06:30:00 for 30m00s\n"
+    )
+  expect after(edit app, "c", (80, 24))
+    .text()
+    .contains(
+      "Packer stood from 06:30:00 to 07:00:00 (30m00s)\n"
+        + "Planned: Changeover. It made other machines wait for 1h00m00s in all\n"
+    )
+}
+
+test "faulted time that follows a planned stop is its overrun, and the time before it isn't" {
+  expect words_at(sketch.changeover(["06:30:00,06:50:00,Packer,Changeover"]), 1, 55) == [
+    "Packer faulted from 06:50:00 to 07:00:00 (10m00s)",
+    "Changeover overran by 10m00s. It made other machines wait for 20m00s in all",
+  ]
+
+  shift = sketch.breakdown(["06:20:00,06:30:00,,Break", "06:33:00,06:50:00,Filler,Cleaning"])
+  expect words_at(shift, 0, 15)[1].starts_with("It made")
+  expect words_at(shift, 0, 31)[1].starts_with("Break overran by 3m00s. ")
+  expect words_at(shift, 0, 50)[1].starts_with("Cleaning overran by 10m00s. ")
+}
+
+test "a fault is no overrun if the machine was running or waiting just before it" {
+  (packer, is_overrun) = each(
+    ("06:40:00,faulted", false),
+    ("06:35:00,blocked 06:39:59,running 06:40:00,faulted", false),
+    ("06:31:00,starved 06:40:30,faulted", false),
+    ("06:31:00,starved 06:40:00,faulted", true),
+  )
+  shift = sketch.three_machines("06:30:00,faulted 06:40:00,running", packer, "")
+  words = words_at(sketch.with_windows(shift, ["06:30:00,06:40:00,,Break"]), 1, 45)
+  expect words[1].contains("overran") == is_overrun
+}
+
+test "a long reason doesn't push the overrun's length off the screen" {
+  var app = App.new(sketch.changeover(["06:30:00,06:50:00,Packer,{"New labels ".repeat(9)}"]))
+  expect after(edit app, "1", (80, 24)).text().contains("… overran by 10m00s")
+}
+
+test "a log that's cut off during a planned stop is still warned of" {
+  logs =
+    sketch.logged([("Filler", "06:10:00,blocked 06:20:00,faulted"), ("Packer", "08:00:00,running")])
+  shift = sketch.with_windows(logs, ["06:15:00,{each("06:30:00", "09:00:00")},Filler,Cleaning"])
+  expect warning(App.new(shift), 80) == "Warning: Filler's log ends at 06:20:00 during a stop"
+  expect words_at(shift, 0, 12).size == 2
+  expect words_at(shift, 0, each(17, 25, 60))[2]
+    == "This stop's end isn't logged: its last row is at 06:20:00"
 }
 
 data LastRow { machine: Size, minute: Int, is_stopped: Bool }

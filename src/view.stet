@@ -24,7 +24,7 @@ pub fn show(edit app: App) {
       (edit frame) => timeline.draw(edit frame, app),
     )
     ui.label(help.legend(app.shift.has_plan()), style: look.muted, align: :right)
-    for line in story.lines(app) { ui.label(line) }
+    for line in story.lines(app, columns) { ui.label(line) }
     ui.canvas((edit frame) => summary.draw(edit frame, app))
     ui.label(help.main_keys, style: look.muted)
   })
