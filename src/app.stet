@@ -3,7 +3,7 @@ import ./blame { Origin, Loss }
 import ./lane
 import ./shift { Shift }
 import ./span { Instant, Span }
-import ./tally { Grouping, Row }
+import ./tally { Cause, Grouping, Row }
 import ./viewport { Viewport }
 
 // The state is copied for each key, so the parts that can be large are shared.
@@ -101,7 +101,7 @@ pub fn App.tally(self, grouping: Grouping) -> List<Row> {
   claim result.sum(row => row.cost.total)
     == @shift.histories.sum(history => blame.stopped_time(history.stops, @viewport.window()))
   claim every row in result {
-    tally.Account { cause: row.cause, grouping, window: @viewport.window() }.comes_to(
+    tally.Account { cause: row.cause, grouping, view: @viewport.window() }.comes_to(
       row.cost, @lanes.value, @machine,
     )
   }
@@ -110,17 +110,36 @@ pub fn App.tally(self, grouping: Grouping) -> List<Row> {
     result[j].cause != result[i].cause and result[j].cost.total >= result[i].cost.total
   }
 
-  tally.rows(@lanes.value, @viewport.window(), grouping, @machine)
+  var rows = tally.rows(@lanes.value, @viewport.window(), grouping, @machine)
+  if grouping is :by_window {
+    rows.sort_by(row => (-row.cost.total, @tie_break(row.cause)))
+  }
+
+  rows
+}
+
+// Of windows that cost the same, the earliest is first, and then the furthest upstream.
+fn App.tie_break(self, cause: Cause) -> (Int, Int) {
+  :window(position) = cause else return (0, 0)  // The unplanned time is listed apart.
+  window = @shift.window(position)
+  (window.span.start, window.place())
 }
 
 pub fn App.switch_grouping(edit self) {
-  @grouping = if @grouping is :by_machine { :by_fault } else { :by_machine }
+  @grouping = match @grouping {
+    :by_machine => :by_fault
+    :by_fault if @shift.has_plan() => :by_window
+    :by_fault | :by_window => :by_machine
+  }
 }
 
-// Shows the stoppage at this rank in the table. For a machine, that's the worst of those in view.
+// Shows the stoppage at this rank in the table. For a machine, that's the worst of those in view,
+// and for a window it's all of its lost time.
 pub fn App.show_ranked(edit self, rank: Size) {
   ranked = @tally(@grouping).filter(row => row.cause.is_ranked())
   chosen = ranked.get(rank)?.cause else return
+  if chosen is :window(window) { return @show_losses(loss => loss.origin?.window == window) }
+
   for row in @tally(:by_fault) {
     if row.cause is :fault(fault) and (chosen == row.cause or chosen == :machine(fault.machine)) {
       return @show_origin(fault)

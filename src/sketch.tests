@@ -112,10 +112,13 @@ pub fn maybe_planned(take shift: Shift, seed: u64, tick: Millis = 1) -> Shift {
   if each(true, false) { return shift }
 
   var rng = random.new(~seed), rows = List<Text>()
-  for _ in 0..=shift.histories.size {
+  for place in 0..=shift.histories.size {
+    // Each row has its own reasons, so that no two windows have the same name.
+    reasons: List<Text> = ["{Char(u8(65 + place))}", "{Char(u8(97 + place))}"]
     var row = ""
     while row.size < 70 {
-      row.add([".", ".", ".", ".", ".", "x", "y"][rng.below(7)].repeat(1 + rng.below(6)))
+      mark: Str = if rng.below(7) < 2 { reasons[rng.below(2)] } else { "." }
+      row.add(mark.repeat(1 + rng.below(6)))
     }
 
     rows.push(row)

@@ -1,9 +1,9 @@
 // Draws the table of lost time by original cause, for the part of the shift that's on the screen.
-import extra/tui { Frame, Style }
+import extra/tui { Color, Frame, Style }
 import ./app { App }
 import ./clock { length_text }
 import ./look
-import ./tally { Cost, Row }
+import ./tally { Cause, Cost, Grouping, Row }
 
 // Each has a digit for its key.
 const max_ranked = 9
@@ -35,7 +35,7 @@ pub fn draw(edit frame: Frame, app: App) {
     },
   ]
 
-  heading = if app.grouping is :by_machine { "Original cause" } else { "Worst stoppages" }
+  heading = heading_of(app.grouping)
   top = first_entry_row(frame)
   frame.put(0, top - 1, heading, look.muted)
   var left = heading.size
@@ -56,6 +56,12 @@ pub fn draw(edit frame: Frame, app: App) {
     if entry.cost.total == 0 or not entry.has_share { continue }
     frame.put(left + 2, top + i, "━".repeat((entry.cost.total * room).ceil_div(whole)), entry.style)
   }
+}
+
+table heading_of(grouping: Grouping) -> Str {
+  :by_machine => "Original cause"
+  :by_fault   => "Worst stoppages"
+  :by_window  => "Planned windows"
 }
 
 // If there's only one row, the total gets it, and the heading falls outside the frame.
@@ -92,7 +98,9 @@ fn entries(app: App, rows: [Row], height: Int) -> List<Entry> {
 
 // These are shown even if they have no time.
 fn closing_entries(app: App, unranked: [Row]) -> List<Entry> {
-  rows: List<Row> = if app.shift.has_plan() {
+  rows: List<Row> = if app.grouping is :by_window {
+    [Row { cause: :unplanned, cost: sum_of(unranked) }]
+  } else if app.shift.has_plan() {
     [
       Row { cause: :unexplained, cost: sum_of(unranked.filter(row => row.cause is not :planned)) },
       Row { cause: :planned, cost: sum_of(unranked.filter(row => row.cause is :planned)) },
@@ -107,20 +115,27 @@ fn closing_entries(app: App, unranked: [Row]) -> List<Entry> {
 fn entry_for(app: App, key: Str, row: Row) -> Entry {
   claim result.cost == row.cost
 
-  (machine, when) = match row.cause {
-    :machine(culprit) => (culprit, Text())
-    :fault(fault) => (fault.machine, " {app.shift.time_text(fault.span.start)}")
-    :unexplained => return Entry { label: "{key} Unexplained", cost: row.cost }
-    :planned => return Entry {
-      label: "{key} Planned",
-      cost: row.cost,
-      style: Style { color: look.planned_color },
-      has_share: false,
-    }
-  }
+  (name, color) = name_and_color(app, row.cause)
+  has_share = row.cause is not :planned | :unplanned
+  Entry { label: "{key} {name}", cost: row.cost, style: Style { color }, has_share }
+}
 
-  style = Style { color: look.machine_color(machine) }
-  Entry { label: "{key} {short_name(app, machine)}{when}", cost: row.cost, style }
+fn name_and_color(app: App, cause: Cause) -> (Text, Color) {
+  match cause {
+    :machine(machine) => (short_name(app, machine), look.machine_color(machine))
+    :fault(fault) => {
+      start = app.shift.time_text(fault.span.start)
+      ("{short_name(app, fault.machine)} {start}", look.machine_color(fault.machine))
+    }
+    :window(position) => {
+      window = app.shift.window(position)
+      start = app.shift.time_text(window.span.start)
+      ("{tui.truncate(window.reason, max_name_width)} {start}", look.planned_color)
+    }
+    :unexplained => ("Unexplained", :usual)
+    :planned => ("Planned", look.planned_color)
+    :unplanned => ("Unplanned", :usual)
+  }
 }
 
 fn short_name(app: App, machine: Size) -> Text {

@@ -147,6 +147,32 @@ test "planned time has no bar, and takes none of the others' room" {
   expect rows.map(row => (row.words().first(), row.count("━"))) == [("1", 30), ("Unexplained", 10)]
 }
 
+test "the third list has a row for each window, in whatever order the plan has them" {
+  var windows: List<Text> = ["06:30:00,07:00:00,Packer,Changeover", "06:40:00,06:50:00,,Break"]
+  if each(false, true) { windows.reverse() }
+  expect table_of(sketch.changeover(windows), "tt") == [
+    "1 Changeover 06:30:00 1h10m00s 78% 20m00s 0 0s",
+    "2 Break 06:40:00 20m00s 22% 10m00s 0 0s",
+    "Unplanned 30s 30s 1 30s",
+    "Total 1h30m30s 30m30s 1 30s",
+  ]
+}
+
+test "windows that cost the same go by their start, then from upstream down, then the whole line" {
+  shift = sketch.shift_of(["...F..", "..F...", ".F....", "....F.", "....FF"], 1, 0, tick: 1000)
+  plan: List<Text> = ["", ".bbb", ".ccc", "ddddd", "....ee", ".wwww"]
+  rows = table_of(sketch.planned(shift, plan, tick: 1000), "tt")
+  expect rows[..5].map(row => row[2..3]).join("") == "edbcw"
+}
+
+test "t only has a third list if there's a plan" {
+  without = sketch.shift_of(["F."], 0, 0)
+  expect table_of(without, "tt") == table_of(without)
+  expect table_of(sketch.changeover([]), "tt")
+    == ["Unplanned 1h30m30s 30m30s 2 30m30s", "Total 1h30m30s 30m30s 2 30m30s"]
+  expect table_of(sketch.changeover([]), "ttt") == table_of(sketch.changeover([]))
+}
+
 // The part of a loss that's in view, with the name of the row that it should be counted in.
 data Charge { label: Text, time: Int, own_fault: Origin?, is_selected: Bool }
 
@@ -158,6 +184,11 @@ fn charges_in_view(app: App) -> List<Charge> {
       time = min(loss.span.end, window.end) - max(loss.span.start, window.start)
       if time <= 0 { continue }
       label: Text = match loss.origin {
+        some(origin) if app.grouping is :by_window and origin.window is some(position) => {
+          planned = app.shift.window(position)
+          "{planned.reason} {app.shift.time_text(planned.span.start)}"
+        }
+        _ if app.grouping is :by_window => "Unplanned"
         none => "Unexplained"
         some(origin) if origin.window is not none => "Planned"
         some(fault) if app.grouping is :by_machine => app.shift.name(fault.machine)
@@ -198,13 +229,16 @@ test "each row on the screen adds up its own cause's losses in view" (
 ) {
   shift = sketch.random_shift(seed, tick: 700, max_machines: 14)
   var app = App.new(sketch.maybe_planned(shift, seed, tick: 700))
-  shown = table_on(after(edit app, play.typed(keys), (100, height)).text())
+  shown = table_on(after(edit app, each("", "tt") + play.typed(keys), (100, height)).text())
   charges = charges_in_view(app)
   unexplained = charges.filter(charge => charge.label == "Unexplained")
   planned = charges.filter(charge => charge.label == "Planned")
-  whole = time_of(charges) - time_of(planned)
+  unplanned = charges.filter(charge => charge.label == "Unplanned")
+  whole = time_of(charges) - time_of(planned) - time_of(unplanned)
   closing: List<Text> = if app.shift.plan is none {
     [model_row("Unexplained", unexplained, whole), model_row("Total", charges, whole)]
+  } else if app.grouping is :by_window {
+    [model_row("Unplanned", unplanned, none), model_row("Total", charges, none)]
   } else {
     [
       model_row("Unexplained", unexplained, whole),
@@ -215,7 +249,7 @@ test "each row on the screen adds up its own cause's losses in view" (
 
   // Causes that cost the same may come in either order, so the names are read from the screen.
   var expected = List<Text>()
-  var rest = charges.filter(charge => charge.label is not "Unexplained" | "Planned")
+  var rest = charges.filter(charge => charge.label is not "Unexplained" | "Planned" | "Unplanned")
   for i, row in shown[1..shown.size - closing.size] {
     words = row.words().list()
     if words[1].starts_with("other") { break }

@@ -4,11 +4,11 @@ part tally_rules
 import ./blame { Origin, Loss }
 import ./span { Span }
 
-pub type Grouping = by_machine | by_fault
-pub type Cause = machine(Size) | fault(Origin) | unexplained | planned
+pub type Grouping = by_machine | by_fault | by_window
+pub type Cause = machine(Size) | fault(Origin) | window(Size) | unexplained | planned | unplanned
 
 // The others have rows of their own, below those that are ranked by cost.
-pub fn Cause.is_ranked(self) -> Bool { self is :machine(_) | :fault(_) }
+pub fn Cause.is_ranked(self) -> Bool { self is :machine(_) | :fault(_) | :window(_) }
 
 // What one cause cost, in milliseconds.
 pub data Cost {
@@ -29,54 +29,49 @@ pub fn Cost.plus(self, other: Cost) -> Cost {
 
 pub data Row { cause: Cause, cost: Cost }
 
-// Returns a row for each cause of the time lost within `window`, with the costliest first.
-pub fn rows(lanes: [List<Loss>], window: Span, grouping: Grouping, selected: Size) -> List<Row> {
-  claim result.sum(row => row.cost.total) == lanes.sum(lane => blame.lost_time(lane, window))
+// Returns a row for each cause of the time lost within `view`, with the costliest first.
+pub fn rows(lanes: [List<Loss>], view: Span, grouping: Grouping, selected: Size) -> List<Row> {
+  claim result.sum(row => row.cost.total) == lanes.sum(lane => blame.lost_time(lane, view))
   claim every row in result {
     row.cost.total > 0
-      and Account { cause: row.cause, grouping, window }.comes_to(row.cost, lanes, selected)
+      and Account { cause: row.cause, grouping, view }.comes_to(row.cost, lanes, selected)
   }
 
   claim every i in 0..result.size, j in 0..i {
     result[j].cause != result[i].cause and result[j].cost.total >= result[i].cost.total
   }
 
-  var listed = costs(lanes, window, grouping, selected).map((cause, cost) => Row { cause, cost })
+  var listed = costs(lanes, view, grouping, selected).map((cause, cost) => Row { cause, cost })
   listed.sort_by_int(row => -row.cost.total)
   listed
 }
 
-fn costs(
-  lanes: [List<Loss>],
-  window: Span,
-  grouping: Grouping,
-  selected: Size,
-) -> Map<Cause, Cost> {
-  claim result.values().sum(cost => cost.total) == lanes.sum(lane => blame.lost_time(lane, window))
+fn costs(lanes: [List<Loss>], view: Span, grouping: Grouping, selected: Size) -> Map<Cause, Cost> {
+  claim result.values().sum(cost => cost.total) == lanes.sum(lane => blame.lost_time(lane, view))
   claim every _, cost in result { cost.total > 0 }
   claim every cause: Cause {
-    Account { cause, grouping, window }.comes_to(cost_in(result, cause), lanes, selected)
+    Account { cause, grouping, view }.comes_to(cost_in(result, cause), lanes, selected)
   }
 
   var by_cause = Map<Cause, Cost>()
   for machine, lane in lanes {
     invariant by_cause.values().sum(cost => cost.total)
-      == lanes[..machine].sum(done => blame.lost_time(done, window))
+      == lanes[..machine].sum(done => blame.lost_time(done, view))
 
     // The parts of a fault that windows cut follow one another, and only the first in view counts.
     var last_fault: Origin? = none
     for i, loss in lane {
       invariant by_cause.values().sum(cost => cost.total)
-        == lanes[..machine].sum(done => blame.lost_time(done, window))
-          + blame.lost_time(lane[..i], window)
+        == lanes[..machine].sum(done => blame.lost_time(done, view))
+          + blame.lost_time(lane[..i], view)
       invariant every cause: Cause, figure: Figure {
-        account = Account { cause, grouping, window }
+        account = Account { cause, grouping, view }
         cost_in(by_cause, cause).figure(figure)
           == account.for_line(lanes[..machine], figure) + account.for_lane(lane[..i], figure)
       }
 
       invariant every cause: Cause {
-        account = Account { cause, grouping, window }
+        account = Account { cause, grouping, view }
         cost_in(by_cause, cause).at_selected
           == if selected < machine {
             account.for_lane(lanes[selected], :total)
@@ -87,9 +82,9 @@ fn costs(
           }
       }
 
-      if loss.span.overlap(window) == 0 { continue }
+      if loss.span.overlap(view) == 0 { continue }
       edit cost = by_cause.get_or_insert(cause_of(loss, grouping), Cost {})
-      cost = cost.plus(cost_of(loss, window, machine == selected, last_fault))
+      cost = cost.plus(cost_of(loss, view, machine == selected, last_fault))
       if loss.halt is :faulted { last_fault = loss.origin }
     }
   }
@@ -98,16 +93,17 @@ fn costs(
 }
 
 fn cause_of(loss: Loss, grouping: Grouping) -> Cause {
+  if grouping is :by_window {
+    return if loss.origin?.window is some(window) { :window(window) } else { :unplanned }
+  }
+
   origin = loss.origin else return :unexplained
   if origin.window is not none { return :planned }
-  match grouping {
-    :by_machine => :machine(origin.machine)
-    :by_fault => :fault(origin)
-  }
+  if grouping is :by_machine { :machine(origin.machine) } else { :fault(origin) }
 }
 
-fn cost_of(loss: Loss, window: Span, is_selected: Bool, last_fault: Origin?) -> Cost {
-  total = loss.span.overlap(window)
+fn cost_of(loss: Loss, view: Span, is_selected: Bool, last_fault: Origin?) -> Cost {
+  total = loss.span.overlap(view)
   at_selected = if is_selected { total } else { 0 }
   if loss.halt is :faulted {
     faults = if loss.origin == last_fault { 0 } else { 1 }

@@ -2,7 +2,7 @@
 part of tally
 
 // What one row of the table is meant to count.
-pub data Account { cause: Cause, grouping: Grouping, window: Span }
+pub data Account { cause: Cause, grouping: Grouping, view: Span }
 
 // The parts of a Cost that are about the whole line.
 type Figure = total | faulted | faults
@@ -18,8 +18,10 @@ spec fn Cost.figure(self, figure: Figure) -> Int {
 spec fn Account.takes(self, loss: Loss) -> Bool {
   is_planned = loss.origin?.window is not none
   match @cause {
-    :unexplained => loss.origin is none
-    :planned => is_planned
+    :unexplained => @grouping != :by_window and loss.origin is none
+    :planned => @grouping != :by_window and is_planned
+    :unplanned => @grouping == :by_window and not is_planned
+    :window(window) => @grouping == :by_window and loss.origin?.window == window
     :machine(machine) =>
       @grouping == :by_machine and not is_planned and loss.origin?.machine == machine
     :fault(fault) => @grouping == :by_fault and not is_planned and loss.origin == fault
@@ -27,7 +29,7 @@ spec fn Account.takes(self, loss: Loss) -> Bool {
 }
 
 spec fn Account.for_loss(self, loss: Loss, figure: Figure) -> Int {
-  time = if @takes(loss) { blame.shared_time(loss.span, @window) } else { 0 }
+  time = if @takes(loss) { blame.shared_time(loss.span, @view) } else { 0 }
   match figure {
     :total => time
     :faulted => if loss.halt == :faulted { time } else { 0 }

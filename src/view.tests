@@ -268,6 +268,15 @@ test "a digit goes to that row's worst stoppage" {
   expect screen(app, "3") == screen(app, "")
 }
 
+test "a window's digit zooms to all of its lost time, even what was out of view" {
+  var app = App.new(sketch.breakdown(["06:20:00,06:50:00,,Lunch"]))
+  _ = after(edit app, "nn+++++", (80, 24))
+  shown = after(edit app, "tt1", (80, 24)).text()
+  expect table_on(shown)[1].starts_with("1 Lunch 06:20:00 1h33m00s 100%")
+  expect shown.contains("Filler stood from 06:20:00") and app.viewport.step == clock.minute
+  expect screen(app, "2", (80, 24)) == screen(app, "", (80, 24))
+}
+
 test "the help fits a small terminal, and closes again" {
   shown = screen(example(), "?", (80, 24))
   expect shown.contains("Scroll by a screen") and shown.contains("Esc") and not shown.contains("…")
@@ -283,7 +292,7 @@ test "lanes scroll when they don't all fit" {
 }
 
 test "any keys work on a screen of any size" (seed: u64, columns: u8, rows: u8, choices: List<u8>) {
-  var app = App.new(sketch.random_shift(seed, tick: 700))
+  var app = App.new(sketch.maybe_planned(sketch.random_shift(seed, tick: 700), seed, tick: 700))
   var session = ui.Session.new((Int(columns), Int(rows) / 4))
   _ = session.render((edit provider) => with ui.View = edit provider { show(edit app) })
   for choice in choices.first_items(30) {
