@@ -15,9 +15,9 @@ const all_keys = [
   ("+ - 0", "Zoom in, zoom out, or show the whole shift"),
   ("n p", "Go to this machine's next or previous stop"),
   ("c", "Follow a wait one machine toward its cause"),
-  ("Enter", "Zoom to the original fault and all that it caused"),
-  ("t", "List causes by machine or by stoppage"),
-  ("1 to 9", "Zoom to the worst stoppage of that row of the table"),
+  ("Enter", "Zoom to the original stop and all that it caused"),
+  ("t", "List causes by machine, stoppage or planned window"),
+  ("1 to 9", "Zoom to that row's worst stoppage, or its window"),
   ("Esc q", "Close this help, after which q quits"),
 ]
 
@@ -32,7 +32,8 @@ pub fn dialog(edit is_open: Bool) {
     ui.text(
       "Bottles flow from the top lane down. Each stop has the color of the machine whose fault "
         + "began it, or no color if it's unexplained. The table adds up every machine's lost time in "
-        + "the part of the shift that's in view."
+        + "the part of the shift that's in view. With --plan FILE, a stop in one of the plan's "
+        + "windows is planned ({look.shape(:planned)}), and it and its waits are underlined."
     )
     ui.column(() => {
       for (keys, action) in all_keys {

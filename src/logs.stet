@@ -85,6 +85,9 @@ fn Logs.read_time(edit self, row: csv.Reader) -> Instant {
   stamp.instant
 }
 
+// Either all of the times have a UTC offset, or none does.
+pub fn Logs.has_offsets(self) -> Bool { @earliest?.offset is not none }
+
 fn halt_in(row: csv.Reader) -> LoggedHalt? {
   state = cell(row, "state").lower_ascii()
   if state == "running" { return none }

@@ -1,4 +1,4 @@
-// who-stopped LINE LOG...
+// who-stopped LINE LOG... [--plan FILE]
 //
 // Loads a bottling line's logs, and shows who stopped it.
 import cli
@@ -10,6 +10,7 @@ import extra/term_ui as ui
 import ./app { App }
 import ./line { Line }
 import ./logs { Logs }
+import ./plan { Plan }
 import ./sheet { BadInput }
 import ./shift { Shift }
 import ./view
@@ -18,11 +19,12 @@ import ./view
 data Options {
   line: cli.File,  // CSV of machine,travel[,backup][,slack][,notes], from upstream down, in seconds
   logs: LogFiles,  // CSV of time,machine,state
+  plan: cli.File?,  // CSV of from,to,machine,reason[,notes], with no machine for the whole line
 }
 
 type LogFiles = List<cli.File> where it.size > 0
 
-Options is cli.Cli { line as "LINE", logs as "LOG" }
+Options is cli.Cli { line as "LINE", logs as "LOG", plan as "--plan FILE" }
 
 // How long the program has to finish after a signal such as SIGTERM.
 const time_to_stop = 5s
@@ -30,7 +32,12 @@ const time_to_stop = 5s
 fn load(options: Options) -> Shift {
   var logs = Logs.new(parse_file(options.line, text => Line.parse(text)))
   for file in options.logs { parse_file(file, text => logs.add_file(file.text(), text)) }
-  logs.shift()
+  var shift = logs.shift()
+  if options.plan is some(file) {
+    shift.plan = parse_file(file, text => Plan.parse(text, shift.line, logs.has_offsets()))
+  }
+
+  shift
 }
 
 // Puts the file's name on whatever goes wrong.

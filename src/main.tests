@@ -75,3 +75,31 @@ test "logs that contradict each other between rows are refused, in either order"
       + " but {long} has it faulted from 06:30:00 to 07:30:00",
   ]
 }
+
+fn give_plan(rows: Str) {
+  Env.arguments = ["--plan", "plan.csv", "line.csv", "filler.csv", "robot.csv"]
+  Fs.files["plan.csv"] = copy "from,to,machine,reason\n{rows}".bytes
+}
+
+test "a plan is loaded, even one with just its heading" {
+  run_as_written()
+  give_plan(each("", "2027-01-07 05:00:00,2027-01-08 06:00:00,Filler,Cleaning"))
+  Stdin.after(1s, "q")
+  expect main() == 0 and Stdout.out.contains("Planned")
+}
+
+test "a mistake in the plan is reported with its file and line" {
+  run_as_written()
+  (rows, message) = each(
+    ("2027-01-07 07:00:00,Capper,Cleaning", `line 2: the line has no machine "Capper"`),
+    ("2027-01-07 06:30:00,Robot,Cleaning", `line 2: "to" isn't after "from"`),
+    ("2027-01-07 07:00:00Z,,Break", `line 2: "to" has a UTC offset, but the logs' times don't`),
+    (
+      "2027-01-07 07:00:00,Robot,Cleaning\n2027-01-07 06:59:59,2027-01-07 07:10:00,Robot,Oiling",
+      "line 3: this window for Robot overlaps the one on line 2",
+    ),
+  )
+  give_plan("2027-01-07 06:30:00,{rows}")
+  expect main() == 1 and Stdout.out.is_empty()
+  expect Log.lines == ["who-stopped: plan.csv: {message}"]
+}

@@ -1,6 +1,7 @@
 import ./line { Line }
 import ./logs { Logs }
 import ./look
+import ./plan { Plan }
 import ./play { after, table_on }
 import ./sketch
 
@@ -224,6 +225,7 @@ test "stops too brief to draw are counted, and so are causes that there's no roo
 }
 
 const sample_line: [u8] = embed "../sample/line.csv"
+const sample_plan: [u8] = embed "../sample/plan.csv"
 const sample_logs = embed "../sample/logs/"
 
 fn sample() -> App {
@@ -245,6 +247,34 @@ test "the sample shift has the figures that README.md gives" {
     "Total 6h20m42s 100% 1h16m20s 51 1h21m49s",
   ]
   expect table_on(screen(app, "5", (80, 24)))[1] == "1 Palletizer 24m40s 99% 5m30s 1 5m30s"
+}
+
+fn planned_sample() -> App {
+  var shift = copy sample().shift.value
+  shift.plan = Plan.parse(sample_plan.utf8_lossy(), shift.line, false)
+  App.new(shift)
+}
+
+test "with its plan, the sample still has five lanes and five rows at 80 by 24" {
+  on_overrun = "{up}{up}{up}" + "n".repeat(10)
+  expect screen(planned_sample(), on_overrun, (80, 24)).contains("Changeover overran by 4m00s")
+
+  shown = screen(planned_sample(), each("", on_overrun), (80, 24))
+  expect shown.contains("  Rinser      ─") and not shown.contains("↑") and not shown.contains("↓")
+  expect table_on(shown)[5].starts_with("5 Palletizer 30m15s")
+}
+
+test "with its plan, the sample has the figures that README.md gives" {
+  expect table_on(screen(planned_sample(), "", (80, 24)))[1..] == [
+    "1 Case packer 1h02m56s 26% 12m42s 8 14m00s",
+    "2 Filler 50m02s 21% 9m41s 5 10m24s",
+    "3 Rinser 48m11s 20% 9m16s 1 10m10s",
+    "4 Labeler 43m03s 18% 7m24s 29 10m37s",
+    "5 Palletizer 30m15s 13% 8m06s 6 8m06s",
+    "Unexplained 5m43s 2% 1m31s 0 0s",
+    "Planned 2h20m32s 27m40s 0 0s",
+    "Total 6h20m42s 1h16m20s 49 53m17s",
+  ]
 }
 
 test "the sample's table keeps its total on a terminal of 12 rows" {
@@ -280,6 +310,7 @@ test "a window's digit zooms to all of its lost time, even what was out of view"
 test "the help fits a small terminal, and closes again" {
   shown = screen(example(), "?", (80, 24))
   expect shown.contains("Scroll by a screen") and shown.contains("Esc") and not shown.contains("…")
+  expect shown.contains("--plan FILE") and shown.contains("planned window")
   expect screen(example(), each("??", "?\x1b", "?q")) == screen(example(), "")
 }
 

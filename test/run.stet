@@ -2,7 +2,7 @@
 import exec
 import io
 import net
-import settings
+import system
 import tasks
 import time
 import extra/tui
@@ -36,6 +36,17 @@ fn long_log() -> Text {
   log
 }
 
+// A window for the first half of each of those faults.
+fn long_plan() -> Text {
+  var plan = "from,to,machine,reason\n"
+  for minute in reverse 0..250_000 {
+    start = Moment.epoch() + 1m * minute
+    plan.add("{time.format(start)},{time.format(start + 500ms)},Filler,Rinse\n")
+  }
+
+  plan
+}
+
 fn main() {
   play(short_log, [
     ("", "06:00:00 to 06:05:30"),
@@ -43,13 +54,18 @@ fn main() {
     ("n", "Cause: Filler faulted at 06:00:00 for 5m00s"),
   ])
   play(long_log(), [("", "138h53m20s   100%   69h26m40s  250000"), ("t", "others")])
+  play(
+    long_log(),
+    [("", "69h26m40s   100%   34h43m20s  250000"), ("tt", "249,991 others")],
+    plan: long_plan(),
+  )
 }
 
 // Each step types some keys, and waits for some text.
-fn play(log: Str, steps: [(Str, Str)]) {
+fn play(log: Str, steps: [(Str, Str)], plan: Str? = none) {
   io.save("line.csv", "machine,travel\nFiller,\nRobot,30\n")
   io.save("log.csv", log)
-  program = settings.program("PROGRAM") else panic("PROGRAM isn't set")
+  program = Env.get("PROGRAM") else panic("PROGRAM isn't set")
   options = exec.Start {
     input: :terminal,
     output: :terminal,
@@ -58,7 +74,14 @@ fn play(log: Str, steps: [(Str, Str)]) {
     input_permit: exec.any_input(),
   }
 
-  :started(child) = exec.start("{program} line.csv log.csv", options) else panic("it didn't start")
+  started = if plan is some(text) {
+    io.save("plan.csv", text)
+    exec.start("{program} line.csv log.csv --plan plan.csv", options)
+  } else {
+    exec.start("{program} line.csv log.csv", options)
+  }
+
+  :started(child) = started else panic("it didn't start")
   terminal = Exec.stream(child, :input) else panic("it has no terminal")
   var screen = tui.Pane.new(80, 24, 0)
   for (keys, text) in steps {
