@@ -110,6 +110,10 @@ pub fn App.tally(self, grouping: Grouping) -> List<Row> {
     result[j].cause != result[i].cause and result[j].cost.total >= result[i].cost.total
   }
 
+  prove every machine, losses in @lanes.value { blame.has_faults_in_order(losses) } by {
+    blame.traced_faults_are_in_order(@shift.value, @lanes.value, machine)
+  }
+
   var rows = tally.rows(@lanes.value, @viewport.window(), grouping, @machine)
   if grouping is :by_window {
     rows.sort_by(row => (-row.cost.total, @tie_break(row.cause)))

@@ -58,22 +58,51 @@ fn untraced(shift: Shift, machine: Size) -> List<Loss> {
   claim accounts_for(shift, machine, result)
 
   var lane = List<Loss>()
-  for stop in shift.histories[machine].stops {
-    var start = stop.span.start
-    while start < stop.span.end {
-      cover = shift.cover(machine, start)
-      span = Span { start, end: min(stop.span.end, cover.until) }
-      if cover.window is some(window) {
-        add_planned(edit lane, machine, span, window)
-      } else {
-        lane.push(unplanned_part(machine, stop, span))
-      }
+  stops = shift.histories[machine].stops
+  for done, stop in stops {
+    invariant is_right_so_far(shift, machine, lane)
+    invariant every loss in lane { done > 0 and loss.span.end <= stops[done - 1].span.end }
+    invariant every view: Span { lost_time(lane, view) == stopped_time(stops[..done], view) }
 
-      start = span.end
-    }
+    add_stop(edit lane, shift, machine, stop)
   }
 
   lane
+}
+
+// Cuts a logged stop wherever a window begins or ends.
+fn add_stop(edit lane: List<Loss>, shift: Shift, machine: Size, stop: Stop) {
+  proved require machine < shift.histories.size, shift.histories[machine].stops.has(stop)
+  proved require is_right_so_far(shift, machine, lane), ends_by(lane, stop.span.start)
+  claim is_right_so_far(shift, machine, lane) and ends_by(lane, stop.span.end)
+  claim every view: Span {
+    lost_time(lane, view) == lost_time(old lane, view) + shared_time(stop.span, view)
+  }
+
+  var start = stop.span.start
+  while start < stop.span.end {
+    invariant stop.span.start <= start <= stop.span.end
+    invariant is_right_so_far(shift, machine, lane) and ends_by(lane, start)
+    invariant if stop.span.start < start < stop.span.end {
+      is_covered(shift, machine, start - 1) or is_covered(shift, machine, start)
+    }
+
+    invariant every view: Span {
+      lost_time(lane, view)
+        == lost_time(old lane, view)
+          + max(min(start, view.end) - max(stop.span.start, view.start), 0)
+    }
+
+    cover = shift.cover(machine, start)
+    span = Span { start, end: min(stop.span.end, cover.until) }
+    if cover.window is some(window) {
+      add_planned(edit lane, machine, span, window)
+    } else {
+      lane.push(unplanned_part(machine, stop, span))
+    }
+
+    start = span.end
+  }
 }
 
 fn unplanned_part(machine: Size, stop: Stop, span: Span) -> Loss {
@@ -139,7 +168,7 @@ fn Hop.trace_lane(self, lane: [Loss], neighbor: [Loss]) -> List<Loss> {
 // on for as long as it would still have held the neighbor.
 fn Hop.passed_on(self, neighbor: [Loss]) -> List<Loss> {
   proved require every loss in neighbor { is_fair(@shift, @from, loss) }
-  proved require every loss in neighbor { is_logged(@shift, @from, loss.halt, loss.span) }
+  proved require every loss in neighbor { has_right_state(@shift, @from, loss) }
   claim every source in result { @can_pass_on(source) }
   claim every source in result {
     is_one_stop(spreading(neighbor, @wait()), source.origin, source.span)
@@ -178,8 +207,10 @@ fn Hop.passed_on(self, neighbor: [Loss]) -> List<Loss> {
 
 spec fn Hop.can_pass_on(self, source: Loss) -> Bool {
   is_fair(@shift, @from, source)
-    and (source.halt == :faulted or source.halt == @wait())
-    and every instant in source.span.start..source.span.end { @stood_at(instant) }
+    and (is_original(source.halt) or source.halt == @wait())
+    and every instant in source.span.start..source.span.end {
+      could_hold(@shift, @from, @to, instant)
+    }
 }
 
 // Returns how far into a machine's `next` loss the cause of its `last` one reaches, if at all.
@@ -232,7 +263,7 @@ fn Hop.first_part(self, rest: Span, sources: [Loss]) -> Loss {
   var end = min(rest.end, source.span.end + lag.longest())
   if sources.get(best + 1) is some(next) { end = min(end, next.span.start + lag.likeliest()) }
   prove every at in rest.start..source.span.end + lag.longest() {
-    if source.origin is some(fault) { is_relayed(@shift, fault.machine, @to, at) }
+    if source.origin is some(origin) { is_relayed(@shift, origin.machine, @to, at) }
   } by {
     relays_onward(self, source, at)
   }

@@ -1,6 +1,15 @@
 // Steps toward the claims in blame.stet. None of this is a rule in itself.
 part of blame
 
+// What holds of a lane while its stops are being added, before any wait is traced.
+spec fn is_right_so_far(shift: Shift, machine: Int, lane: [Loss]) -> Bool {
+  in_order(lane) and every loss in lane { is_right(shift, machine, loss) }
+}
+
+spec fn ends_by(lane: [Loss], at: Int) -> Bool {
+  every loss in lane { loss.span.end <= at }
+}
+
 spec fn Hop.links(self, neighbor: [Loss], wait: Loss) -> Bool {
   is_linked(@shift, @from, @to, spreading(neighbor, @wait()), wait)
 }
@@ -19,11 +28,11 @@ spec fn Hop.picks_from(self, sources: [Loss], wait: Loss) -> Bool {
     and fits(@shift, @from, @to, via, wait.span.end - 1)
 }
 
-// By its log, `from` was stopped at this instant in a way that can spread to `to`.
-spec fn Hop.stood_at(self, instant: Int) -> Bool {
-  any stop in @shift.histories[@from].stops {
-    (stop.halt == :faulted or stop.halt == @wait()) and stop.span.start <= instant < stop.span.end
-  }
+// The stop began before this stretch of waiting, and fits some instant of it.
+spec fn comes_to_fit(shift: Shift, from: Int, to: Int, stop: Span, wait: Span) -> Bool {
+  is_before(shift, stop.start, wait)
+    and stop.start + soonest(shift.line.conveyors, from, to) < wait.end
+    and wait.start < stop.end + latest(shift.line.conveyors, from, to)
 }
 
 spec fn has_instant(losses: [Loss], instant: Int) -> Bool {
@@ -33,23 +42,17 @@ spec fn has_instant(losses: [Loss], instant: Int) -> Bool {
 // No instant that could make a neighbor wait is missing from `sources`.
 spec fn covers(sources: [Loss], lane: [Loss], wait: Halt) -> Bool {
   every loss in lane {
-    (loss.halt != :faulted and loss.halt != wait)
+    (not is_original(loss.halt) and loss.halt != wait)
       or every instant in loss.span.start..loss.span.end { has_instant(sources, instant) }
   }
 }
 
 // A lane has as much time as the log in every window, even one of a single instant.
-proof fn logged_instant_is_in_lane(
-  shift: Shift,
-  machine: Int,
-  lane: [Loss],
-  stop: Stop,
-  instant: Instant,
-) {
-  require accounts_for(shift, machine, lane), shift.histories[machine].stops.has(stop)
-  require stop.span.start <= instant < stop.span.end
+proof fn held_instant_is_in_lane(hop: Hop, lane: [Loss], instant: Int) {
+  require accounts_for(hop.shift, hop.from, lane), could_hold(hop.shift, hop.from, hop.to, instant)
   claim any loss in lane {
-    loss.halt == stop.halt and loss.span.start <= instant < loss.span.end
+    (is_original(loss.halt) or loss.halt == hop.wait())
+      and loss.span.start <= instant < loss.span.end
   }
 
   window = Span { start: instant, end: instant + 1 }
@@ -66,40 +69,28 @@ proof fn picked_is_linked(hop: Hop, neighbor: [Loss], sources: [Loss], wait: Los
   require hop.picks_from(sources, wait)
   claim hop.links(neighbor, wait)
 
-  if wait.via is none {
-    at = wait.span.start
-    prove every stop in hop.shift.histories[hop.from].stops {
-      if stop.halt == :faulted or stop.halt == hop.wait() {
-        not fits(hop.shift, hop.from, hop.to, stop.span, at)
-      }
-    } by {
-      if fits(hop.shift, hop.from, hop.to, stop.span, at) {
-        // If a logged stop fitted, so would the source that has this instant of it.
-        instant = max(stop.span.start, at - latest(hop.shift.line.conveyors, hop.from, hop.to))
-        logged_instant_is_in_lane(hop.shift, hop.from, neighbor, stop, instant)
-      }
-    }
-
-    prove every stop in hop.shift.histories[hop.from].stops {
-      if stop.halt == :faulted or stop.halt == hop.wait() {
-        not comes_to_fit(hop.shift, hop.from, hop.to, stop.span, wait.span)
-      }
-    } by {
-      // If a logged stop came to fit, so would the source that has its first instant.
-      logged_instant_is_in_lane(hop.shift, hop.from, neighbor, stop, stop.span.start)
-    }
+  // If a stop fitted, so would the source that has the same instant.
+  prove every instant: Int {
+    if could_hold(hop.shift, hop.from, hop.to, instant) { has_instant(sources, instant) }
+  } by {
+    held_instant_is_in_lane(hop, neighbor, instant)
   }
 }
 
-// A fault that reached `from` all through a stop there reaches `to` whenever that stop fits.
+// A cause that reached `from` all through a stop there reaches `to` whenever that stop fits.
 proof fn relays_onward(hop: Hop, source: Loss, at: Int) {
   require hop.can_pass_on(source)
   require fits(hop.shift, hop.from, hop.to, source.span, at)
   claim if source.origin is some(cause) { is_relayed(hop.shift, cause.machine, hop.to, at) }
 
-  fault = source.origin else return
+  origin = source.origin else return
 
-  // The logged stops that relayed this instant of the source also fit `at`, one conveyor further.
+  // The stops that relayed this instant of the source also fit `at`, one conveyor further.
   instant = max(source.span.start, at - latest(hop.shift.line.conveyors, hop.from, hop.to))
-  prove is_relayed(hop.shift, fault.machine, hop.from, instant)
+  prove is_relayed(hop.shift, origin.machine, hop.from, instant)
+}
+
+pub proof fn traced_faults_are_in_order(shift: Shift, lanes: [List<Loss>], machine: Int) {
+  require is_traced(shift, lanes), 0 <= machine < lanes.size
+  claim has_faults_in_order(lanes[machine])
 }

@@ -24,11 +24,31 @@ pub type Plan { pub readonly windows: List<Window> }
     windows[i - 1].comes_before(windows[i].place(), windows[i].span.start)
   }
 
+spec fn Window.covers(self, machine: Int, at: Int) -> Bool {
+  (@machine is none or @machine == machine) and @span.start <= at < @span.end
+}
+
+// The window at `position` covers the machine at this instant, and is its own if any of those does.
+// With no position, no window covers it.
+pub spec fn Plan.is_under(self, machine: Int, at: Int, position: Size?) -> Bool {
+  i = position else return every window in @windows { not window.covers(machine, at) }
+  i < @windows.size
+    and @windows[i].covers(machine, at)
+    and (@windows[i].machine is not none
+      or every other in @windows { other.machine is none or not other.covers(machine, at) })
+}
+
 // Which window a machine is under, if any, from some instant until just before `until`.
 pub data Cover { window: Size? = none, until: Int = Int.max_value() }
 
 // A machine's own window wins over the whole line's.
 pub fn Plan.cover(self, machine: Size, at: Instant) -> Cover {
+  claim result.until > at
+  claim every instant in at..result.until { @is_under(machine, instant, result.window) }
+  claim if result.window is none and result.until < Int.max_value() {
+    not @is_under(machine, result.until, none)
+  }
+
   own = @cover_for(machine, at)
   if own.window is not none { return own }
 

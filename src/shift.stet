@@ -53,6 +53,10 @@ pub fn Shift.cover(self, machine: Size, at: Instant) -> Cover {
   if @plan is some(given) { given.cover(machine, at) } else { Cover {} }
 }
 
+pub spec fn Shift.is_under(self, machine: Int, at: Int, window: Size?) -> Bool {
+  if @plan is some(given) { given.is_under(machine, at, window) } else { window is none }
+}
+
 // Returns the neighbor that a machine waits for in this state, unless that's beyond the line's end.
 pub fn Shift.waited_for(self, machine: Size, halt: Halt) -> Size? {
   match halt {

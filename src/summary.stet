@@ -98,6 +98,8 @@ fn entries(app: App, rows: [Row], height: Int) -> List<Entry> {
 
 // These are shown even if they have no time.
 fn closing_entries(app: App, unranked: [Row]) -> List<Entry> {
+  claim result.sum(entry => entry.cost.total) == unranked.sum(row => row.cost.total)
+
   rows: List<Row> = if app.grouping is :by_window {
     [Row { cause: :unplanned, cost: sum_of(unranked) }]
   } else if app.shift.has_plan() {

@@ -31,6 +31,7 @@ pub data Row { cause: Cause, cost: Cost }
 
 // Returns a row for each cause of the time lost within `view`, with the costliest first.
 pub fn rows(lanes: [List<Loss>], view: Span, grouping: Grouping, selected: Size) -> List<Row> {
+  proved require every lane in lanes { blame.has_faults_in_order(lane) }
   claim result.sum(row => row.cost.total) == lanes.sum(lane => blame.lost_time(lane, view))
   claim every row in result {
     row.cost.total > 0
@@ -47,6 +48,7 @@ pub fn rows(lanes: [List<Loss>], view: Span, grouping: Grouping, selected: Size)
 }
 
 fn costs(lanes: [List<Loss>], view: Span, grouping: Grouping, selected: Size) -> Map<Cause, Cost> {
+  proved require every lane in lanes { blame.has_faults_in_order(lane) }
   claim result.values().sum(cost => cost.total) == lanes.sum(lane => blame.lost_time(lane, view))
   claim every _, cost in result { cost.total > 0 }
   claim every cause: Cause {
@@ -80,6 +82,11 @@ fn costs(lanes: [List<Loss>], view: Span, grouping: Grouping, selected: Size) ->
           } else {
             0
           }
+      }
+
+      invariant last_fault is none or is_in_view(last_fault, lane[..i], view)
+      invariant every fault: Origin? {
+        if is_in_view(fault, lane[..i], view) { blame.is_same_or_earlier(fault, last_fault) }
       }
 
       if loss.span.overlap(view) == 0 { continue }

@@ -28,17 +28,32 @@ spec fn Account.takes(self, loss: Loss) -> Bool {
   }
 }
 
-spec fn Account.for_loss(self, loss: Loss, figure: Figure) -> Int {
+spec fn is_in_view(fault: Origin?, losses: [Loss], view: Span) -> Bool {
+  any loss in losses {
+    loss.halt == :faulted and loss.origin == fault and blame.shared_time(loss.span, view) > 0
+  }
+}
+
+// A fault is counted with the first of its parts that's in view.
+spec fn Account.for_loss(self, loss: Loss, earlier: [Loss], figure: Figure) -> Int {
   time = if @takes(loss) { blame.shared_time(loss.span, @view) } else { 0 }
   match figure {
     :total => time
     :faulted => if loss.halt == :faulted { time } else { 0 }
-    :faults => if loss.halt == :faulted and time > 0 { 1 } else { 0 }
+    :faults => if loss.halt == :faulted
+        and time > 0
+        and not is_in_view(loss.origin, earlier, @view) {
+      1
+    } else {
+      0
+    }
   }
 }
 
 spec fn Account.for_lane(self, lane: [Loss], figure: Figure) -> Int {
-  lane.sum(loss => @for_loss(loss, figure))
+  last = lane.last() else return 0
+  earlier = lane[..lane.size - 1]
+  @for_lane(earlier, figure) + @for_loss(last, earlier, figure)
 }
 
 spec fn Account.for_line(self, lanes: [List<Loss>], figure: Figure) -> Int {
