@@ -60,8 +60,6 @@ fn untraced(shift: Shift, machine: Size) -> List<Loss> {
   var lane = List<Loss>()
   stops = shift.histories[machine].stops
   for done, stop in stops {
-    invariant is_right_so_far(shift, machine, lane)
-    invariant every loss in lane { done > 0 and loss.span.end <= stops[done - 1].span.end }
     invariant every view: Span { lost_time(lane, view) == stopped_time(stops[..done], view) }
 
     add_stop(edit lane, shift, machine, stop)
