@@ -42,10 +42,57 @@ line and for the selected machine.
 | `+` `-` `0` | Zoom in, zoom out, show the whole shift |
 | `n` `p` | Go to this machine's next or previous stop, however brief |
 | `c` | Follow a wait one machine toward its cause |
-| Enter | Zoom to the original fault and all that it caused |
-| `t` | List causes by machine or by stoppage |
-| `1` to `9` | Zoom to the worst stoppage of that row of the table |
+| Enter | Zoom to the original fault or planned stop, and all that it caused |
+| `t` | List causes by machine, by stoppage, or with a plan by window |
+| `1` to `9` | Zoom to the worst stoppage of that row of the table, or to all of its window's lost time |
 | `?` `q` | Help, quit |
+
+## Breaks and changeovers
+A machine that's stopped for a changeover logs `faulted`. Load the shift's plan to keep that apart
+from its breakdowns:
+
+    tmp/main sample/line.csv sample/logs/*.csv --plan sample/plan.csv
+
+The Total is still 6h20m42s, but 2h20m32s of it is now Planned, and the filler drops from 3h10m27s to
+50m02s, behind the case packer. Shares are of the unplanned time. Press `t` twice for the windows, with
+their shares of the planned time:
+
+```
+Planned windows        Line lost  Share  Palletizer lost  Faults  Faulted
+1 Changeover 07:10:00   1h12m47s    52%           14m21s       0       0s  ━━━
+2 Break 11:31:00        1h07m45s    48%           13m19s       0       0s  ━━━
+  Unplanned             4h00m10s                  48m40s      49   53m17s
+  Total                 6h20m42s                1h16m20s      49   53m17s
+```
+
+Then `1`, `n` and `t` show that the changeover overran:
+
+```
+2027-01-06 07:03:30 to 07:36:30 · 30s a column
+                 ╷07:05    ╷07:10    ╷07:15    ╷07:20    ╷07:25    ╷07:30    ╷
+  Rinser      ──────────────▒▒▒▒▒▒▒▒▒▒▒▒▒▒▒▒▒▒▒▒▒▒▒▒▒▒▒▒▒▒▒▒▒▒▒▒▒▒▒─────────────
+                           ╱╱╱╱╱╱╱╱╱╱╱╱╱╱╱╱╱╱╱╱╱╱╱╱╱╱╱╱╱╱╱╱╱╱╱╱╱╱╱
+▸ Filler      ─────────────▚▚▚▚▚▚▚▚▚▚▚▚▚▚▚▚▚▚▚▚▚▚▚▚▚▚▚▚▚▚◆███████───────────────
+                             ╲╲╲╲╲╲╲╲╲╲╲╲╲╲╲╲╲╲╲╲╲╲╲╲╲╲╲╲╲╲╲╲╲╲╲╲╲╲
+  Labeler     ─────────────────░░░░░░░░░░░░░░░░░░░░░░░░░░░░░░░░░░░░░░───────────
+                                 ╲╲╲╲╲╲╲╲╲╲╲╲╲╲╲╲╲╲╲╲╲╲╲╲╲╲╲╲╲╲╲╲╲╲╲╲╲╲
+  Case packer ─────────────────────░░░░░░░░░░░░░░░░░░░░░░░░░░░░░░░░░░░░░░───────
+                                    ╲╲╲╲╲╲╲╲╲╲╲╲╲╲╲╲╲╲╲╲╲╲╲╲╲╲╲╲╲╲╲╲╲╲╲╲╲
+  Palletizer  ───────────────────────░░░░░░░░░░░░░░░░░░░░░░░░░░░░░░░░░░░░░──────
+           █ faulted  ░ starved  ▒ blocked  ▚ planned  ╂ brief  color: the cause
+Filler faulted from 07:25:00 to 07:29:00 (4m00s)
+Changeover overran by 4m00s. It made other machines wait for 16m03s in all
+Original cause  Line lost  Share  Filler lost  Faults  Faulted
+1 Filler           20m03s   100%        4m00s       1    4m00s  ━━━━━━━━━━━━━━━━
+  Unexplained          0s     0%           0s       0       0s
+  Planned        1h12m47s              14m50s       0       0s
+  Total          1h32m50s              18m50s       1    4m00s
+```
+
+While a window covers a machine, all the time that it stands is a planned stop, `▚`, whether it's
+faulted, starved or blocked. Waits are traced to that as to a fault, even after the window. The stop,
+its waits and their bands are blue-gray and underlined. Faulted time before or after a window is still
+the machine's own.
 
 ## The files
 The first lists the machines in the order that bottles pass them, with times in seconds.
@@ -74,6 +121,19 @@ columns are ignored. Files may overlap, but are refused if they contradict each 
     2027-01-06 06:05:00,Filler,running
     2027-01-06 06:06:00,Palletizer,running
 
+The plan has a row for each window, which runs from `from` until just before `to`.
+
+    from,to,machine,reason
+    2027-01-06 07:10:00,2027-01-06 07:25:00,Filler,Changeover
+    2027-01-06 11:31:00,2027-01-06 11:46:00,,Break
+
+- An empty machine means the whole line. Where a machine's own window overlaps that, its own wins.
+- Rows may come in any order. A plan never lengthens the shift, so it can be a week's.
+- Its times have a UTC offset if the logs' do, and not otherwise. It may have `notes`, and other
+  columns are treated as in the first file.
+- A row is refused if its machine is unknown, its reason is empty, or `to` isn't after `from`. Two
+  windows for one machine, or two for the whole line, may touch but not overlap.
+
 ## Limits
 - If a log is cut off during a stop, that stop is counted to the end of the shift, which may charge a
   machine for hours. A warning at the top gives the machine and the time of its last row, and with the
@@ -81,7 +141,7 @@ columns are ignored. Files may overlap, but are refused if they contradict each 
   its row at the shift's end.
 - A stop that begins and ends within one timestamp is dropped. In a log of whole seconds, a fault of
   under a second may be neither counted nor blamed.
-- Stoppages have no dates, since the viewer is meant for a shift.
+- Stoppages and windows are named without dates, since the viewer is meant for a shift.
 - Times without a UTC offset are taken as written across a change of the clocks. So a stop gains an
   hour if they go forward during it, and a file whose times run backward is refused.
 
@@ -89,24 +149,28 @@ NOTES.md has the finer rules.
 
 ## What's proved
 A wait is cut into stretches if its cause changes along the way, so a later stretch may be blamed on
-a fault that began during the wait. For any shift, once it has been read:
+a stop that began during the wait. For any shift and any plan, once they have been read:
 - Starvation is only blamed on a machine upstream, and blockage only on one downstream.
-- A stretch of waiting is only blamed on a whole fault in a machine's log, which began before that
-  stretch did, and the stretch fits the travel times between the two machines.
+- A stretch of waiting is only blamed on a fault in a machine's log or on a planned stop, which began
+  before that stretch did, and the stretch fits the travel times between the two machines.
 - Blame passes from neighbor to neighbor. A wait takes its cause from a stop next door that fits that
-  one conveyor, and all through that stop the neighbor was faulted or waiting the same way.
+  one conveyor, and all through that stop the neighbor was faulted, in a planned stop or waiting the
+  same way.
 - Blame never skips a machine. For every instant of a wait, each machine between it and the blamed
-  fault was faulted or waiting the same way, at a time that fits the travel times.
-- A stretch of waiting is always linked to a stop next door if the log has one that fits its start.
+  stop was faulted, in a planned stop or waiting the same way, at a time that fits the travel times.
+- A stretch of waiting is always linked to a stop next door if one fits its start, planned or not.
   So it's only unexplained if none does, or if the stop that it's linked to is unexplained.
 - A stretch that no stop fitted never goes on once a stop next door that began before it fits. If both
   are under way as the shift begins, the stop counts as the earlier.
-- Each instant that a machine stood is in its lane exactly once, in its logged state, with one cause
-  or none.
+- Each instant that a machine stood is in its lane exactly once, with one cause or none. It's in a
+  planned stop just if a window covers the machine then, and under the machine's own if it has one.
+  Otherwise it's in its logged state.
+- Faulted time outside a machine's windows is always charged to that fault of that machine.
 - A cause's totals count its own losses in the time in view, and no others: the line's loss, the
-  selected machine's, and the number and length of the faults. Each cause has one row, with the
-  costliest first. With the unexplained time, the rows add up to all the time that the logs have the
-  machines standing, and gathering some as "others" leaves that sum alone.
+  selected machine's, and the number and length of the faults. A fault that windows cut counts once,
+  if any of its unplanned time is in view. Each cause has one row, with the costliest first. In all
+  three lists the rows add up to all the time that the logs have the machines standing, whatever the
+  plan, and gathering some as "others" leaves that sum alone.
 - The columns skip none of the time in view, and the first view and `0` hold the whole shift. A
   column is judged clear just when the machine lost no time at all in it, and otherwise stands for
   the largest loss in it.
@@ -114,12 +178,17 @@ a fault that began during the wait. For any shift, once it has been read:
 The proofs begin after the files are read, and end before anything is drawn. They don't rule out a
 crash. These are only tested:
 - Which stop wins when several fit, and so who pays when two faults overlap. That's compared with a
-  slow model, and with a simulated line that knows which fault made each gap and queue.
+  slow model, and with a simulated line that knows which fault made each gap and queue. With a plan,
+  it's only compared with the model.
+- That an unbroken run under one window is a single planned stop, and the order of windows that cost
+  the same.
 - That a stop which began with an unexplained stretch, or during it, doesn't end it. That's compared
   with the same slow model.
 - Drawing. On random shifts, the cells of the lanes and bands and the figures in the table are
   compared with models, and the lanes with the logs. The axis and the bars have examples.
 - Reading the files, including which are refused, and that their order doesn't matter.
-- The warning of a log that's cut off, the words under the lanes, scrolling, zooming and the keys.
+- The warning of a log that's cut off, the words under the lanes, including an overrun's, scrolling,
+  zooming and the keys.
 
 That a machine's stops are in order and don't overlap is checked at run time, as a shift is loaded.
+So is the same of its windows, and of the whole line's.
