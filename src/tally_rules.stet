@@ -37,16 +37,11 @@ spec fn is_in_view(fault: Origin?, losses: [Loss], view: Span) -> Bool {
 // A fault is counted with the first of its parts that's in view.
 spec fn Account.for_loss(self, loss: Loss, earlier: [Loss], figure: Figure) -> Int {
   time = if @takes(loss) { blame.shared_time(loss.span, @view) } else { 0 }
+  is_first = not is_in_view(loss.origin, earlier, @view)
   match figure {
     :total => time
     :faulted => if loss.halt == :faulted { time } else { 0 }
-    :faults => if loss.halt == :faulted
-        and time > 0
-        and not is_in_view(loss.origin, earlier, @view) {
-      1
-    } else {
-      0
-    }
+    :faults => if loss.halt == :faulted and time > 0 and is_first { 1 } else { 0 }
   }
 }
 
