@@ -20,6 +20,9 @@ None.
 7. A second is planned only if its machine stood within a window that covers it, or its wait is traced
    to such a stop. Faulted time outside a machine's windows is never excused.
 8. Without a plan, nothing is planned, and no stop is cut by a window.
+9. No time outside the span of `--from` and `--to` is ever in view or counted in the table.
+10. The Totals of two spans that touch add up to the Total of the two together.
+11. With neither option, the span is the whole shift.
 
 ## Other rules
 - Only a fault or a planned stop is an original cause. A wait that's linked to an unexplained stop is
@@ -41,17 +44,29 @@ None.
 - What's left of a wait after a window is a new stretch, and is traced from there.
 - Each part of a fault that windows cut spreads as a stop of its own, but they're one stoppage. It's
   named by its logged start, and a wait's words give its logged length. It counts as one fault if any
-  of its unplanned time is in view. Enter and the digits go to the first of that time in the shift.
+  of its unplanned time is in view. Enter and the digits go to the first of that time in the span.
 - Planned time is never in the Faults or Faulted columns, not even the Total's.
-- Faulted time that directly follows a planned stop is an overrun, even if the fault began before the
-  window or just as it ended. The overrun lasts until the fault ends or another window begins.
+- Faulted time that directly follows a planned stop is an overrun, even if the fault began just as
+  that stop began or ended. But if the fault's logged start is before that planned stop, even in another
+  window, the machine was "still faulted" after it. Either lasts until the fault ends or another window
+  begins.
 - Lost time is summed over the machines, so a minute in which five of them stand is five minutes.
 - The shift runs from the first row of any log to the last. Nothing is counted before a machine's
   first row.
-- A machine's last state holds to the end of the shift. If its last row is earlier than that and has
-  it stopped, every view warns of it. The warning names the log that ends earliest (in a tie, the
-  furthest upstream) and counts the others. Anywhere on such a stop, or on a planned stop that has
-  part of it, the words say that its end isn't logged.
+- The span is the part of the shift from `--from` until just before `--to`. Waits are traced through the
+  whole shift, so a wait in the span may be charged to a fault before it, which adds nothing to Faults.
+- The words under the lanes are the same whatever the span. They give a stop's whole length, and all of
+  the waiting that it caused.
+- The keys go only to stops that have time in the span. One that began earlier is entered at the span's
+  start. `c` doesn't move if the neighbor's stop has no time in the span with the wait's cause.
+- Enter and the digits zoom to what a cause cost within the span. If the fault or planned stop has no
+  time of its own there, they select the first of its waits that does.
+- A bad `--from` or `--to` exits with 1, as a bad file does. The two are compared as given, before
+  they're cut to the shift, and their offsets needn't be the same as the logs'.
+- A machine's last state holds to the end of the shift. If its last row has it stopped and is before
+  the span's end, every view warns of it. The warning names the log that ends earliest (in a tie, the
+  furthest upstream) and counts the other such logs. Anywhere on a stop that outlasts its log, or on a
+  planned stop that has part of it, the words say that its end isn't logged, even with no warning.
 - Times are kept to the millisecond, and shown in the UTC offset of the earliest row. If several
   rows are earliest, it's the lowest of their offsets. Times without one are taken as written across
   a change of the clocks. Stoppages have no dates.
@@ -68,7 +83,7 @@ None.
 - Times in the table are exact. Its percentages are rounded, so they may not add up to 100.
 - The table lists up to nine causes, and adds up the rest as "others".
 - Windows that cost the same are listed by `from`, and then from upstream down, with the whole line
-  last. A window's digit zooms to its lost time in the whole shift, and selects its first planned stop.
+  last. A window's digit zooms to its lost time in the whole span, and selects its first planned stop.
 - A row with no share has no bar.
 - A table that shows any row shows its Total. If there's no room for the rows that add up to it, it
   has just the heading and the Total, or with one row, just the Total.
