@@ -163,3 +163,13 @@ pub fn breakdown(windows: [Text]) -> Shift {
   )
   with_windows(shift, windows)
 }
+
+// Each machine has a fault: the filler in the first hour, and the other two in the second.
+pub fn morning() -> Shift {
+  three_machines(
+    "06:10:00,faulted 06:15:00,running 07:11:00,blocked 07:21:00,running",
+    "06:11:00,starved 06:16:00,running 07:10:00,faulted 07:20:00,running",
+    "06:12:00,starved 06:17:00,running 07:11:00,starved 07:21:00,running"
+      + " 07:40:00,faulted 07:40:30,running",
+  )
+}

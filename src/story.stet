@@ -15,8 +15,7 @@ pub fn lines(app: App, columns: Size) -> List<Text> {
     some(origin) if loss.halt.is_wait() => cause(app, loss, origin)
     some(origin) if origin.window is some(window) =>
       "Planned: {app.shift.window(window).reason}. {effect(app, origin)}"
-    some(fault) if overrun(app, loss, columns) is some(text) => "{text}. {effect(app, fault)}"
-    some(fault) => effect(app, fault)
+    some(fault) => about_fault(app, loss, fault, columns)
     none if loss.via is none => "Unexplained: {no_link(app, loss)}"
     none => "Unexplained: {end_of_trail(app, loss)}"
   }
@@ -60,21 +59,36 @@ fn no_loss(app: App) -> Text {
   "{name} running at {app.shift.time_text(app.viewport.cursor)}"
 }
 
-fn effect(app: App, origin: Origin) -> Text {
+// It has a shorter form, for when there isn't `room` for the usual one.
+fn effect(app: App, origin: Origin, room: Int = Int.max_value()) -> Text {
   waiting = app.waits_from(origin).sum(wait => wait.span.length())
   if waiting == 0 { return "No wait is traced to it" }
-  "It made other machines wait for {length_text(waiting)} in all"
+  usual = "It made other machines wait for {length_text(waiting)} in all"
+  if usual.size <= room { usual } else { "Others waited for {length_text(waiting)} in all" }
 }
 
-// Says so if faulted time directly follows a planned stop. A long reason gives way to the length.
-fn overrun(app: App, faulted: Loss, columns: Size) -> Text? {
-  before = try lane.loss_at(app.lanes.value[app.machine], faulted.span.start - 1)
-  if before.halt is not :planned { return none }
+// Faulted time that directly follows a planned stop is its overrun, unless the fault came first.
+fn about_fault(app: App, faulted: Loss, fault: Origin, columns: Size) -> Text {
+  before = lane.loss_at(app.lanes.value[app.machine], faulted.span.start - 1)
+    else return effect(app, fault)
+  if before.halt is not :planned { return effect(app, fault) }
 
   window = before.origin?.window else panic("a planned stop has a window")
-  after = " overran by {length_text(faulted.span.length())}"
-  room = max(columns - after.size - 1, columns / 8)  // The last column may be an ellipsis.
-  tui.truncate(app.shift.window(window).reason, room) + after
+  reason = app.shift.window(window).reason
+  length = length_text(faulted.span.length())
+  if fault.span.start < before.span.start {
+    still = with_reason("Still faulted after ", reason, ", for {length}", columns) + ". "
+    return still + effect(app, fault, room: columns - tui.display_width(still))
+  }
+
+  with_reason("", reason, " overran by {length}", columns) + ". " + effect(app, fault)
+}
+
+// A long reason gives way to the words around it.
+fn with_reason(before: Str, reason: Str, after: Str, columns: Size) -> Text {
+  // The last column may be an ellipsis.
+  room = max(columns - before.size - after.size - 1, columns / 8)
+  "{before}{tui.truncate(reason, room)}{after}"
 }
 
 fn cause(app: App, wait: Loss, origin: Origin) -> Text {

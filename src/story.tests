@@ -1,5 +1,5 @@
 import random
-import ./play { after }
+import ./play { after, table_on }
 import ./shift { Shift }
 import ./sketch
 
@@ -88,7 +88,7 @@ test "a planned stop and its waits give the reason, and c goes from one to the o
     )
 }
 
-test "faulted time that follows a planned stop is its overrun, and the time before it isn't" {
+test "faulted time that follows a planned stop is its overrun, unless the fault came first" {
   expect words_at(sketch.changeover(["06:30:00,06:50:00,Packer,Changeover"]), 1, 55) == [
     "Packer faulted from 06:50:00 to 07:00:00 (10m00s)",
     "Changeover overran by 10m00s. It made other machines wait for 20m00s in all",
@@ -96,8 +96,32 @@ test "faulted time that follows a planned stop is its overrun, and the time befo
 
   shift = sketch.breakdown(["06:20:00,06:30:00,,Break", "06:33:00,06:50:00,Filler,Cleaning"])
   expect words_at(shift, 0, 15)[1].starts_with("It made")
-  expect words_at(shift, 0, 31)[1].starts_with("Break overran by 3m00s. ")
-  expect words_at(shift, 0, 50)[1].starts_with("Cleaning overran by 10m00s. ")
+  expect words_at(shift, 0, 31)[1].starts_with("Still faulted after Break, for 3m00s. ")
+  expect words_at(shift, 0, 50)[1].starts_with("Still faulted after Cleaning, for 10m00s. ")
+}
+
+test "a breakdown through lunch doesn't blame the crew, and keeps its figures" {
+  var app = App.new(sketch.with_windows(sketch.morning(), ["07:12:00,07:17:00,,Lunch"]))
+  app.move_down(-1)
+  app.viewport.go_to(app.shift.span.start + 78 * clock.minute)
+  (columns, waited) = each((81, "Others waited"), (82, "It made other machines wait"))
+  shown = after(edit app, "", (columns, 24)).text()
+  expect shown.contains("\nStill faulted after Lunch, for 3m00s. {waited} for 8m00s in all\n")
+  expect not shown.contains("overran")
+  expect table_on(shown).has("Planned 17m00s 5m00s 0 0s")
+  expect table_on(shown).has("2 Packer 13m00s 46% 5m00s 1 5m00s")
+}
+
+test "a fault came first only if it was logged before the planned stop that it follows" {
+  (packer, words) = each(
+    ("06:29:59.999,faulted", "Still faulted after Lunch, for 1h20m00s. "),
+    ("06:30:00,faulted", "Lunch overran by 1h20m00s. "),
+    ("06:25:00,starved 06:35:00,faulted", "Lunch overran by 1h20m00s. "),
+    ("06:25:00,faulted 06:32:00,blocked 06:35:00,faulted", "Lunch overran by 1h20m00s. "),
+  )
+  windows: List<Text> = ["06:20:00,06:{each(22, 30)}:00,,Cleaning", "06:30:00,06:40:00,,Lunch"]
+  shift = sketch.with_windows(sketch.three_machines("", packer, ""), windows)
+  expect words_at(shift, 1, 45)[1].starts_with(words)
 }
 
 test "a fault is no overrun if the machine was running or waiting just before it" {
@@ -115,6 +139,9 @@ test "a fault is no overrun if the machine was running or waiting just before it
 test "a long reason doesn't push the overrun's length off the screen" {
   var app = App.new(sketch.changeover(["06:30:00,06:50:00,Packer,{"New labels ".repeat(9)}"]))
   expect after(edit app, "1", (80, 24)).text().contains("… overran by 10m00s")
+
+  app = App.new(sketch.changeover(["06:35:00,06:50:00,Packer,{"New labels ".repeat(9)}"]))
+  expect after(edit app, "1nn", (80, 24)).text().contains("…, for 10m00s")
 }
 
 test "a log that's cut off during a planned stop is still warned of" {
