@@ -18,16 +18,22 @@ pub type App {
   // Whatever keys are pressed, the lanes that are shown are the ones that the rules hold for.
   claim blame.is_traced(@shift.value, @lanes.value)
 
-// Starts on the last machine, since that's the one that gets the blame.
-pub fn App.new(take shift: Shift) -> App {
+// Starts on the last machine, since that's the one that gets the blame. The whole shift is traced
+// even if only a `span` of it is to be shown, since a wait's cause may come before that.
+pub fn App.new(take shift: Shift, span: Span? = none) -> App {
   lanes = blame.lanes_of(shift)
   App {
     machine: lanes.size - 1,
-    viewport: Viewport.new(shift.span, 1),
+    viewport: Viewport.new(span else shift.span, 1),
     lanes: Frozen.of(lanes),
     shift: Frozen.of(shift),
   }
 }
+
+// Returns the part of the shift that the user asked for, which the view never leaves.
+pub fn App.span(self) -> Span { @viewport.bounds }
+
+fn App.losses_in_span(self, machine: Size) -> [Loss] { lane.during(@lanes.value[machine], @span()) }
 
 // Returns the loss that's under the cursor.
 pub fn App.selected(self) -> Loss? { lane.loss_at(@lanes.value[@machine], @viewport.cursor) }
@@ -54,14 +60,14 @@ fn App.snap_to_mark(edit self) {
 
 pub fn App.next_stop(edit self) {
   cursor = @viewport.cursor
-  if @lanes.value[@machine].first_where(loss => loss.span.start > cursor) is some(next) {
+  if @losses_in_span(@machine).first_where(loss => loss.span.start > cursor) is some(next) {
     @viewport.go_to(next.span.start)
   }
 }
 
 pub fn App.previous_stop(edit self) {
   cursor = @viewport.cursor
-  if @lanes.value[@machine].last_where(loss => loss.span.end <= cursor) is some(previous) {
+  if @losses_in_span(@machine).last_where(loss => loss.span.end <= cursor) is some(previous) {
     @viewport.go_to(previous.span.start)
   }
 }

@@ -6,7 +6,7 @@ import ./line { Conveyor, Lag, Line }
 import ./logs { Logs }
 import ./plan { Plan }
 import ./shift { Halt, History, Shift, Stop }
-import ./span { Millis, Span }
+import ./span { Instant, Millis, Span }
 
 pub table halt_of(mark: u8) -> Halt? {
   'F'  => :faulted
@@ -77,6 +77,13 @@ pub fn logged(machines: [(Text, Text)]) -> Shift {
   var logs = Logs.new(Line.parse(line))
   logs.add_file("log.csv", log)
   logs.shift()
+}
+
+// Returns the span between two times such as "07:00:00", on the day of a shift from `logged`.
+pub fn between(from: Str, to: Str) -> Span { Span { start: instant_at(from), end: instant_at(to) } }
+
+pub fn instant_at(time: Str) -> Instant {
+  clock.Stamp.parse("2027-01-07 {time}")?.instant else panic("it's a time of day")
 }
 
 fn with_plan(take shift: Shift, rows: [Text]) -> Shift {

@@ -57,8 +57,8 @@ fn handle_keys(edit app: App) {
   if ui.is_pressed(:down) { app.move_down(1) }
   if ui.is_pressed(:page_up) { app.viewport.page_by(-1) }
   if ui.is_pressed(:page_down) { app.viewport.page_by(1) }
-  if ui.is_pressed(:home) { app.viewport.go_to(app.shift.span.start) }
-  if ui.is_pressed(:end) { app.viewport.go_to(app.shift.span.end) }
+  if ui.is_pressed(:home) { app.viewport.go_to(app.span().start) }
+  if ui.is_pressed(:end) { app.viewport.go_to(app.span().end) }
   if ui.is_pressed(:char('+')) or ui.is_pressed(:char('=')) { app.viewport.zoom_in() }
   if ui.is_pressed(:char('-')) { app.viewport.zoom_out() }
   if ui.is_pressed(:char('0')) { app.viewport.show_all() }

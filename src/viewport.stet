@@ -4,35 +4,36 @@ import ./span { Instant, Span }
 
 pub type Positive = Int where it >= 1
 
-// The shift is cut into slots of `step` milliseconds, counted from its start so that scrolling
-// doesn't change what a slot holds. The screen's first column shows the slot `first`.
+// `bounds` is all the time that may be shown. It's cut into slots of `step` milliseconds, counted
+// from its start so that scrolling doesn't change what a slot holds. The screen's first column
+// shows the slot `first`.
 pub type Viewport {
-  shift: Span,
+  pub readonly bounds: Span,
   pub readonly columns: Positive,
   pub readonly step: Positive,
   first: Size = 0,
   pub readonly cursor: Instant,
-} where shift.has(cursor)
+} where bounds.has(cursor)
 
-// Shows the whole shift.
-pub fn Viewport.new(shift: Span, columns: Positive) -> Viewport {
-  claim result.holds_all_of(shift)
+// Shows all of `bounds`.
+pub fn Viewport.new(bounds: Span, columns: Positive) -> Viewport {
+  claim result.holds_all_of(bounds)
 
-  Viewport { shift, columns, step: step_to_fit(shift, columns), cursor: shift.start }
+  Viewport { bounds, columns, step: step_to_fit(bounds, columns), cursor: bounds.start }
 }
 
-pub spec fn Viewport.holds_all_of(self, shift: Span) -> Bool {
-  @shift == shift and @first == 0 and @columns * @step >= shift.end - shift.start
+pub spec fn Viewport.holds_all_of(self, bounds: Span) -> Bool {
+  @bounds == bounds and @first == 0 and @columns * @step >= bounds.end - bounds.start
 }
 
 pub fn Viewport.window(self) -> Span {
-  claim (result == @shift) == @holds_all_of(@shift)
+  claim (result == @bounds) == @holds_all_of(@bounds)
 
-  start = @shift.start + @first * @step
-  Span { start, end: min(start + @columns * @step, @shift.end) }
+  start = @bounds.start + @first * @step
+  Span { start, end: min(start + @columns * @step, @bounds.end) }
 }
 
-// Returns the time that each column stands for, as far as the end of the shift.
+// Returns the time that each column stands for, as far as the end of the bounds.
 pub fn Viewport.slots(self) -> List<Span> {
   // They fit on the screen, and no instant in view falls between two of them.
   claim 1 <= result.size <= @columns
@@ -47,13 +48,13 @@ pub fn Viewport.slots(self) -> List<Span> {
 }
 
 pub fn Viewport.column_of(self, instant: Int) -> Int {
-  (instant - @shift.start).floor_div(@step) - @first
+  (instant - @bounds.start).floor_div(@step) - @first
 }
 
-// Moves the cursor as near to `instant` as the shift allows, and centers it if it leaves the
+// Moves the cursor as near to `instant` as the bounds allow, and centers it if it leaves the
 // screen.
 pub fn Viewport.go_to(edit self, instant: Int) {
-  @cursor = instant.clamp(@shift.start, @shift.end - 1)
+  @cursor = instant.clamp(@bounds.start, @bounds.end - 1)
   if not @window().has(@cursor) { @scroll_cursor_to(@columns / 2) }
 }
 
@@ -74,7 +75,7 @@ pub fn Viewport.zoom_out(edit self) {
 }
 
 pub fn Viewport.show_all(edit self) {
-  claim @holds_all_of(old @shift)
+  claim @holds_all_of(old @bounds)
 
   @set_step(@widest_step())
 }
@@ -87,26 +88,26 @@ pub fn Viewport.show(edit self, span: Span) {
   @scroll_cursor_to(max(@columns - span.length().ceil_div(@step), 0) / 2)
 }
 
-// A view of the whole shift stays one, and any other keeps its scale.
+// A view of everything stays one, and any other keeps its scale.
 pub fn Viewport.resize(edit self, columns: Positive) {
-  claim if (old self).holds_all_of(old @shift) { @holds_all_of(old @shift) }
+  claim if (old self).holds_all_of(old @bounds) { @holds_all_of(old @bounds) }
 
   if columns == @columns { return }
-  showed_all = @window() == @shift
+  showed_all = @window() == @bounds
   @columns = columns
   @step = if showed_all { @widest_step() } else { min(@step, @widest_step()) }
   @scroll_cursor_to(columns / 2)
 }
 
-fn Viewport.widest_step(self) -> Positive { step_to_fit(@shift, @columns) }
+fn Viewport.widest_step(self) -> Positive { step_to_fit(@bounds, @columns) }
 
 // It's a whole number of seconds, where that wastes little of the screen.
-fn step_to_fit(shift: Span, columns: Positive) -> Positive {
-  exact = shift.length().ceil_div(columns)
+fn step_to_fit(bounds: Span, columns: Positive) -> Positive {
+  exact = bounds.length().ceil_div(columns)
   if exact < 10 * clock.second { exact } else { exact.round_up(clock.second) }
 }
 
-// The cursor keeps its column, as far as the ends of the shift allow.
+// The cursor keeps its column, as far as the bounds allow.
 fn Viewport.set_step(edit self, step: Positive) {
   column = @column_of(@cursor)
   @step = min(step, @widest_step())
@@ -114,6 +115,6 @@ fn Viewport.set_step(edit self, step: Positive) {
 }
 
 fn Viewport.scroll_cursor_to(edit self, column: Int) {
-  last_first = max(@shift.length().ceil_div(@step) - @columns, 0)
-  @first = ((@cursor - @shift.start) / @step - column).clamp(0, last_first)
+  last_first = max(@bounds.length().ceil_div(@step) - @columns, 0)
+  @first = ((@cursor - @bounds.start) / @step - column).clamp(0, last_first)
 }
