@@ -72,28 +72,41 @@ pub fn App.previous_stop(edit self) {
   }
 }
 
-// Steps from a wait to the neighbor's stop that brought it on.
+// Steps from a wait to the neighbor's stop that brought it on, unless that was before the span.
 pub fn App.follow_link(edit self) {
-  loss = @selected() else return
-  via = loss.via else return
-  @machine = @shift.waited_for(@machine, loss.halt) else panic("a linked wait has a neighbor")
-  @viewport.go_to(via.start)
+  wait = @selected() else return
+  via = wait.via?.part_in(@span()) else return
+  neighbor = @shift.waited_for(@machine, wait.halt) else panic("a linked wait has a neighbor")
+
+  // What's left of that stop may be the neighbor's own fault, which isn't this wait's cause.
+  stop = lane.during(@lanes.value[neighbor], via).first_where(loss => loss.origin == wait.origin)
+    else return
+  @machine = neighbor
+  @viewport.go_to(max(stop.span.start, via.start))
 }
 
-// Selects a fault or a planned stop, and zooms to all that it caused.
+// Zooms to all that a fault or a planned stop cost within the span, and selects it if it's there.
 pub fn App.show_origin(edit self, origin: Origin) { @show_losses(loss => loss.origin == origin) }
 
-// Zooms to all of these losses, and selects the first. A tie goes to the furthest upstream.
+// Zooms to these losses' time in the span, and selects the first that isn't a wait, or else the
+// first wait. A tie goes to the furthest upstream.
 fn App.show_losses(edit self, is_shown: fn(Loss) -> Bool) {
-  var firsts = List<(Instant, Size)>(), end = @shift.span.start
-  for machine, losses in @lanes.value {
-    if losses.first_where(is_shown) is some(first) { firsts.push((first.span.start, machine)) }
-    if losses.last_where(is_shown) is some(last) { end = max(end, last.span.end) }
+  var firsts = List<(Bool, Instant, Size)>(), start = @span().end, end = @span().start
+  for machine in 0..@lanes.value.size {
+    losses = @losses_in_span(machine)
+    first = losses.find_where(is_shown) else continue
+    last = losses.find_last_where(is_shown) else panic("there's a first")
+    start = min(start, losses[first].span.start)
+    end = max(end, losses[last].span.end)
+
+    own = losses[first..last + 1].first_where(loss => is_shown(loss) and not loss.halt.is_wait())
+    firsts.push((own is none, own?.span.start else losses[first].span.start, machine))
   }
 
-  (start, machine) = firsts.min() else panic("a cause has a loss")
+  (_, selected, machine) = firsts.min() else panic("a cause in view has a loss in the span")
   @machine = machine
-  @viewport.show(Span { start, end })
+  @viewport.show(Span { start: max(start, @span().start), end: min(end, @span().end) })
+  @viewport.go_to(selected)
 }
 
 pub fn App.waits_from(self, origin: Origin) -> List<Loss> {

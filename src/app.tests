@@ -1,4 +1,6 @@
 // The viewer, when it's held to a span of the shift.
+import random
+import ./clock
 import ./play { after, table_on }
 import ./sketch { between, instant_at }
 
@@ -84,5 +86,82 @@ test "only the windows with time in the span are listed, and an overrun reads th
   within_overrun = App.new(shift, between("07:19:00", "07:19:30"))
   for viewer in [app, within_overrun] {
     expect screen(viewer, up).contains("Changeover overran by 2m00s")
+  }
+}
+
+test "c and Enter go to the part of a cause that's in the span" {
+  app = morning("06:13:00", "07:00:00")
+  expect place_after(app, "c") == "Packer 06:13:00"
+  expect place_after(app, each("cc", "\r", "1", "t1")) == "Filler 06:13:00"
+
+  // It has four minutes in the span. All seven would take 10s a column.
+  expect screen(app, "\r").starts_with("2027-01-07 06:13:00 to 06:18:35 · 5s a column")
+}
+
+test "if a cause was over before the span, the keys stop at the first wait that's in it" {
+  app = morning("06:15:00", "07:00:00")
+  keys = each("c", "cc", "\r", "1", "t1")
+  expect place_after(app, keys) == "Packer 06:15:00"
+  expect screen(app, keys).contains("Cause: Filler faulted at 06:10:00 for 5m00s")
+}
+
+test "c doesn't land on a neighbor's own fault that isn't the wait's cause" {
+  (packer, place) = each(
+    ("06:13:00,faulted 06:15:00,starved 06:16:00,running", "Packer 06:15:00"),
+    ("06:13:00,faulted 06:16:00,running", "Palletizer 06:14:00"),
+  )
+  shift = sketch.three_machines(
+    "06:10:00,faulted 06:15:00,running",
+    "06:11:00,starved {packer}",
+    "06:12:00,starved 06:17:00,running",
+  )
+  expect place_after(App.new(shift, between("06:14:00", "07:00:00")), "c") == place
+}
+
+test "a digit selects a cut fault's own time, though its waits come earlier in the span" {
+  app = App.new(
+    sketch.breakdown(["06:20:00,06:50:00,Filler,Lunch"]),
+    between("06:20:00", "08:00:00"),
+  )
+  expect place_after(app, each("1", "\r")) == "Filler 06:50:00"
+  expect table_on(screen(app, "1"))[1].starts_with("1 Filler 33m00s ")
+}
+
+test "a window's digit selects its planned stop, or a wait if only that is in the span" {
+  shift = sketch.changeover(["06:30:00,07:00:00,Packer,Changeover"])
+  expect place_after(App.new(shift, between("06:45:00", "08:00:00")), "tt1") == "Packer 06:45:00"
+  expect place_after(App.new(shift, between("07:00:00", "08:00:00")), "tt1") == "Filler 07:00:00"
+}
+
+const all_keys: List<Text> = [up, "\x1b[B", "\x1b[C", "\x1b[D", "\x1b[5~", page_down, home, end]
+  + "+-0npc\rt123".char_list().map(key => "{key}")
+
+test "no key leaves the span or loses the cause, and the Total is what the logs have in view" (
+  seed: u64,
+) {
+  shift = sketch.maybe_planned(sketch.random_shift(seed, tick: 700), seed, tick: 700)
+  var rng = random.new(seed)
+  start = rng.below(shift.span.end)
+  span = Span { start, end: start + 1 + rng.below(shift.span.end - start) }
+  var app = App.new(shift, span)
+  for _ in 0..20 {
+    key = all_keys[rng.below(all_keys.size)]
+    (cursor, selected) = (app.viewport.cursor, app.selected())
+    rows = table_on(after(edit app, key).text())
+
+    window = app.viewport.window()
+    expect span.start <= window.start <= app.viewport.cursor < window.end <= span.end
+    if key == "0" { expect window == span }
+    if key is "n" | "p" {
+      expect app.viewport.cursor == cursor or app.selected() is not none
+    }
+
+    if key is "c" | "\r" {
+      expect app.selected()?.origin == selected?.origin
+      expect (app.selected() is none) == (selected is none)
+    }
+
+    stood = shift.histories.sum(history => history.stops.sum(stop => stop.span.overlap(window)))
+    expect rows[rows.size - 1].starts_with("Total {clock.length_text(stood)} ")
   }
 }

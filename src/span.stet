@@ -23,6 +23,12 @@ pub fn Span.overlap(self, other: Span) -> Int {
   max(min(@end, other.end) - max(@start, other.start), 0)
 }
 
+// Returns the time that the two have in common, if there's any.
+pub fn Span.part_in(self, other: Span) -> Span? {
+  (start, end) = (max(@start, other.start), min(@end, other.end))
+  if start < end { Span { start, end } } else { none }
+}
+
 test "an overlap counts the instants that both spans have" {
   first = Span { start: 3, end: 6 }
   start = each(0..9)
