@@ -1,7 +1,7 @@
 import random
 import ./play { after, table_on }
 import ./shift { Shift }
-import ./sketch
+import ./sketch { between }
 
 test "from any wait, the story names the stop that following its links leads to" (seed: u64) {
   fresh = App.new(sketch.maybe_planned(sketch.random_shift(seed, max_machines: 8), seed))
@@ -152,6 +152,22 @@ test "a log that's cut off during a planned stop is still warned of" {
   expect words_at(shift, 0, 12).size == 2
   expect words_at(shift, 0, each(17, 25, 60))[2]
     == "This stop's end isn't logged: its last row is at 06:20:00"
+}
+
+test "a log is warned of only if it's cut off before the span's end" {
+  shift = sketch.logged([
+    ("Filler", "08:00:00,running"),
+    ("Packer", "07:50:00,blocked"),
+    ("Palletizer", "07:40:00,faulted"),
+  ])
+  expect warning(App.new(shift, between("07:30:00", "07:40:00")), 80) is none
+
+  words = "Warning: Palletizer's log ends at 07:40:00 during a stop"
+  var app = App.new(shift, between("07:30:00", "07:50:00"))
+  shown = after(edit app, "", (80, 24)).text()
+  expect shown.lines()[1] == words and table_on(shown)[1].starts_with("1 Palletizer 10m00s ")
+  expect warning(App.new(shift, between("07:45:00", "07:50:00.001")), 80)
+    == "{words}, as does 1 more"
 }
 
 data LastRow { machine: Size, minute: Int, is_stopped: Bool }
