@@ -33,6 +33,21 @@ pub fn Stamp.parse(text: Str) -> Stamp? {
   Stamp { instant: timestamp.moment().ms(), offset }
 }
 
+// Says what's wrong, unless it has a UTC offset just if the logs' times do.
+pub fn Stamp.offset_mismatch(self, logs_have_offsets: Bool) -> Text? {
+  if logs_have_offsets and @offset is none { return "has no UTC offset, but the logs' times do" }
+  if not logs_have_offsets and @offset is not none {
+    return "has a UTC offset, but the logs' times don't"
+  }
+
+  none
+}
+
+pub fn offset_text(offset: time.Offset) -> Text {
+  sign = if offset < 0 { "-" } else { "+" }
+  "{sign}{(offset.abs() / 60).zero_pad(2)}:{(offset.abs() % 60).zero_pad(2)}"
+}
+
 // Returns what the log's clock read at `instant`, which is what the next two functions take.
 pub fn local(instant: Int, offset: time.Offset) -> Int { instant + offset * minute }
 

@@ -98,12 +98,8 @@ fn window_in(row: csv.Reader, line: Line, has_offsets: Bool) -> Window {
 
 fn time_in(row: csv.Reader, column: Str, has_offsets: Bool) -> Instant {
   stamp = sheet.stamp_in(row, column)
-  if has_offsets and stamp.offset is none {
-    fail BadRow { message: "\"{column}\" has no UTC offset, but the logs' times do" }
-  }
-
-  if not has_offsets and stamp.offset is not none {
-    fail BadRow { message: "\"{column}\" has a UTC offset, but the logs' times don't" }
+  if stamp.offset_mismatch(has_offsets) is some(why) {
+    fail BadRow { message: "\"{column}\" {why}" }
   }
 
   stamp.instant

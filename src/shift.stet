@@ -42,6 +42,14 @@ pub fn Shift.time_text(self, instant: Instant) -> Text {
   clock.time_text(clock.local(instant, @offset))
 }
 
+// The end has a date only if it's on another day.
+pub fn Shift.span_text(self, span: Span) -> Text {
+  (start, end) = (clock.local(span.start, @offset), clock.local(span.end, @offset))
+  (first_day, last_day) = (clock.date_text(start), clock.date_text(end))
+  until = if last_day == first_day { "to" } else { "to {last_day}" }
+  "{first_day} {clock.time_text(start)} {until} {clock.time_text(end)}"
+}
+
 pub fn Shift.has_plan(self) -> Bool { @plan is not none }
 
 pub fn Shift.window(self, position: Size) -> read Window {

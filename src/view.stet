@@ -41,13 +41,7 @@ fn timeline_rows(app: App, rows: Int) -> Size {
 }
 
 fn heading(app: App) -> Text {
-  window = app.viewport.window()
-  start = clock.local(window.start, app.shift.offset)
-  end = clock.local(window.end, app.shift.offset)
-  (first_day, last_day) = (clock.date_text(start), clock.date_text(end))
-  until = if last_day == first_day { "to" } else { "to {last_day}" }
-  "{first_day} {clock.time_text(start)} {until} {clock.time_text(end)}"
-    + " · {clock.length_text(app.viewport.step)} a column"
+  "{app.shift.span_text(app.viewport.window())} · {clock.length_text(app.viewport.step)} a column"
 }
 
 fn handle_keys(edit app: App) {
