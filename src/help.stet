@@ -11,8 +11,8 @@ const all_keys = [
   ("← →", "Move the cursor through time"),
   ("↑ ↓", "Select a machine"),
   ("PgUp PgDn", "Scroll by a screen"),
-  ("Home End", "Go to either end of the shift"),
-  ("+ - 0", "Zoom in, zoom out, or show the whole shift"),
+  ("Home End", "Go to either end of the shift or span"),
+  ("+ - 0", "Zoom in, zoom out, or show the whole shift or span"),
   ("n p", "Go to this machine's next or previous stop"),
   ("c", "Follow a wait one machine toward its cause"),
   ("Enter", "Zoom to the original stop and all that it caused"),
@@ -33,7 +33,9 @@ pub fn dialog(edit is_open: Bool) {
       "Bottles flow from the top lane down. Each stop has the color of the machine whose fault "
         + "began it, or no color if it's unexplained. The table adds up every machine's lost time in "
         + "the part of the shift that's in view. With --plan FILE, a stop in one of the plan's "
-        + "windows is planned ({look.shape(:planned)}), and it and its waits are underlined."
+        + "windows is planned ({look.shape(:planned)}), and it and its waits are underlined. "
+        + "With --from TIME or --to TIME, written as in the logs, the view and the keys keep to "
+        + "that span."
     )
     ui.column(() => {
       for (keys, action) in all_keys {

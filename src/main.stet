@@ -1,4 +1,4 @@
-// who-stopped LINE LOG... [--plan FILE]
+// who-stopped LINE LOG... [--plan FILE] [--from TIME] [--to TIME]
 //
 // Loads a bottling line's logs, and shows who stopped it.
 import cli
@@ -8,11 +8,11 @@ import system
 import terminal
 import extra/term_ui as ui
 import ./app { App }
+import ./hours
 import ./line { Line }
 import ./logs { Logs }
 import ./plan { Plan }
 import ./sheet { BadInput }
-import ./shift { Shift }
 import ./view
 
 // Follows each wait on a bottling line to the stoppage that began it.
@@ -20,16 +20,20 @@ data Options {
   line: cli.File,  // CSV of machine,travel[,backup][,slack][,notes], from upstream down, in seconds
   logs: LogFiles,  // CSV of time,machine,state
   plan: cli.File?,  // CSV of from,to,machine,reason[,notes], with no machine for the whole line
+  from: Text?,  // show only from this time, written as in the logs, such as "2027-01-06 06:00:00"
+  to: Text?,  // show only until just before this time
 }
 
 type LogFiles = List<cli.File> where it.size > 0
 
-Options is cli.Cli { line as "LINE", logs as "LOG", plan as "--plan FILE" }
+Options is cli.Cli {
+  line as "LINE", logs as "LOG", plan as "--plan FILE", from as "--from TIME", to as "--to TIME"
+}
 
 // How long the program has to finish after a signal such as SIGTERM.
 const time_to_stop = 5s
 
-fn load(options: Options) -> Shift {
+fn load(options: Options) -> App {
   var logs = Logs.new(parse_file(options.line, text => Line.parse(text)))
   for file in options.logs { parse_file(file, text => logs.add_file(file.text(), text)) }
   var shift = logs.shift()
@@ -37,7 +41,8 @@ fn load(options: Options) -> Shift {
     shift.plan = parse_file(file, text => Plan.parse(text, shift.line, logs.has_offsets()))
   }
 
-  shift
+  span = hours.choose(shift, logs.has_offsets(), options.from, options.to)
+  App.new(shift, span)
 }
 
 // Puts the file's name on whatever goes wrong.
@@ -62,11 +67,10 @@ fn run_on_screen(edit app: App) -> ui.Ending {
 
 fn main() -> u8 {
   options = cli.read<Options>("who-stopped") catch e { return cli.report(e) }
-  shift = load(options) catch e {
+  var app = load(options) catch e {
     return io.report(1, "who-stopped: {system.unquoted_line(e.message)}")
   }
 
-  var app = App.new(shift)
   ending = run_on_screen(edit app) catch e {
     return io.report(1, "who-stopped: can't use the terminal: {e}")
   }

@@ -103,3 +103,18 @@ test "a mistake in the plan is reported with its file and line" {
   expect main() == 1 and Stdout.out.is_empty()
   expect Log.lines == ["who-stopped: plan.csv: {message}"]
 }
+
+test "--from and --to choose what's shown" {
+  run_as_written()
+  Env.arguments += ["--to", "2027-01-07 06:00:20", "--from", "2027-01-07 06:00:10"]
+  Stdin.after(1s, "q")
+  expect main() == 0 and Stdout.out.contains("2027-01-07 06:00:10 to 06:00:20")
+}
+
+test "a bad time is reported with its option" {
+  run_as_written()
+  option = each("--from", "--to")
+  Env.arguments += [option, "2027-01-07 06:00:10Z"]
+  expect main() == 1 and Stdout.out.is_empty()
+  expect Log.lines == ["who-stopped: {option} has a UTC offset, but the logs' times don't"]
+}

@@ -311,6 +311,7 @@ test "the help fits a small terminal, and closes again" {
   shown = screen(example(), "?", (80, 24))
   expect shown.contains("Scroll by a screen") and shown.contains("Esc") and not shown.contains("…")
   expect shown.contains("--plan FILE") and shown.contains("planned window")
+  expect shown.contains("--from TIME") and shown.contains("--to TIME")
   expect screen(example(), each("??", "?\x1b", "?q")) == screen(example(), "")
 }
 
