@@ -21,6 +21,8 @@ pub type App {
 // Starts on the last machine, since that's the one that gets the blame. The whole shift is traced
 // even if only a `span` of it is to be shown, since a wait's cause may come before that.
 pub fn App.new(take shift: Shift, span: Span? = none) -> App {
+  claim result.viewport.holds_all_of(span else (old shift).span)
+
   lanes = blame.lanes_of(shift)
   App {
     machine: lanes.size - 1,
@@ -139,6 +141,30 @@ pub fn App.tally(self, grouping: Grouping) -> List<Row> {
   }
 
   rows
+}
+
+// The Totals of two views that touch add up to the Total of the two together, in any of the lists.
+pub proof fn totals_add_up(early: App, late: App, both: App) {
+  require early.shift.histories == both.shift.histories,
+    late.shift.histories == both.shift.histories
+  require early.viewport.window().start == both.viewport.window().start
+  require early.viewport.window().end == late.viewport.window().start
+  require late.viewport.window().end == both.viewport.window().end
+  claim if early.tally(early.grouping) returns first {
+    if late.tally(late.grouping) returns second {
+      if both.tally(both.grouping) returns whole {
+        first.sum(row => row.cost.total) + second.sum(row => row.cost.total)
+          == whole.sum(row => row.cost.total)
+      }
+    }
+  }
+
+  blame.stopped_time_adds_up(
+    both.shift.histories,
+    early.viewport.window(),
+    late.viewport.window(),
+    both.viewport.window(),
+  )
 }
 
 // Of windows that cost the same, the earliest is first, and then the furthest upstream.

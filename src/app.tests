@@ -165,3 +165,19 @@ test "no key leaves the span or loses the cause, and the Total is what the logs 
     expect rows[rows.size - 1].starts_with("Total {clock.length_text(stood)} ")
   }
 }
+
+type Seconds = Decimal(3)
+
+test "the Totals on the screen for two spans that touch add up to the Total for both" (seed: u64) {
+  shift = sketch.maybe_planned(sketch.random_shift(seed), seed)
+  var rng = random.new(seed)
+  (start, middle, stop) = (rng.below(20), 20 + rng.below(20), 40 + rng.below(21))
+  keys = each("", "t", "tt")
+  totals = [(start, middle), (middle, stop), (start, stop)].map(((from, to)) => {
+    rows = table_on(screen(App.new(shift, Span { start: from, end: to }), keys))
+    Seconds.read(rows[rows.size - 1].words().list()[1].trim_suffix("s"))
+      else panic("it's in seconds")
+  })
+
+  expect totals[0] + totals[1] == totals[2]
+}

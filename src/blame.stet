@@ -2,7 +2,7 @@
 part blame_rules, blame_lemmas
 
 import ./line { Conveyor, Lag }
-import ./shift { Halt, Shift, Stop }
+import ./shift { Halt, History, Shift, Stop }
 import ./span { Instant, Span }
 
 // An original cause. It's a planned stop if it has one of the plan's windows, and otherwise a

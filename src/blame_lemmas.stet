@@ -94,3 +94,21 @@ pub proof fn traced_faults_are_in_order(shift: Shift, lanes: [List<Loss>], machi
   require is_traced(shift, lanes), 0 <= machine < lanes.size
   claim has_faults_in_order(lanes[machine])
 }
+
+pub proof fn stopped_time_adds_up(histories: [History], early: Span, late: Span, both: Span) {
+  require both.start == early.start, early.end == late.start, late.end == both.end
+  claim histories.sum(history => stopped_time(history.stops, early))
+      + histories.sum(history => stopped_time(history.stops, late))
+    == histories.sum(history => stopped_time(history.stops, both))
+
+  last = histories.last() else return
+  stops_add_up(last.stops, early, late, both)
+  stopped_time_adds_up(histories[..histories.size - 1], early, late, both)
+}
+
+proof fn stops_add_up(stops: [Stop], early: Span, late: Span, both: Span) {
+  require both.start == early.start, early.end == late.start, late.end == both.end
+  claim stopped_time(stops, early) + stopped_time(stops, late) == stopped_time(stops, both)
+
+  if stops.size > 0 { stops_add_up(stops[..stops.size - 1], early, late, both) }
+}

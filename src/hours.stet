@@ -23,6 +23,14 @@ pub fn choose(shift: Shift, has_offsets: Bool, from: Str?, to: Str?) -> Span {
 }
 
 fn narrow(logged: Span, from: Instant?, to: Instant?) -> Span? {
+  // It has just the instants of the logs that are from `from` until before `to`.
+  claim every at: Instant {
+    (result is some(span) and span.start <= at < span.end)
+      == (logged.start <= at < logged.end
+        and (if from is some(first) { first <= at })
+        and (if to is some(last) { at < last }))
+  }
+
   (start, end) = (from else logged.start, to else logged.end)
   if start < end { Span { start, end }.part_in(logged) } else { none }
 }

@@ -14,6 +14,9 @@ import ./timeline
 const text_rows = 5
 
 pub fn show(edit app: App) {
+  // The view is always within the span, so no key or resize can take it outside.
+  claim app.span() == (old app).span()
+
   ui.with_size((columns, rows) => {
     app.viewport.resize(max(columns - timeline.margin(app, columns), 1))
     ui.label(heading(app), style: Style { bold: true })

@@ -14,6 +14,7 @@ pub type Viewport {
   first: Size = 0,
   pub readonly cursor: Instant,
 } where bounds.has(cursor)
+  claim every method { @bounds == old @bounds }
 
 // Shows all of `bounds`.
 pub fn Viewport.new(bounds: Span, columns: Positive) -> Viewport {
@@ -27,6 +28,7 @@ pub spec fn Viewport.holds_all_of(self, bounds: Span) -> Bool {
 }
 
 pub fn Viewport.window(self) -> Span {
+  claim @bounds.start <= result.start and result.end <= @bounds.end
   claim (result == @bounds) == @holds_all_of(@bounds)
 
   start = @bounds.start + @first * @step
