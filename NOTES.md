@@ -21,7 +21,8 @@ None.
    to such a stop. Faulted time outside a machine's windows is never excused.
 8. Without a plan, nothing is planned, and no stop is cut by a window.
 9. No time outside the span of `--from` and `--to` is ever in view or counted in the table.
-10. The Totals of two spans that touch add up to the Total of the two together.
+10. The Totals of two spans that touch add up to the Total of the two together. That's the lost time:
+    a fault with time in both spans counts as a fault in each.
 11. With neither option, the span is the whole shift.
 
 ## Other rules

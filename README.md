@@ -39,7 +39,7 @@ line and for the selected machine.
 |-|-|
 | Arrows | Move through time, and between machines |
 | PgUp, PgDn, Home, End | Scroll by a screen, or to either end |
-| `+` `-` `0` | Zoom in, zoom out, show the whole shift |
+| `+` `-` `0` | Zoom in, zoom out, show the whole shift, or all of your hours |
 | `n` `p` | Go to this machine's next or previous stop, however brief |
 | `c` | Follow a wait one machine toward its cause |
 | Enter | Zoom to the original fault or planned stop, and all that it caused |
@@ -92,7 +92,36 @@ Original cause  Line lost  Share  Filler lost  Faults  Faulted
 While a window covers a machine, all the time that it stands is a planned stop, `▚`, whether it's
 faulted, starved or blocked. Waits are traced to that as to a fault, even after the window. The stop,
 its waits and their bands are blue-gray and underlined. Faulted time before or after a window is still
-the machine's own.
+the machine's own. If its fault was logged before the planned stop began, the time after isn't called
+an overrun, and the words read "Still faulted after Lunch, for 3m00s".
+
+## Just your hours
+The viewer takes all the time in the logs as the shift. If you answer for only part of it, give
+`--from`, `--to` or both, written as in the logs, with the date:
+
+    tmp/main sample/line.csv sample/logs/*.csv --from "2027-01-06 10:00:00" --to "2027-01-06 13:00:00"
+
+The first view and `0` then show exactly that span, from `--from` until just before `--to`:
+
+```
+Original cause  Line lost  Share  Palletizer lost  Faults  Faulted
+1 Filler         1h26m35s    51%           16m46s       4   17m52s  ━━━━━━━
+2 Rinser           48m11s    28%            9m16s       1   10m10s  ━━━━
+3 Palletizer       27m15s    16%            6m18s       2    6m18s  ━━
+4 Labeler           1m52s     1%               8s      10    1m09s  ━
+5 Case packer         30s    <1%              15s       1      15s  ━
+  Unexplained       5m43s     3%            1m31s       0       0s  ━
+  Total          2h50m06s   100%           34m14s      18   35m44s
+```
+
+- An option that's left out, or that reaches beyond the logs, stands for that end of the logs.
+- No key takes the view or the cursor outside the span. Home and End go to its ends.
+- A stop that crosses either end counts for its part inside, so the lost time of two spans that touch
+  adds up. A fault that crosses from one to the other is a fault in each.
+- A wait is still charged to a fault from before the span. The words name that fault, and the keys go
+  no further back than the span's start.
+- A time is refused if it can't be read, or has a UTC offset when the logs have none, or the reverse.
+  So is a `--to` that isn't after `--from`, and a span that has none of the logs' time.
 
 ## The files
 The first lists the machines in the order that bottles pass them, with times in seconds.
@@ -138,7 +167,7 @@ The plan has a row for each window, which runs from `from` until just before `to
 - If a log is cut off during a stop, that stop is counted to the end of the shift, which may charge a
   machine for hours. A warning at the top gives the machine and the time of its last row, and with the
   cursor on the stop, the words say that its end isn't logged. If it really lasted that long, repeat
-  its row at the shift's end.
+  its row at the shift's end. With `--to`, there's only a warning if that last row is before then.
 - A stop that begins and ends within one timestamp is dropped. In a log of whole seconds, a fault of
   under a second may be neither counted nor blamed.
 - Stoppages and windows are named without dates, since the viewer is meant for a shift.
@@ -171,7 +200,11 @@ a stop that began during the wait. For any shift and any plan, once they have be
   if any of its unplanned time is in view. Each cause has one row, with the costliest first. In all
   three lists the rows add up to all the time that the logs have the machines standing, whatever the
   plan, and gathering some as "others" leaves that sum alone.
-- The columns skip none of the time in view, and the first view and `0` hold the whole shift. A
+- Once `--from` and `--to` have been read, the span has just the logs' instants from the one until
+  before the other, and all of them if neither is given. No key or resize changes it, and the time in
+  view, which is all that the table counts, is always within it.
+- In any of the lists, the line's lost time in two views that touch adds up to that of the two together.
+- The columns skip none of the time in view, and the first view and `0` hold the whole span. A
   column is judged clear just when the machine lost no time at all in it, and otherwise stands for
   the largest loss in it.
 
@@ -187,6 +220,7 @@ crash. These are only tested:
 - Drawing. On random shifts, the cells of the lanes and bands and the figures in the table are
   compared with models, and the lanes with the logs. The axis and the bars have examples.
 - Reading the files, including which are refused, and that their order doesn't matter.
+- Reading `--from` and `--to`, their refusals, and that the viewer is given the span that they choose.
 - The warning of a log that's cut off, the words under the lanes, including an overrun's, scrolling,
   zooming and the keys.
 

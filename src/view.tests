@@ -1,3 +1,4 @@
+import ./hours
 import ./line { Line }
 import ./logs { Logs }
 import ./look
@@ -247,6 +248,14 @@ test "the sample shift has the figures that README.md gives" {
     "Total 6h20m42s 100% 1h16m20s 51 1h21m49s",
   ]
   expect table_on(screen(app, "5", (80, 24)))[1] == "1 Palletizer 24m40s 99% 5m30s 1 5m30s"
+}
+
+test "three hours of the sample have the figures that README.md gives" {
+  shift = copy sample().shift.value
+  app = App.new(shift, hours.choose(shift, false, "2027-01-06 10:00:00", "2027-01-06 13:00:00"))
+  rows = table_on(screen(app, "", (80, 24)))
+  expect rows[1] == "1 Filler 1h26m35s 51% 16m46s 4 17m52s"
+  expect rows.last() == "Total 2h50m06s 100% 34m14s 18 35m44s"
 }
 
 fn planned_sample() -> App {
