@@ -177,52 +177,57 @@ The plan has a row for each window, which runs from `from` until just before `to
 NOTES.md has the finer rules.
 
 ## What's proved
-A wait is cut into stretches if its cause changes along the way, so a later stretch may be blamed on
-a stop that began during the wait. For any shift and any plan, once they have been read:
-- Starvation is only blamed on a machine upstream, and blockage only on one downstream.
-- A stretch of waiting is only blamed on a fault in a machine's log or on a planned stop, which began
-  before that stretch did, and the stretch fits the travel times between the two machines.
-- Blame passes from neighbor to neighbor. A wait takes its cause from a stop next door that fits that
-  one conveyor, and all through that stop the neighbor was faulted, in a planned stop or waiting the
-  same way.
-- Blame never skips a machine. For every instant of a wait, each machine between it and the blamed
-  stop was faulted, in a planned stop or waiting the same way, at a time that fits the travel times.
-- A stretch of waiting is always linked to a stop next door if one fits its start, planned or not.
-  So it's only unexplained if none does, or if the stop that it's linked to is unexplained.
-- A stretch that no stop fitted never goes on once a stop next door that began before it fits. If both
-  are under way as the shift begins, the stop counts as the earlier.
-- Each instant that a machine stood is in its lane exactly once, with one cause or none. It's in a
-  planned stop just if a window covers the machine then, and under the machine's own if it has one.
-  Otherwise it's in its logged state.
-- Faulted time outside a machine's windows is always charged to that fault of that machine.
-- A cause's totals count its own losses in the time in view, and no others: the line's loss, the
-  selected machine's, and the number and length of the faults. A fault that windows cut counts once,
-  if any of its unplanned time is in view. Each cause has one row, with the costliest first. In all
-  three lists the rows add up to all the time that the logs have the machines standing, whatever the
-  plan, and gathering some as "others" leaves that sum alone.
-- Once `--from` and `--to` have been read, the span has just the logs' instants from the one until
-  before the other, and all of them if neither is given. No key or resize changes it, and the time in
-  view, which is all that the table counts, is always within it.
-- In any of the lists, the line's lost time in two views that touch adds up to that of the two together.
-- The columns skip none of the time in view, and the first view and `0` hold the whole span. A
-  column is judged clear just when the machine lost no time at all in it, and otherwise stands for
-  the largest loss in it.
+The proofs hold for any logs and any plan. They begin after the files and options are read, and end
+before anything is drawn. They don't rule out a crash.
 
-The proofs begin after the files are read, and end before anything is drawn. They don't rule out a
-crash. These are only tested:
+A wait is cut into stretches where its cause changes, so a later stretch may be blamed on a stop that
+began during the wait. A stop "fits" a wait if the travel times, give or take their slack, let it be
+felt then.
+
+Who is blamed:
+- Starvation is only blamed on a machine upstream, and blockage only on one downstream.
+- A stretch is only blamed on a logged fault or a planned stop that began before it, and that fits it.
+- Blame passes from neighbor to neighbor, and never skips a machine. Each machine in between was
+  faulted, in a planned stop or waiting the same way, at a time that fits.
+- If a stop next door fits the start of a stretch, the stretch takes its cause from such a stop. So
+  it's only unexplained if none fits, or if that stop is unexplained too.
+- If none fits its start, the stretch ends as soon as a stop next door that began before it does fit.
+  If both are under way as the shift begins, the stop counts as the earlier.
+
+What's counted:
+- Each instant that a machine stood is counted exactly once, with one cause or none.
+- That instant is a planned stop if a window covers the machine then, and is otherwise as logged. The
+  machine's own window wins over the whole line's.
+- Faulted time that no window covers is always charged to that fault of that machine.
+- Each machine, stoppage or window is ranked once, with the costliest first. Its times and its number
+  of faults count all of its own losses in the time in view, and no others. A fault that windows cut
+  counts once, if any of its unplanned time is in view.
+- In all three lists, "Line lost" adds up to all the time in view that the logs have the machines
+  standing, whatever the plan. For two views that touch, it adds up to that of the two together.
+
+What's in view:
+- The span has just the logs' time from `--from` until before `--to`, and all of it if neither is
+  given. No key or resize changes the span, or takes the view outside it.
+- The view begins as the whole span, and a resize keeps it so.
+- The columns skip none of the time in view. A column is judged clear just when the machine lost no
+  time at all in it, and otherwise stands for the largest loss in it.
+
+These are only tested:
 - Which stop wins when several fit, and so who pays when two faults overlap. That's compared with a
   slow model, and with a simulated line that knows which fault made each gap and queue. With a plan,
   it's only compared with the model.
-- That an unbroken run under one window is a single planned stop, and the order of windows that cost
-  the same.
 - That a stop which began with an unexplained stretch, or during it, doesn't end it. That's compared
   with the same slow model.
+- That an unbroken run under one window is a single planned stop, and the order of windows that cost
+  the same.
+- The shares, and the figures in the rows Unexplained, Planned, Unplanned, "others" and Total. Of those
+  rows, it's only proved that "Line lost" adds up.
 - Drawing. On random shifts, the cells of the lanes and bands and the figures in the table are
   compared with models, and the lanes with the logs. The axis and the bars have examples.
-- Reading the files, including which are refused, and that their order doesn't matter.
+- Reading the files, including which are refused, and that the order of the logs doesn't matter.
 - Reading `--from` and `--to`, their refusals, and that the viewer is given the span that they choose.
-- The warning of a log that's cut off, the words under the lanes, including an overrun's, scrolling,
-  zooming and the keys.
+- What each key does, such as that `0` brings back the whole span.
+- The warning of a log that's cut off, and the words under the lanes, including an overrun's.
 
 That a machine's stops are in order and don't overlap is checked at run time, as a shift is loaded.
 So is the same of its windows, and of the whole line's.
