@@ -118,3 +118,33 @@ test "a bad time is reported with its option" {
   expect main() == 1 and Stdout.out.is_empty()
   expect Log.lines == ["who-stopped: {option} has a UTC offset, but the logs' times don't"]
 }
+
+test "an option that's given twice is refused by name, even with the same value" {
+  run_as_written()
+  for name in ["break.csv", "changeover.csv"] {
+    Fs.files[name] = copy "from,to,machine,reason".bytes
+  }
+
+  time = "2027-01-07 06:00:10"
+  (option, first, second) = each(
+    ("--plan", "break.csv", "changeover.csv"),
+    ("--plan", "changeover.csv", "break.csv"),
+    ("--plan", "break.csv", "break.csv"),
+    ("--from", "junk", time),
+    ("--to", time, time),
+  )
+  Env.arguments.insert(0, "{option}={first}")
+  Env.arguments += [option, second]
+  Stdin.after(1s, "q")
+  expect main() == 2 and Stdout.out.is_empty()
+  expect Log.lines[0].contains("{option} was given twice")
+}
+
+test "one of each option loads" {
+  run_as_written()
+  give_plan("")
+  Env.arguments += ["--from", "2027-01-07 06:00:10", "--to", "2027-01-07 06:00:20"]
+  Stdin.after(1s, "q")
+  expect main() == 0
+  expect Stdout.out.contains("Planned") and Stdout.out.contains("06:00:10 to 06:00:20")
+}
