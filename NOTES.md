@@ -24,6 +24,7 @@ None.
 10. The Totals of two spans that touch add up to the Total of the two together. That's the lost time:
     a fault with time in both spans counts as a fault in each.
 11. With neither option, the span is the whole shift.
+12. No option that I give is dropped without a word.
 
 ## Other rules
 - Only a fault or a planned stop is an original cause. A wait that's linked to an unexplained stop is
@@ -64,6 +65,7 @@ None.
   time of its own there, they select the first of its waits that does.
 - A bad `--from` or `--to` exits with 1, as a bad file does. The two are compared as given, before
   they're cut to the shift, and their offsets needn't be the same as the logs'.
+- An option that's given twice exits with 2, as an unknown one does, even if its value is the same.
 - A machine's last state holds to the end of the shift. If its last row has it stopped and is before
   the span's end, every view warns of it. The warning names the log that ends earliest (in a tie, the
   furthest upstream) and counts the other such logs. Anywhere on a stop that outlasts its log, or on a

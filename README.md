@@ -156,6 +156,8 @@ The plan has a row for each window, which runs from `from` until just before `to
     2027-01-06 07:10:00,2027-01-06 07:25:00,Filler,Changeover
     2027-01-06 11:31:00,2027-01-06 11:46:00,,Break
 
+- All the windows go in one plan. `--plan` is refused if it's given more than once, and so are `--from`
+  and `--to`.
 - An empty machine means the whole line. Where a machine's own window overlaps that, its own wins.
 - Rows may come in any order. A plan never lengthens the shift, so it can be a week's.
 - Its times have a UTC offset if the logs' do, and not otherwise. It may have `notes`, and other

@@ -66,7 +66,7 @@ fn run_on_screen(edit app: App) -> ui.Ending {
 }
 
 fn main() -> u8 {
-  options = cli.read<Options>("who-stopped") catch e { return cli.report(e) }
+  options = cli.read<Options>("who-stopped", reject_repeats: true) catch e { return cli.report(e) }
   var app = load(options) catch e {
     return io.report(1, "who-stopped: {system.unquoted_line(e.message)}")
   }
