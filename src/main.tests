@@ -2,6 +2,7 @@
 import sockets { FakeSignals }
 import system { FakeDisk, FakeEnv, FakeLog, FakeStdin, FakeStdout }
 import unix { FakeTerminal }
+import extra/tui { Color }
 
 fn disk_with_logs() -> FakeDisk {
   var disk = FakeDisk.new()
@@ -147,4 +148,34 @@ test "one of each option loads" {
   Stdin.after(1s, "q")
   expect main() == 0
   expect Stdout.out.contains("Planned") and Stdout.out.contains("06:00:10 to 06:00:20")
+}
+
+// Runs the viewer on a line in which every machine is faulted, and returns each one's color as a
+// terminal of this kind shows it.
+fn colors_on(term: Str, machines: Size) -> List<Color> {
+  var line = "machine,travel\n", log = "time,machine,state\n"
+  for machine in 0..machines {
+    line.add("M{machine},0\n")
+    log.add("2027-01-07 06:00:00,M{machine},faulted\n2027-01-07 06:01:00,M{machine},running\n")
+  }
+
+  Fs.files["line.csv"] = line.into_bytes()
+  Fs.files["log.csv"] = log.into_bytes()
+  Env.arguments = ["line.csv", "log.csv"]
+  Env.vars["TERM"] = term
+  Terminal.rows = 50
+  Stdin.after(1s, "q")
+  expect main() == 0
+
+  // The viewer's screen is gone once it has given the terminal back.
+  var screen = tui.Pane.new(80, 50, 0)
+  _ = screen.push(Stdout.out.cut_bytes("\x1b[?1049l").0)
+  screen.frame(0)
+    .runs()
+    .filter_map(runs => runs.first_where(run => run.text.contains("██"))?.style.color)
+}
+
+test "five machines have five colors, even on a terminal of 16" {
+  run_as_written()
+  expect Set.of(colors_on(each("xterm", "screen", "linux"), 5)).size == 5
 }
