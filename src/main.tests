@@ -179,3 +179,14 @@ test "five machines have five colors, even on a terminal of 16" {
   run_as_written()
   expect Set.of(colors_on(each("xterm", "screen", "linux"), 5)).size == 5
 }
+
+// Unexplained time has the terminal's usual color, which may be any of these.
+const colorless: List<Color> = [:usual, :black, :white, :numbered(8), :numbered(15)]
+
+test "on any color terminal, no two of ten machines look alike, or like unexplained time" {
+  run_as_written()
+  if each(false, true) { Env.vars["COLORTERM"] = "truecolor" }
+  shown = colors_on(each("xterm", "screen", "linux", "xterm-256color"), 10)
+  expect Set.of(shown).size == 10
+  expect shown.filter(color => colorless.has(color)) == []
+}
