@@ -90,4 +90,5 @@ None.
 - A row with no share has no bar.
 - A table that shows any row shows its Total. If there's no room for the rows that add up to it, it
   has just the heading and the Total, or with one row, just the Total.
-- On a line of more than ten machines, colors repeat.
+- Each of the first ten machines has its own color, even on a terminal of 16, and none has that of
+  unexplained time. On a longer line, colors repeat.

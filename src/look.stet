@@ -18,8 +18,9 @@ pub table shape(halt: Halt) -> Str {
   :planned => "▚"
 }
 
-// Neighbors differ in lightness as well as hue. A longer line uses them again.
-const palette: [u8; 10] = [33, 208, 36, 170, 178, 63, 197, 70, 44, 131]
+// A terminal of 16 colors shows the nearest that it has, which is a different one for each. It has
+// only six hues, so those come first. A longer line uses them all again.
+const palette: [u8; 10] = [33, 208, 34, 170, 197, 63, 136, 113, 91, 131]
 
 // No machine has this one.
 pub const planned_color: Color = :numbered(109)
