@@ -91,3 +91,7 @@ test "a slip in any heading is refused, and quoted as it was typed" (position: u
   rows = each("", "\nA,,,,\nB,9,,,", "\nA,,,,\nB,9,8,7,6")
   expect problem(headings.join(",") + rows).starts_with("the column \"{slip}\" isn't")
 }
+
+test "there may be several columns of notes" {
+  expect Line.parse("machine,travel,notes,notes\nA,,new,in May") == Line.parse("machine,travel\nA,")
+}

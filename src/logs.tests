@@ -214,3 +214,18 @@ test "a shift that's spread over files reads back the same, whatever their order
   rng.shuffle(edit files)
   expect read_back(written.line, files) == loaded
 }
+
+fn filler_from(log: Str) -> Shift {
+  var logs = Logs.new(Line.parse("machine,travel\nFiller,"))
+  logs.add_file("log.csv", log)
+  logs.shift()
+}
+
+test "columns that are ignored may share a heading" {
+  log = """
+    time,machine,state,quality,code,{each("quality", "Quality")}
+    1970-01-01 00:00:00,Filler,faulted,good,17,good
+    1970-01-01 00:05:00,Filler,running,good,0,good
+    """
+  expect filler_from(log).histories[0].stops == [stop(:faulted, 0, 300_000)]
+}

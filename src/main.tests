@@ -190,3 +190,10 @@ test "on any color terminal, no two of ten machines look alike, or like unexplai
   expect Set.of(shown).size == 10
   expect shown.filter(color => colorless.has(color)) == []
 }
+
+test "a heading that's read and repeated is reported with its file" {
+  run_as_written()
+  Fs.files["robot.csv"] = copy "time,machine,state,State".bytes
+  expect main() == 1
+  expect Log.lines == [`who-stopped: robot.csv: the header has more than one "state" column`]
+}
