@@ -165,6 +165,9 @@ The plan has a row for each window, which runs from `from` until just before `to
 - A row is refused if its machine is unknown, its reason is empty, or `to` isn't after `from`. Two
   windows for one machine, or two for the whole line, may touch but not overlap.
 
+In any of the files, a heading that's ignored may repeat, in any case. One that's read is refused if it
+does.
+
 ## Limits
 - If a log is cut off during a stop, that stop is counted to the end of the shift, which may charge a
   machine for hours. A warning at the top gives the machine and the time of its last row, and with the

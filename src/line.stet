@@ -1,5 +1,4 @@
 // The machines of a bottling line, and the conveyors between them.
-import csv
 import unicode
 import ./sheet { BadInput, BadRow, cell }
 import ./span { Millis }
@@ -27,7 +26,7 @@ pub data Line { names: List<Text>, conveyors: List<Conveyor> }
 pub fn Line.parse(text: Str) -> Line {
   sheet.check_columns(text, ["machine", "travel", "backup", "slack", "notes"])
   var names = List<Text>(), conveyors = List<Conveyor>()
-  sheet.each_row(text, ["machine", "travel"], row => {
+  sheet.each_row(text, ["machine", "travel"], ["backup", "slack"], row => {
     name = cell(row, "machine")
     if name.is_empty() { fail BadRow { message: "the machine has no name" } }
     if position_of(name, names) is not none { fail BadRow { message: "{name} is listed twice" } }
@@ -53,7 +52,7 @@ fn position_of(name: Str, names: [Text]) -> Size? {
   names.find_where(other => unicode.name_key(other) == key)
 }
 
-fn conveyor_in(row: csv.Reader) -> Conveyor {
+fn conveyor_in(row: sheet.Row) -> Conveyor {
   travel = seconds_in(row, "travel") else fail BadRow { message: "the travel time is missing" }
   backup = seconds_in(row, "backup") else travel
   slack = seconds_in(row, "slack") else default_slack
@@ -61,7 +60,7 @@ fn conveyor_in(row: csv.Reader) -> Conveyor {
 }
 
 // A time in the first row is probably meant for the conveyor after it, which would shift them all.
-fn check_no_conveyor(row: csv.Reader) {
+fn check_no_conveyor(row: sheet.Row) {
   if seconds_in(row, "travel") is some(travel) and travel > 0 {
     fail BadRow { message: "travel is the time from the machine before, so the first has none" }
   }
@@ -78,7 +77,7 @@ fn check_no_conveyor(row: csv.Reader) {
 type Seconds = Decimal(3)
 
 // Returns none for an empty cell.
-fn seconds_in(row: csv.Reader, column: Str) -> Millis? {
+fn seconds_in(row: sheet.Row, column: Str) -> Millis? {
   text = cell(row, column)
   if text.is_empty() { return none }
   if Seconds.read(text) is some(seconds) and Millis.of(seconds.units) is some(millis) {

@@ -1,5 +1,4 @@
 // Reads the machines' logs, in which each row says what state a machine entered, and when.
-import csv
 import time
 import ./clock { Stamp }
 import ./line { Line }
@@ -51,7 +50,7 @@ pub fn Logs.add_file(edit self, file_name: Str, text: Str) {
 // Returns each machine's changes in one file. Of its rows for one instant, only the last counts.
 fn Logs.read_changes(edit self, file: Size, text: Str) -> List<List<Change>> {
   var by_machine = List.filled(@line.names.size, List<Change>())
-  sheet.each_row(text, ["time", "machine", "state"], row => {
+  sheet.each_row(text, ["time", "machine", "state"], [], row => {
     name = cell(row, "machine")
     machine = @line.machine_named(name)
     at = @read_time(row)
@@ -70,7 +69,7 @@ fn Logs.read_changes(edit self, file: Size, text: Str) -> List<List<Change>> {
   by_machine
 }
 
-fn Logs.read_time(edit self, row: csv.Reader) -> Instant {
+fn Logs.read_time(edit self, row: sheet.Row) -> Instant {
   stamp = sheet.stamp_in(row, "time")
   earliest = @earliest else stamp
   if (stamp.offset is none) != (earliest.offset is none) {
@@ -88,7 +87,7 @@ fn Logs.read_time(edit self, row: csv.Reader) -> Instant {
 // Either all of the times have a UTC offset, or none does.
 pub fn Logs.has_offsets(self) -> Bool { @earliest?.offset is not none }
 
-fn halt_in(row: csv.Reader) -> LoggedHalt? {
+fn halt_in(row: sheet.Row) -> LoggedHalt? {
   state = cell(row, "state").lower_ascii()
   if state == "running" { return none }
   if Halt.from_name(state) is some(halt) and halt != :planned { return halt }

@@ -1,5 +1,4 @@
 // The shift's plan, which says when machines are meant to stand, and why.
-import csv
 import ./line { Line }
 import ./sheet { BadInput, BadRow, cell }
 import ./span { Instant, Span }
@@ -72,7 +71,7 @@ fn Plan.cover_for(self, place: Int, at: Instant) -> Cover {
 pub fn Plan.parse(text: Str, line: Line, has_offsets: Bool) -> Plan {
   sheet.check_columns(text, ["from", "to", "machine", "reason", "notes"])
   var rows = List<Row>()
-  sheet.each_row(text, ["from", "to", "machine", "reason"], row => {
+  sheet.each_row(text, ["from", "to", "machine", "reason"], [], row => {
     rows.push(Row { line_number: row.line, window: window_in(row, line, has_offsets) })
   })
 
@@ -83,7 +82,7 @@ pub fn Plan.parse(text: Str, line: Line, has_offsets: Bool) -> Plan {
 
 data Row { line_number: Size, window: Window }
 
-fn window_in(row: csv.Reader, line: Line, has_offsets: Bool) -> Window {
+fn window_in(row: sheet.Row, line: Line, has_offsets: Bool) -> Window {
   start = time_in(row, "from", has_offsets)
   end = time_in(row, "to", has_offsets)
   if end <= start { fail BadRow { message: "\"to\" isn't after \"from\"" } }
@@ -96,7 +95,7 @@ fn window_in(row: csv.Reader, line: Line, has_offsets: Bool) -> Window {
   Window { span: Span { start, end }, machine, reason }
 }
 
-fn time_in(row: csv.Reader, column: Str, has_offsets: Bool) -> Instant {
+fn time_in(row: sheet.Row, column: Str, has_offsets: Bool) -> Instant {
   stamp = sheet.stamp_in(row, column)
   if stamp.offset_mismatch(has_offsets) is some(why) {
     fail BadRow { message: "\"{column}\" {why}" }
