@@ -171,6 +171,28 @@ pub fn breakdown(windows: [Text]) -> Shift {
   with_windows(shift, windows)
 }
 
+// The filler stands for 100 minutes, and the packer's guard is open for 90 of those that it waits.
+// If the `wait` is "blocked", the filler and the palletizer change places.
+pub fn open_guard(wait: Str = "starved") -> Shift {
+  first = "06:10:00,faulted 07:50:00,running"
+  packer = "06:11:00,{wait} 06:15:00,faulted 07:45:00,{wait} 07:51:00,running"
+  beyond = "06:12:00,{wait} 07:52:00,running"
+  if wait == "blocked" {
+    three_machines(beyond, packer, first)
+  } else {
+    three_machines(first, packer, beyond)
+  }
+}
+
+// The same, but the filler is mended at 07:00:00, and the packer's guard stays open.
+pub fn guard_left_open() -> Shift {
+  three_machines(
+    "06:10:00,faulted 07:00:00,running",
+    "06:11:00,starved 06:15:00,faulted 07:45:00,running",
+    "06:12:00,starved 07:46:00,running",
+  )
+}
+
 // Each machine has a fault: the filler in the first hour, and the other two in the second.
 pub fn morning() -> Shift {
   three_machines(

@@ -88,6 +88,18 @@ test "a planned stop and its waits give the reason, and c goes from one to the o
     )
 }
 
+test "a wait beyond an open guard is planned until the break has passed, and then the first fault's" {
+  shift = sketch.with_windows(sketch.open_guard(), ["06:30:00,06:45:00,,Break"])
+  planned = blame.lanes_of(shift)[2].filter(loss => loss.origin?.window is not none)
+  expect planned.map(loss => loss.span) == [
+    between("06:30:00", "06:45:00"),
+    between("06:45:00", "06:46:00"),
+    between("06:46:00", "06:47:00"),
+  ]
+  expect words_at(shift, 2, 60)[1]
+    == "Cause: Filler faulted at 06:10:00 for 1h40m00s, passed on by Packer"
+}
+
 test "faulted time that follows a planned stop is its overrun, unless the fault came first" {
   expect words_at(sketch.changeover(["06:30:00,06:50:00,Packer,Changeover"]), 1, 55) == [
     "Packer faulted from 06:50:00 to 07:00:00 (10m00s)",

@@ -126,6 +126,32 @@ test "one machine's window doesn't excuse another's fault" {
   ]
 }
 
+// Returns each row's name and the line's loss, leaving out the row of unexplained time if it's 0.
+fn line_losses(take shift: Shift) -> List<Text> {
+  rows = table_of(shift).filter(row => not row.starts_with("Unexplained 0s"))
+  rows.map(row => row.words().filter(word => word.size > 1)[..2].join(" "))
+}
+
+test "a break doesn't move a breakdown's blame to a machine that faulted while it waited" {
+  (wait, first) = each(("starved", "Filler"), ("blocked", "Palletizer"))
+  shift = sketch.open_guard(wait)
+  expect line_losses(shift) == ["{first} 3h30m00s", "Packer 1h30m00s", "Total 5h00m00s"]
+  expect line_losses(sketch.with_windows(shift, ["06:30:00,06:45:00,,Break"]))
+    == ["{first} 2h58m00s", "Packer 1h15m00s", "Planned 47m00s", "Total 5h00m00s"]
+}
+
+test "nor does a break for one machine" {
+  expect line_losses(sketch.with_windows(sketch.open_guard(), ["06:30:00,06:45:00,Filler,Break"]))
+    == ["Filler 3h00m00s", "Packer 1h30m00s", "Planned 30m00s", "Total 5h00m00s"]
+  expect line_losses(sketch.with_windows(sketch.open_guard(), ["06:30:00,06:45:00,Packer,Break"]))
+    == ["Filler 3h30m00s", "Packer 1h15m00s", "Planned 15m00s", "Total 5h00m00s"]
+}
+
+test "once the first fault is mended, the second has the waits that it causes" {
+  expect line_losses(sketch.with_windows(sketch.guard_left_open(), ["06:30:00,06:45:00,,Break"]))
+    == ["Packer 1h59m00s", "Filler 1h12m00s", "Planned 47m00s", "Total 3h58m00s"]
+}
+
 test "a plan doesn't explain what the travel times can't" {
   shift = sketch.three_machines(
     "06:30:00,faulted 06:40:00,running",
