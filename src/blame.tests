@@ -330,24 +330,67 @@ test "every tick of a random shift is blamed as the model says" (seed: u64) {
   check_against_model(sketch.maybe_planned(sketch.random_shift(seed), seed))
 }
 
-// A random shift seldom has a fault in the middle of a wait that has come from far away.
 test "machines that restart and fault during a long stoppage are blamed as the model says" (
   seed: u64,
 ) {
-  wait = each("S", "B")
-  var rng = random.new(seed), rows: List<Text> = ["F".repeat(60)]
-  for _ in 0..4 {
-    var row = ""
-    while row.size < 60 {
-      row.add([".", "F", wait, wait][rng.below(4)].repeat(1 + rng.below(5)))
-    }
+  var rng = random.new(seed)
+  shift = sketch.shift_of(sketch.long_stoppage(edit rng), rng.below(4), rng.below(4))
+  check_against_model(sketch.maybe_planned(shift, seed))
+}
 
-    rows.push(row)
+fn origin_at(lane: [Loss], at: Int) -> Origin? {
+  lane.first_where(loss => loss.span.has(at))?.origin
+}
+
+// With no slack, each tick of a wait comes from just one tick next door, so a window can't tip a
+// close choice between two stops.
+test "no window hands a fault the waits that it only passed on without the plan" (seed: u64) {
+  var rng = random.new(seed)
+  rows = sketch.long_stoppage(edit rng, longest: each(5, 15), is_mended: each(false, true))
+  bare = sketch.shift_of(rows, 1 + rng.below(3), 0)
+  lanes = lanes_of(sketch.randomly_planned(bare, seed))
+  for machine, lane in lanes_of(bare) {
+    for loss in lane {
+      first = loss.origin else continue
+      for at in loss.span.start..loss.span.end {
+        now = origin_at(lanes[machine], at) else panic("a plan left tick {at} unexplained")
+        is_nearer = (now.machine - machine).abs() < (first.machine - machine).abs()
+        expect now.window is not none or not is_nearer
+      }
+    }
+  }
+}
+
+test "with a plan, the waits beyond such a fault are charged as if its machine had waited" (
+  seed: u64,
+) {
+  var rng = random.new(seed)
+  (wait, usual, slack) = (each("S", "B"), rng.below(4), rng.below(4))
+
+  // Each machine waits for all of the first one's fault, but for any faults of its own on the way.
+  var rows: List<Text> = ["F".repeat(60)], waiting: List<Text> = ["F".repeat(60)]
+  for hops in 1..5 {
+    var row = ".".repeat(hops * max(usual, 1)) + wait
+    while row.size < 60 { row.add(["F", wait][rng.below(2)].repeat(1 + rng.below(20))) }
+    rows.push(row[..60])
+    waiting.push(row[..60].replace("F", wait))
   }
 
-  if wait == "B" { rows.reverse() }
-  shift = sketch.shift_of(rows, rng.below(4), rng.below(4))
-  check_against_model(sketch.maybe_planned(shift, seed))
+  if wait == "B" {
+    rows.reverse()
+    waiting.reverse()
+  }
+
+  as_if = lanes_of(sketch.randomly_planned(sketch.shift_of(waiting, usual, slack), seed))
+  for machine, lane in lanes_of(
+    sketch.randomly_planned(sketch.shift_of(rows, usual, slack), seed)
+  ) {
+    for loss in lane.filter(other => other.halt.is_wait()) {
+      for at in loss.span.start..loss.span.end {
+        expect (machine, at, loss.origin) == (machine, at, origin_at(as_if[machine], at))
+      }
+    }
+  }
 }
 
 test "a wait is linked just when a logged stop next door fits its start" (seed: u64) {

@@ -64,6 +64,22 @@ pub fn random_shift(seed: u64, tick: Millis = 1, max_machines: Size = 5) -> Shif
   shift_with(rows, conveyors, tick)
 }
 
+// A random shift seldom has a fault in the middle of a wait that has come from far away. In these
+// rows, the machine at one end is faulted throughout, unless it's mended and then does as the rest.
+pub fn long_stoppage(edit rng: random.Rng, longest: Size = 5, is_mended: Bool = false) -> List<Text> {
+  (wait, other) = each(("S", "B"), ("B", "S"))
+  marks: List<Text> = [".", "F", wait, wait] + if is_mended { ["F", wait, other] } else { [] }
+  var rows = List<Text>()
+  for machine in 0..5 {
+    var row = "F".repeat(if machine > 0 { 0 } else if is_mended { 30 } else { 60 })
+    while row.size < 60 { row.add(marks[rng.below(marks.size)].repeat(1 + rng.below(longest))) }
+    rows.push(row)
+  }
+
+  if wait == "B" { rows.reverse() }
+  rows
+}
+
 // Each machine has a name and rows such as "06:10:00,faulted 07:00:00,running", and runs from
 // 06:00:00 until the first. Every conveyor takes a minute, with the default backup and slack.
 pub fn logged(machines: [(Text, Text)]) -> Shift {
@@ -113,11 +129,13 @@ pub fn planned(take shift: Shift, rows: [Text], tick: Millis = 1) -> Shift {
   with_plan(shift, windows)
 }
 
-// Has a test run twice: with the shift as it is, and with a random plan. Its windows may touch,
-// overlap the whole line's, and outlast the logs.
+// Has a test run twice: with the shift as it is, and with a random plan.
 pub fn maybe_planned(take shift: Shift, seed: u64, tick: Millis = 1) -> Shift {
-  if each(true, false) { return shift }
+  if each(true, false) { shift } else { randomly_planned(shift, seed, tick) }
+}
 
+// The windows may touch, overlap the whole line's, and outlast the logs.
+pub fn randomly_planned(take shift: Shift, seed: u64, tick: Millis = 1) -> Shift {
   var rng = random.new(~seed), rows = List<Text>()
   for place in 0..=shift.histories.size {
     // Each row has its own reasons, so that no two windows have the same name.
