@@ -1,7 +1,11 @@
 # Notes
 
 ## Open questions
-None.
+- A machine faults while it's waiting for a planned stop, and that stop outlasts the fault that was
+  logged in it, as when a filler is mended during its changeover and is then blocked. Are the waits
+  beyond the machine its own from when they would be without the plan? For now they stay planned for
+  as long as the planned stop reaches them, since that spreads as a fault does. If the window only
+  began after the machine's fault, they're its own from that time.
 
 ## Rules that must always hold
 1. Starvation is only ever blamed on a machine upstream, and blockage only on one downstream.
@@ -12,8 +16,8 @@ None.
 3. Each lost second goes to exactly one fault or planned stop, or is marked unexplained, so the table
    adds up to the time that the machines stood. A plan never changes that Total.
 4. When a stop next door fits the start of a stretch of waiting, the stretch is linked to such a stop
-   and shares its cause. A stretch that no stop fitted never goes on once a stop next door that began
-   before it fits.
+   and shares its cause, or the one that it's passing on. A stretch that no stop fitted never goes on
+   once a stop next door that began before it fits.
 5. A brief stop counts in full, however far out I zoom, and its lane never looks as if it ran clean.
 6. The order of the files, or of the plan's rows, never changes the figures, or whether they're
    refused.
@@ -25,6 +29,7 @@ None.
     a fault with time in both spans counts as a fault in each.
 11. With neither option, the span is the whole shift.
 12. No option that I give is dropped without a word.
+13. No window hands a fault the waits that it only passed on without the plan.
 
 ## Other rules
 - Only a fault or a planned stop is an original cause. A wait that's linked to an unexplained stop is
@@ -41,12 +46,16 @@ None.
 - A machine that faults while it's already waiting is charged for its own faulted time. The waits
   beyond it stay with the first fault until one travel time after the stop next door ends. If its wait
   was unexplained, its own fault takes those waits at once.
+- With a plan, for that same time, those waits are charged as if the machine had gone on waiting, so
+  they go to the first fault or to a planned stop that reaches them. In the rare seconds when that wait
+  would be unexplained, so are they, and their trail ends at the machine's fault.
 - A planned stop is an unbroken run of standing under one window, in any logged states. It spreads both
   ways as a fault does, and the rule above applies if it begins while its machine is already waiting.
 - What's left of a wait after a window is a new stretch, and is traced from there.
-- Each part of a fault that windows cut spreads as a stop of its own, but they're one stoppage. It's
-  named by its logged start, and a wait's words give its logged length. It counts as one fault if any
-  of its unplanned time is in view. Enter and the digits go to the first of that time in the span.
+- Each part of a fault that windows cut spreads as a stop of its own, unless it's passing on a wait as
+  above, but they're one stoppage. It's named by its logged start, and a wait's words give its logged
+  length. It counts as one fault if any of its unplanned time is in view. Enter and the digits go to
+  the first of that time in the span.
 - Planned time is never in the Faults or Faulted columns, not even the Total's.
 - Faulted time that directly follows a planned stop is an overrun, even if the fault began just as
   that stop began or ended. But if the fault's logged start is before that planned stop, even in another
@@ -60,7 +69,9 @@ None.
 - The words under the lanes are the same whatever the span. They give a stop's whole length, and all of
   the waiting that it caused.
 - The keys go only to stops that have time in the span. One that began earlier is entered at the span's
-  start. `c` doesn't move if the neighbor's stop has no time in the span with the wait's cause.
+  start. `c` doesn't move if the neighbor's time with the wait's cause is outside the span.
+- If the neighbor was faulted all the while that it passed a cause on, `c` goes to its last earlier wait
+  for that cause. If it had none, `c` skips it and goes on toward the cause.
 - Enter and the digits zoom to what a cause cost within the span. If the fault or planned stop has no
   time of its own there, they select the first of its waits that does.
 - A bad `--from` or `--to` exits with 1, as a bad file does. The two are compared as given, before

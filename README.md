@@ -95,6 +95,11 @@ its waits and their bands are blue-gray and underlined. Faulted time before or a
 the machine's own. If its fault was logged before the planned stop began, the time after isn't called
 an overrun, and the words read "Still faulted after Lunch, for 3m00s".
 
+A machine may fault while it's already waiting, as when its guard is opened. It's charged for its own
+faulted time, but the waits beyond it stay with the first fault while that would have held them. A
+window doesn't hand it those waits. They're charged as if it had gone on waiting, so they go to the
+first fault, or are planned where a planned stop reaches them.
+
 ## Just your hours
 The viewer takes all the time in the logs as the shift. If you answer for only part of it, give
 `--from`, `--to` or both, written as in the logs, with the date:
@@ -194,8 +199,10 @@ Who is blamed:
 - A stretch is only blamed on a logged fault or a planned stop that began before it, and that fits it.
 - Blame passes from neighbor to neighbor, and never skips a machine. Each machine in between was
   faulted, in a planned stop or waiting the same way, at a time that fits.
-- If a stop next door fits the start of a stretch, the stretch takes its cause from such a stop. So
-  it's only unexplained if none fits, or if that stop is unexplained too.
+- If a stop next door fits the start of a stretch, the stretch is linked to such a stop, and takes its
+  cause. So it's only unexplained if none fits, or if that stop is unexplained too. There's one
+  exception to taking its cause: with a plan, a fault that cut short a wait may pass on another, or
+  none. The three rules above still hold for it.
 - If none fits its start, the stretch ends as soon as a stop next door that began before it does fit.
   If both are under way as the shift begins, the stop counts as the earlier.
 
@@ -221,6 +228,8 @@ These are only tested:
 - Which stop wins when several fit, and so who pays when two faults overlap. That's compared with a
   slow model, and with a simulated line that knows which fault made each gap and queue. With a plan,
   it's only compared with the model.
+- What such a fault passes on with a plan, and for how long. On random shifts, that's compared with the
+  model, with logs in which the machine went on waiting, and with the blame without the plan.
 - That a stop which began with an unexplained stretch, or during it, doesn't end it. That's compared
   with the same slow model.
 - That an unbroken run under one window is a single planned stop, and the order of windows that cost

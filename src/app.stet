@@ -1,7 +1,7 @@
 // A traced shift, and where the user is in it.
 import ./blame { Origin, Loss }
 import ./lane
-import ./shift { Shift }
+import ./shift { Halt, Shift }
 import ./span { Instant, Span }
 import ./tally { Cause, Grouping, Row }
 import ./viewport { Viewport }
@@ -81,10 +81,29 @@ pub fn App.follow_link(edit self) {
   neighbor = @shift.waited_for(@machine, wait.halt) else panic("a linked wait has a neighbor")
 
   // What's left of that stop may be the neighbor's own fault, which isn't this wait's cause.
-  stop = lane.during(@lanes.value[neighbor], via).first_where(loss => loss.origin == wait.origin)
-    else return
-  @machine = neighbor
-  @viewport.go_to(max(stop.span.start, via.start))
+  stops = lane.during(@lanes.value[neighbor], via)
+  if stops.first_where(loss => loss.origin == wait.origin) is some(stop) {
+    @machine = neighbor
+    @viewport.go_to(max(stop.span.start, via.start))
+  } else if wait.origin is some(origin) {
+    @go_back_to(origin, neighbor, wait.halt, via.end)
+  }
+}
+
+// Goes to a machine's last loss from this origin before `end`, if it has time in the span. With a
+// plan, a machine may have none, having been faulted whenever it passed that on, and is skipped.
+fn App.go_back_to(edit self, origin: Origin, nearest: Size, wait: Halt, end: Instant) {
+  var machine = nearest
+  loop {
+    losses = @lanes.value[machine]
+    if losses.last_where(loss => loss.origin == origin and loss.span.start < end) is some(last) {
+      part = last.span.part_in(@span()) else return
+      @machine = machine
+      return @viewport.go_to(part.start)
+    }
+
+    machine = @shift.waited_for(machine, wait) else panic("an origin has a loss of its own")
+  }
 }
 
 // Zooms to all that a fault or a planned stop cost within the span, and selects it if it's there.

@@ -1,6 +1,7 @@
 // Follows each wait along the line, one conveyor at a time, to the stop that began it.
 part blame_rules, blame_lemmas
 
+import ./lane { loss_at }
 import ./line { Conveyor, Lag }
 import ./shift { Halt, History, Shift, Stop }
 import ./span { Instant, Span }
@@ -26,6 +27,21 @@ pub fn lanes_of(shift: Shift) -> List<List<Loss>> {
   claim result.size == shift.histories.size
   claim is_traced(shift, result)
 
+  // How long a fault only passes on an earlier one is judged without the plan.
+  var planless = List.filled(shift.histories.size, List<Loss>())
+  if shift.has_plan() {
+    planless = trace_line(Shift { ..shift, plan: none }, planless)
+  }
+
+  trace_line(shift, planless)
+}
+
+// `planless` has the same lanes as they are without the plan, or empty ones if there's no plan.
+fn trace_line(shift: Shift, planless: [List<Loss>]) -> List<List<Loss>> {
+  proved require planless.size == shift.histories.size
+  proved require every machine, lane in planless { is_planless(shift, machine, lane) }
+  claim is_traced(shift, result)
+
   var lanes = List<List<Loss>>()
   for machine in 0..shift.histories.size {
     invariant lanes.size == machine
@@ -36,18 +52,24 @@ pub fn lanes_of(shift: Shift) -> List<List<Loss>> {
 
   // Each sweep goes the way that its kind of wait spreads, so the neighbor is always traced first.
   conveyors = shift.line.conveyors.size
+  var felt = copy lanes[0]
   for from in 0..conveyors {
+    invariant lanes.size == conveyors + 1
+      and every machine, lane in lanes { accounts_for(shift, machine, lane) }
     invariant every i in 1..from + 1 { follows(shift, i - 1, i, lanes[i - 1], lanes[i]) }
+    invariant is_felt(shift, from, :starved, lanes[from], felt)
 
-    lanes[from + 1] = Hop { shift, from, to: from + 1 }.trace_lane(lanes[from + 1], lanes[from])
+    (lanes[from + 1], felt) = Hop { shift, from, to: from + 1 }.cross(lanes, planless, felt)
   }
 
+  felt = lanes[conveyors]
   for to in reverse 0..conveyors {
     invariant lanes.size == conveyors + 1
       and every machine, lane in lanes { accounts_for(shift, machine, lane) }
     invariant every i in to + 1..lanes.size { follows(shift, i, i - 1, lanes[i], lanes[i - 1]) }
+    invariant is_felt(shift, to, :blocked, lanes[to], felt)
 
-    lanes[to] = Hop { shift, from: to + 1, to }.trace_lane(lanes[to], lanes[to + 1])
+    (lanes[to], felt) = Hop { shift, from: to + 1, to }.cross(lanes, planless, felt)
   }
 
   lanes
@@ -131,27 +153,51 @@ fn Hop.lag(self) -> Lag {
   if @from < @to { @shift.line.conveyors[@from].travel } else { @shift.line.conveyors[@to].backup }
 }
 
-// Traces the waits in `lane` that come from the side that `neighbor` is on.
-fn Hop.trace_lane(self, lane: [Loss], neighbor: [Loss]) -> List<Loss> {
-  proved require accounts_for(@shift, @to, lane), accounts_for(@shift, @from, neighbor)
+// Takes the lane of `from` as it's `felt`, and returns that of `to`, both as traced and as felt.
+fn Hop.cross(
+  self,
+  lanes: [List<Loss>],
+  planless: [List<Loss>],
+  felt: [Loss],
+) -> (List<Loss>, List<Loss>) {
+  proved require lanes.size == planless.size == @shift.histories.size
+  proved require accounts_for(@shift, @to, lanes[@to]), accounts_for(@shift, @from, lanes[@from])
+  proved require is_planless(@shift, @to, planless[@to])
+  proved require is_felt(@shift, @from, @wait(), lanes[@from], felt)
+  claim accounts_for(@shift, @to, result.0) and is_felt(@shift, @to, @wait(), result.0, result.1)
+  claim follows(@shift, @from, @to, lanes[@from], result.0)
+  claim if @wait() == :blocked {
+    spreading(result.0, :starved) == spreading(lanes[@to], :starved)
+  }
+
+  proof felt_can_be_passed_on(self, lanes[@from], felt)
+  sources = @passed_on(felt)
+  traced = @trace_lane(lanes[@to], sources)
+  prove every loss in traced {
+    if loss.halt == @wait() { @links(lanes[@from], loss) }
+  } by {
+    picked_is_linked(self, lanes[@from], felt, sources, loss)
+  }
+
+  next = @as_if_waiting(traced, planless[@to], sources)
+  (traced, next)
+}
+
+// Traces the waits in `lane` that come from the side that `sources` are on.
+fn Hop.trace_lane(self, lane: [Loss], sources: [Loss]) -> List<Loss> {
+  proved require accounts_for(@shift, @to, lane), every source in sources { @can_pass_on(source) }
   claim accounts_for(@shift, @to, result)
-  claim follows(@shift, @from, @to, neighbor, result)
+  claim every loss in result { loss.halt != @wait() or @picks_from(sources, loss) }
   claim if @wait() == :blocked { spreading(result, :starved) == spreading(lane, :starved) }
 
-  sources = @passed_on(neighbor)
   var traced = List<Loss>()
   for done, loss in lane {
     invariant every earlier in traced { done > 0 and earlier.span.end <= lane[done - 1].span.end }
     invariant every window: Span { lost_time(traced, window) == lost_time(lane[..done], window) }
-    invariant every earlier in traced { earlier.halt != @wait() or @links(neighbor, earlier) }
 
     if loss.halt == @wait() {
       parts = @split_by_cause(loss.span, sources)
       prove if @wait() == :blocked { spreading(parts, :starved) == [] }
-      prove every piece in parts { @links(neighbor, piece) } by {
-        picked_is_linked(self, neighbor, sources, piece)
-      }
-
       traced.append(parts)
     } else {
       traced.push(loss)
@@ -161,15 +207,77 @@ fn Hop.trace_lane(self, lane: [Loss], neighbor: [Loss]) -> List<Loss> {
   traced
 }
 
+// Returns the traced `lane` as the machines beyond it feel it. For as long as a fault only passes
+// on an earlier one without the plan, it's traced as a wait, so no window can hand it their waits.
+fn Hop.as_if_waiting(self, lane: [Loss], planless: [Loss], sources: [Loss]) -> List<Loss> {
+  proved require accounts_for(@shift, @to, lane), is_planless(@shift, @to, planless)
+  proved require every source in sources { @can_pass_on(source) }
+  claim is_felt(@shift, @to, @wait(), lane, result)
+
+  var felt = List<Loss>()
+  for done, loss in lane {
+    invariant in_order(felt)
+      and every part in felt { done > 0 and part.span.end <= lane[done - 1].span.end }
+    invariant covers(felt, lane[..done], @wait())
+    invariant every part in felt { is_part_of(@shift, @to, @wait(), lane, part) }
+
+    if @passes_on_until(loss, planless) is some(until) and loss.span.start < until {
+      felt.append(@wait_instead(loss, until, sources))
+    } else {
+      felt.push(loss)
+    }
+  }
+
+  felt
+}
+
+// Whatever the plan, nothing holds the fault's waits after `until`.
+fn Hop.wait_instead(self, fault: Loss, until: Int, sources: [Loss]) -> List<Loss> {
+  proved require every source in sources { @can_pass_on(source) }
+  proved require fault.span.start < until, fault.halt == :faulted, is_fair(@shift, @to, fault)
+  claim in_order(result)
+  claim every instant in fault.span.start..fault.span.end { has_instant(result, instant) }
+  claim every part in result {
+    is_within(part.span, fault.span)
+      and is_fair(@shift, @to, part)
+      and (part.halt == @wait() or (part.halt == :faulted and part.origin == fault.origin))
+  }
+
+  waits = @split_by_cause(Span { ..fault.span, end: min(until, fault.span.end) }, sources)
+  var parts =
+    waits.map(wait => Loss { ..wait, held_until: wait.held_until.map(held => min(held, until)) })
+  if until < fault.span.end {
+    parts.push(Loss { ..fault, span: Span { ..fault.span, start: until } })
+  }
+
+  parts
+}
+
+// If this is part of a fault that cut short a wait, returns how long the wait's cause holds.
+fn Hop.passes_on_until(self, loss: Loss, planless: [Loss]) -> Int? {
+  proved require is_right(@shift, @to, loss), is_planless(@shift, @to, planless)
+  claim if result is not none {
+    loss.halt == :faulted and every instant in loss.span.start..loss.span.end {
+      stands_in(@shift, @to, @wait(), instant)
+    }
+  }
+
+  if loss.halt is not :faulted { return none }
+  before = try loss_at(planless, (try loss.origin).span.start - 1)
+  if before.halt == @wait() and before.origin is not none { before.held_until } else { none }
+}
+
 // Returns the neighbor's stops as they're felt across the conveyor. If it faults or begins a
 // planned stop while it's already waiting, `to` would have waited anyway, so the first cause runs
 // on for as long as it would still have held the neighbor.
 fn Hop.passed_on(self, neighbor: [Loss]) -> List<Loss> {
-  proved require every loss in neighbor { is_fair(@shift, @from, loss) }
-  proved require every loss in neighbor { has_right_state(@shift, @from, loss) }
+  proved require every loss in neighbor {
+    if is_original(loss.halt) or loss.halt == @wait() { @can_pass_on(loss) }
+  }
+
   claim every source in result { @can_pass_on(source) }
   claim every source in result {
-    is_one_stop(spreading(neighbor, @wait()), source.origin, source.span)
+    runs_through(spreading(neighbor, @wait()), source.origin, source.span)
   }
 
   claim if in_order(neighbor) { in_order(result) and covers(result, neighbor, @wait()) }
@@ -189,7 +297,7 @@ fn Hop.passed_on(self, neighbor: [Loss]) -> List<Loss> {
       sources[sources.size - 1] = Loss {
         ..last,
         span: Span { start: last.span.start, end },
-        held_until: if loss.halt.is_wait() { loss.held_until } else { last.held_until },
+        held_until: hold_after(last, loss),
       }
 
       start = end
@@ -221,11 +329,21 @@ fn runs_on_until(last: Loss, next: Loss) -> Instant? {
   if not next.halt.is_wait() and end > next.span.start { end } else { none }
 }
 
+// A further wait for the same cause may lengthen its hold, but never shortens it.
+fn hold_after(last: Loss, next: Loss) -> Int? {
+  if next.halt.is_wait() and next.held_until is some(until) {
+    max(until, last.held_until else until)
+  } else {
+    last.held_until
+  }
+}
+
 // Hands a wait from one source to the next until it ends.
 fn Hop.split_by_cause(self, wait: Span, sources: [Loss]) -> List<Loss> {
   proved require every source in sources { @can_pass_on(source) }
   claim in_order(result)
   claim every window: Span { lost_time(result, window) == shared_time(wait, window) }
+  claim every instant in wait.start..wait.end { has_instant(result, instant) }
   claim every loss in result {
     loss.halt == @wait() and is_within(loss.span, wait) and is_fair(@shift, @to, loss)
   }
@@ -237,6 +355,8 @@ fn Hop.split_by_cause(self, wait: Span, sources: [Loss]) -> List<Loss> {
     invariant every window: Span {
       lost_time(parts, window) == max(min(start, window.end) - max(wait.start, window.start), 0)
     }
+
+    invariant every instant in wait.start..start { has_instant(parts, instant) }
 
     next = @first_part(Span { start, end: wait.end }, sources)
     start = next.span.end

@@ -182,6 +182,22 @@ test "a planned stop that begins during a wait takes over only as a fault would"
     == ["..........", "..??BBBB..", "....??BBBB"]
 }
 
+test "a fault passes a planned stop on only for as long as it would pass on the first fault" {
+  // A is mended during its window, and is then blocked by B.
+  expect blamed_under(["....xxxxxx"], ["FFFFFFBBBB..", ".SFFFFFFFFF.", "..SSSSSSSSSS"], 1)[2]
+    == "..aaaaAAbbbb"
+}
+
+test "a machine that faults while it waits for a planned stop passes on all of that stop" {
+  expect blamed_under(["xxxxxxxxxx"], ["FFFFFFBBBB..", ".SFFFFFFFFFF", "..SSSSSSSSSSS"], 1)[2]
+    == "..AAAAAAAAAAb"
+}
+
+test "a fault that's passed on one way is still the cause the other way" {
+  expect blamed_under(["", "", "...xx"], ["FFFFFF..BB", ".SFFFFFFF.", "..SSSSSSSS"], 1)
+    == ["aaaaaa..bb", ".abbbbbbb.", "..aCCaaabb"]
+}
+
 test "a machine's own window cuts the whole line's into two planned stops" {
   shift = sketch.planned(sketch.shift_of(["SFFFFB.F"], 0, 0), ["..xx", "yyyyyyyy"])
   expect lanes_of(shift)[0].map(loss => (Int(loss.span.start), Int(loss.span.end)))
@@ -262,6 +278,64 @@ fn model_links(shift: Shift, wait: Stop, neighbor: [Loss], lag: Lag) -> List<Los
   links
 }
 
+// Returns the lanes as they spread in one direction. With a plan, a machine goes on waiting instead
+// of faulting, for as long as the first fault would keep the waits beyond it without the plan.
+fn model_felt(shift: Shift, wait: Halt) -> List<List<Loss>> {
+  var lanes = lanes_of(shift)
+  if not shift.has_plan() { return lanes }
+
+  planless = lanes_of(Shift { ..shift, plan: none })
+  for hops in 1..lanes.size {
+    machine = if wait is :starved { hops } else { lanes.size - 1 - hops }
+    (neighbor, lag) = if wait is :starved {
+      (machine - 1, shift.line.conveyors[machine - 1].travel)
+    } else {
+      (machine + 1, shift.line.conveyors[machine].backup)
+    }
+
+    lane = lanes[machine].flat_map(loss => {
+      whole = planless[machine].first_where(other => other.span.has(loss.span.start))
+        else panic("it stood without the plan too")
+      until = model_hold(planless[machine], whole, wait)
+      is_held_anyway = model_hold(lanes[machine], loss, wait) >= until
+      if loss.halt is not :faulted or is_held_anyway or until <= loss.span.start { return [loss] }
+
+      span = Span { start: loss.span.start, end: min(until, loss.span.end) }
+      links = model_links(shift, Stop { halt: wait, span }, lanes[neighbor], lag)
+      var parts = List<Loss>(), start = span.start
+      for run in links.chunks_by(link => link) {
+        link = run[0] else panic("the neighbor stood for all of that time")
+        parts.push(Loss {
+          halt: wait,
+          span: Span { start, end: start + run.size },
+          via: link.span,
+          origin: link.origin,
+          held_until: min(link.span.end + lag.usual, until),
+        })
+
+        start += run.size
+      }
+
+      if start < loss.span.end {
+        parts.push(Loss { ..loss, span: Span { ..loss.span, start } })
+      }
+
+      parts
+    })
+
+    lanes[machine] = lane
+  }
+
+  lanes
+}
+
+// Until when an earlier cause holds the waits beyond this loss, or 0 if none does.
+fn model_hold(lane: [Loss], loss: Loss, wait: Halt) -> Int {
+  before = wait_cut_short(lane, loss) else return 0
+  if before.halt == wait and before.origin is not none { before.held_until else 0 } else { 0 }
+}
+
+// `lanes` are from `model_felt`.
 fn model_blame(
   shift: Shift,
   lanes: [List<Loss>],
@@ -304,6 +378,7 @@ fn model_runs(shift: Shift, machine: Size, span: Span) -> List<(Span, Size?)> {
 
 fn check_against_model(shift: Shift) {
   lanes = lanes_of(shift)
+  (downstream, upstream) = (model_felt(shift, :starved), model_felt(shift, :blocked))
   for machine, history in shift.histories {
     planned = model_runs(shift, machine, shift.span).filter(((_, window)) => window is not none)
     expect lanes[machine].filter(loss => loss.halt is :planned)
@@ -315,9 +390,10 @@ fn check_against_model(shift: Shift) {
       })
 
     for stop in history.stops {
+      felt = if stop.halt is :starved { downstream } else { upstream }
       for (span, window) in model_runs(shift, machine, stop.span) {
         if window is not none { continue }
-        for tick, (via, origin) in model_blame(shift, lanes, machine, stop, span) {
+        for tick, (via, origin) in model_blame(shift, felt, machine, stop, span) {
           found = lanes[machine].filter(loss => loss.span.has(span.start + tick))
           expect found.map(loss => (loss.halt, loss.via, loss.origin)) == [(stop.halt, via, origin)]
         }
@@ -414,10 +490,12 @@ test "a wait is linked just when a logged stop next door fits its start" (seed: 
   }
 }
 
-test "a link leads to a loss next door with the same origin" (seed: u64) {
+test "a link leads to a loss next door with the same origin, or to a fault that passes it on" (
+  seed: u64,
+) {
   shift = sketch.maybe_planned(sketch.random_shift(seed), seed)
-  lanes = lanes_of(shift)
-  for machine, lane in lanes {
+  (downstream, upstream) = (model_felt(shift, :starved), model_felt(shift, :blocked))
+  for machine, lane in lanes_of(shift) {
     for loss in lane {
       via = loss.via else continue
       (neighbor, lag) = if loss.halt is :starved {
@@ -426,7 +504,8 @@ test "a link leads to a loss next door with the same origin" (seed: u64) {
         (machine + 1, shift.line.conveyors[machine].backup)
       }
 
-      found = lanes[neighbor].filter(other => other.span.has(via.start))
+      felt = if loss.halt is :starved { downstream } else { upstream }
+      found = felt[neighbor].filter(other => other.span.has(via.start))
       expect found.map(other => other.origin) == [loss.origin]
       expect loss.held_until == via.end + lag.usual
     }

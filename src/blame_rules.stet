@@ -194,10 +194,34 @@ spec fn stood_for_or_by_itself(losses: [Loss], origin: Origin?, instant: Int) ->
   }
 }
 
-// The machine stood for all of `span`. That began with this origin, and nothing else came into it
-// but the machine's own faults and planned stops.
-spec fn is_one_stop(losses: [Loss], origin: Origin?, span: Span) -> Bool {
-  stood_for(losses, origin, span.start)
+// The log has the machine faulted at this instant, by a fault that cut short a wait of this kind.
+spec fn faulted_while_waiting(shift: Shift, machine: Int, wait: Halt, instant: Int) -> Bool {
+  0 <= machine < shift.histories.size and any fault in shift.histories[machine].stops {
+    fault.halt == :faulted
+      and fault.span.start <= instant < fault.span.end
+      and any before in shift.histories[machine].stops {
+        before.halt == wait and before.span.start < fault.span.start <= before.span.end
+      }
+  }
+}
+
+// With a plan, such a fault may stand in for the wait, and pass on whatever reaches it.
+spec fn stands_in(shift: Shift, machine: Int, wait: Halt, instant: Int) -> Bool {
+  shift.plan is not none and faulted_while_waiting(shift, machine, wait, instant)
+}
+
+// `from` stood for all of `span`. That began with this origin, or in a fault that stands in for a
+// wait, and nothing else came into it but the machine's own faults and planned stops.
+spec fn is_one_stop(
+  shift: Shift,
+  from: Int,
+  to: Int,
+  losses: [Loss],
+  origin: Origin?,
+  span: Span,
+) -> Bool {
+  (stood_for(losses, origin, span.start)
+      or stands_in(shift, from, wait_between(from, to), span.start))
     and every instant in span.start..span.end { stood_for_or_by_itself(losses, origin, instant) }
 }
 
@@ -247,7 +271,7 @@ spec fn is_linked(shift: Shift, from: Int, to: Int, causes: [Loss], wait: Loss) 
     else return wait.origin is none
       and no_stop_fits(shift, from, to, wait.span.start)
       and no_stop_comes_to_fit(shift, from, to, wait.span)
-  is_one_stop(causes, wait.origin, via)
+  is_one_stop(shift, from, to, causes, wait.origin, via)
     and fits(shift, from, to, via, wait.span.start)
     and fits(shift, from, to, via, wait.span.end - 1)
 }

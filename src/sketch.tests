@@ -66,13 +66,20 @@ pub fn random_shift(seed: u64, tick: Millis = 1, max_machines: Size = 5) -> Shif
 
 // A random shift seldom has a fault in the middle of a wait that has come from far away. In these
 // rows, the machine at one end is faulted throughout, unless it's mended and then does as the rest.
-pub fn long_stoppage(edit rng: random.Rng, longest: Size = 5, is_mended: Bool = false) -> List<Text> {
+pub fn long_stoppage(
+  edit rng: random.Rng,
+  longest: Size = 5,
+  is_mended: Bool = false,
+) -> List<Text> {
   (wait, other) = each(("S", "B"), ("B", "S"))
   marks: List<Text> = [".", "F", wait, wait] + if is_mended { ["F", wait, other] } else { [] }
   var rows = List<Text>()
   for machine in 0..5 {
     var row = "F".repeat(if machine > 0 { 0 } else if is_mended { 30 } else { 60 })
-    while row.size < 60 { row.add(marks[rng.below(marks.size)].repeat(1 + rng.below(longest))) }
+    while row.size < 60 {
+      row.add(marks[rng.below(marks.size)].repeat(1 + rng.below(longest)))
+    }
+
     rows.push(row)
   }
 

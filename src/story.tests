@@ -4,45 +4,92 @@ import ./shift { Shift }
 import ./sketch { between }
 
 test "from any wait, the story names the stop that following its links leads to" (seed: u64) {
-  fresh = App.new(sketch.maybe_planned(sketch.random_shift(seed, max_machines: 8), seed))
-  for machine, losses in fresh.lanes.value {
+  var rng = random.new(seed)
+  shift = if each(false, true) {
+    sketch.shift_of(sketch.long_stoppage(edit rng, is_mended: true), rng.below(4), rng.below(4))
+  } else {
+    sketch.random_shift(seed, max_machines: 8)
+  }
+
+  check_trails(App.new(sketch.maybe_planned(shift, seed)))
+}
+
+fn check_trails(app: App) {
+  for machine, losses in app.lanes.value {
     for wait in losses.filter(loss => loss.halt is :starved | :blocked) {
-      var app = copy fresh
-      app.viewport.resize(100)
-      app.move_down(machine - app.machine)
-      app.viewport.go_to(wait.span.end - 1)
-      expect app.selected() == wait
-      why = lines(app, 80)[1]
-
-      var last = wait, steps = 0
-      while last.via is not none {
-        app.follow_link()
-        last = app.selected() else panic("a link leads to a loss")
-        steps += 1
-      }
-
-      expect app.machine == if wait.halt is :starved { machine - steps } else { machine + steps }
-      expect last.origin == wait.origin
-        and (last.halt is :faulted | :planned) == (wait.origin is not none)
-      (name, began) = (app.shift.name(app.machine), app.shift.time_text(last.span.start))
-      if last.halt is :faulted {
-        logged = app.shift.histories[app.machine].stops.first_where(
-          stop => stop.span.has(last.span.start)
-        ) else panic("a fault is in its log")
-        (at, length) = (app.shift.time_text(logged.span.start), length_text(logged.span.length()))
-        expect why.starts_with("Cause: {name} faulted at {at} for {length}")
-        expect why.contains("passed on by") == (steps > 1)
-      } else if last.origin?.window is some(window) {
-        (reason, length) = (app.shift.window(window).reason, length_text(last.span.length()))
-        expect why.starts_with("Planned: {reason} stopped {name} at {began} for {length}")
-        expect why.contains("passed on by") == (steps > 1)
-      } else if steps > 0 {
-        expect why == "Unexplained: the trail ends at {name}, {wait.halt.name} at {began}"
-      } else {
-        expect why.starts_with("Unexplained: no ")
-      }
+      check_trail(app, machine, wait)
     }
   }
+}
+
+fn check_trail(fresh: App, machine: Size, wait: Loss) {
+  var app = copy fresh
+  app.viewport.resize(100)
+  app.move_down(machine - app.machine)
+  app.viewport.go_to(wait.span.end - 1)
+  expect app.selected() == wait
+  why = lines(app, 80)[1]
+
+  var last = wait, steps = 0
+  while last.via is some(via) {
+    way = if wait.halt is :starved { -1 } else { 1 }
+    var next = app.machine + way
+    if wait.origin is none
+        and lane.loss_at(fresh.lanes.value[next], via.start) is some(fault)
+        and fault.halt is :faulted {
+      expect fresh.shift.has_plan()
+      (name, began) = (app.shift.name(next), app.shift.time_text(fault.span.start))
+      expect why == "Unexplained: the trail ends at {name}, faulted at {began}"
+      return
+    }
+
+    // Only a machine that has had no loss with this cause is skipped.
+    while last.origin is not none
+        and not fresh.lanes.value[next].any(
+          loss => loss.origin == wait.origin and loss.span.start < via.end
+        ) {
+      expect fresh.shift.has_plan()
+      next += way
+    }
+
+    steps += (next - app.machine).abs()
+    app.follow_link()
+    expect app.machine == next
+    last = app.selected() else panic("a link leads to a loss")
+  }
+
+  expect last.origin == wait.origin
+    and (last.halt is :faulted | :planned) == (wait.origin is not none)
+  (name, began) = (app.shift.name(app.machine), app.shift.time_text(last.span.start))
+  if last.halt is :faulted {
+    logged = app.shift.histories[app.machine].stops.first_where(
+      stop => stop.span.has(last.span.start)
+    ) else panic("a fault is in its log")
+    (at, length) = (app.shift.time_text(logged.span.start), length_text(logged.span.length()))
+    expect why.starts_with("Cause: {name} faulted at {at} for {length}")
+    expect why.contains("passed on by") == (steps > 1)
+  } else if last.origin?.window is some(window) {
+    (reason, length) = (app.shift.window(window).reason, length_text(last.span.length()))
+    expect why.starts_with("Planned: {reason} stopped {name} at {began} for {length}")
+    expect why.contains("passed on by") == (steps > 1)
+  } else if steps > 0 {
+    expect why == "Unexplained: the trail ends at {name}, {wait.halt.name} at {began}"
+  } else {
+    expect why.starts_with("Unexplained: no ")
+  }
+}
+
+test "an unexplained wait that a fault passed on isn't handed to it, and its trail ends there" {
+  // Without the plan, A's fault holds B for a tick more. B's window makes that tick a new stretch.
+  rows: List<Text> = [
+    "FFFFFF...SSSSS",
+    "....SSSSSSSSSSSSSS",
+    "........SSFFFFFFFFFFFF",
+    "............SSSSSSSSSSSSSS",
+  ]
+  app = App.new(sketch.planned(sketch.shift_of(rows, 4, 3), ["", "...........x"]))
+  expect lane.loss_at(app.lanes.value[3], 20) is some(wait) and wait.origin is none
+  check_trails(app)
 }
 
 test "from any fault, the story tells of the waits that are traced to it, and no more" (seed: u64) {
@@ -98,6 +145,16 @@ test "a wait beyond an open guard is planned until the break has passed, and the
   ]
   expect words_at(shift, 2, 60)[1]
     == "Cause: Filler faulted at 06:10:00 for 1h40m00s, passed on by Packer"
+}
+
+test "c goes back to the wait before a guard was opened, or on to a cause that had none" {
+  (keys, words) = each(
+    ("nnnnnc", "Packer starved from 06:11:00"),
+    ("nnnnncc", "Filler faulted from 06:10:00"),
+    ("nnnnc", "Filler stood from 06:30:00"),
+  )
+  var app = App.new(sketch.with_windows(sketch.guard_left_open(), ["06:30:00,06:45:00,,Break"]))
+  expect after(edit app, keys, (80, 24)).text().contains(words)
 }
 
 test "faulted time that follows a planned stop is its overrun, unless the fault came first" {
