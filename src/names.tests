@@ -1,4 +1,7 @@
 // How the machines' names read on the screen.
+import random
+import unicode
+import extra/tui { display_width }
 import ./app { App }
 import ./play { after, table_on }
 import ./sketch
@@ -63,4 +66,81 @@ test "long names are told apart at 80 columns" {
   shown = screen(app, keys, 80)
   expect Set.of(lane_names(shown)).size == 2 and Set.of(row_names(shown)).size == 2
   expect heading_name(shown) != heading_name(screen(app, keys + up, 80))
+}
+
+// The last two are both drawn as a question mark.
+const pieces: List<Text> = [
+  "Case packer",
+  "CASE PACKER",
+  "infeed conveyor",
+  "ToTheShrinkWrapper",
+  "1",
+  "2",
+  "12",
+  "A",
+  "#2",
+  "…",
+  "包装机",
+  "e\u{301}",
+  "\x01",
+  "\x02",
+]
+
+// Most are an earlier name with one piece added or changed.
+fn similar_names(seed: u64) -> List<Text> {
+  var rng = random.new(seed), made: List<List<Text>> = [["Case packer", "infeed conveyor"]]
+  for _ in 0..=rng.below(8) {
+    var parts: List<Text> = if rng.below(5) == 0 { [] } else { made[rng.below(made.size)] }
+    if rng.below(2) == 0 and not parts.is_empty() { _ = parts.remove(rng.below(parts.size)) }
+    parts.insert(rng.below(parts.size + 1), pieces[rng.below(pieces.size)])
+    made.push(parts)
+  }
+
+  // A line can't have the same name twice.
+  var keys = Set<Text>()
+  made.map(parts => parts.join(" ")).filter(name => keys.add(unicode.name_key(name))).first_items(9)
+}
+
+// Each machine has lost less time than the one before, so the rows are in the line's order.
+fn line_of(names: [Text]) -> App {
+  rows = List.filled_by(names.size, i => "." + "F".repeat(names.size - i) + ".".repeat(i + 1))
+  var shift = sketch.shift_of(rows, 0, 0, tick: 600_000)
+  shift.line.names = names
+  App.new(shift)
+}
+
+type Columns = Int where 80 <= it <= 200
+
+test "from 80 columns up, no two machines read alike" (seed: u64, columns: Columns) {
+  names = similar_names(seed)
+  keys = each("", "t")
+  screens = List.filled_by(names.size, i => screen(line_of(names), keys + up.repeat(i), columns))
+  headings = screens.map(shown => heading_name(shown))
+  for read in screens.flat_map(shown => [lane_names(shown), row_names(shown)]) + [headings] {
+    expect Set.of(read.map(name => unicode.name_key(name))).size == names.size
+  }
+}
+
+test "the table keeps its figures and a bar, and only shortens a name that has no room" (
+  seed: u64,
+  columns: Columns,
+) {
+  names = similar_names(seed).filter(name => not name.contains("\x02"))
+  var app = line_of(names)
+  shown = after(edit app, each("", "t") + up.repeat(Int(seed % 9)), (columns, 50)).text()
+  heading = shown.lines().first_where(row => row.contains("Line lost")) else panic("no heading")
+  expect heading.ends_with("Faulted")
+    and shown.lines().count(row => row.contains("━")) == names.size
+
+  spare = columns - display_width(heading + "  ━")
+  rows = row_names(shown)
+  widest = rows.map(row => display_width(row)).max() else panic("it has rows")
+  for machine, name in names {
+    whole = name.replace("\x01", "?")
+    expect rows[machine] == whole or display_width(whole) - widest > spare
+    if machine == app.machine {
+      selected = heading_name(shown)
+      expect selected == whole or display_width(whole) - display_width(selected) > spare
+    }
+  }
 }
