@@ -98,6 +98,13 @@
 - The table lists up to nine causes, and adds up the rest as "others".
 - Windows that cost the same are listed by `from`, and then from upstream down, with the whole line
   last. A window's digit zooms to its lost time in the whole span, and selects its first planned stop.
+- From 80 columns up, no two machines read alike beside the lanes, in the table's rows or in the selected
+  machine's heading. Names that differ only in case or spacing would count as alike.
+- In the table a name is whole if there's then room for all the figures and some bar. The rows come
+  before the heading, and no name is given less than 11 columns. Beside the lanes, a name has up to a
+  quarter of the screen.
+- A shortened name keeps its beginning. If that reads like another's, it also keeps the part where they
+  differ, and failing that it ends with its place on the line, as in `#2`.
 - A row with no share has no bar.
 - A table that shows any row shows its Total. If there's no room for the rows that add up to it, it
   has just the heading and the Total, or with one row, just the Total.

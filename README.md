@@ -33,7 +33,8 @@ Original cause  Line lost  Share  Palletizer lost  Faults  Faulted
 
 Bottles flow from the top lane down. A stop has the color of the machine that caused it. The cursor
 is `◆` if its column has a stop, and `◇` if not. The table covers the time in view, for the whole
-line and for the selected machine.
+line and for the selected machine. A name that there's no room for is shortened, in a way that tells it
+from the others, as in `Case packer infeed…2`.
 
 | Keys | What they do |
 |-|-|
@@ -238,7 +239,10 @@ These are only tested:
   rows, it's only proved that "Line lost" adds up.
 - Drawing. On random shifts, the cells of the lanes and bands and the figures in the table are
   compared with models, and the lanes with the logs. The axis and the bars have examples.
+- That no two machines' names read alike, on random names and widths, and that ten machines have ten
+  colors on terminals of 16 and of 256.
 - Reading the files, including which are refused, and that the order of the logs doesn't matter.
+- That a repeated option is refused.
 - Reading `--from` and `--to`, their refusals, and that the viewer is given the span that they choose.
 - What each key does, such as that `0` brings back the whole span.
 - The warning of a log that's cut off, and the words under the lanes, including an overrun's.

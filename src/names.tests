@@ -144,3 +144,20 @@ test "the table keeps its figures and a bar, and only shortens a name that has n
     }
   }
 }
+
+test "a shortened name keeps the part that differs, or else gets its machine's number" {
+  expect fitted(["Infeed conveyor 11", "Infeed conveyor 12", "Rotary filler and capper"], 12)
+    == ["Infeed co…11", "Infeed co…12", "Rotary fill…"]
+  expect fitted(["Infeed conveyor A to the wrapper", "Infeed conveyor B to the wrapper"], 14)
+    == ["Infeed…A to t…", "Infeed…B to t…"]
+  expect fitted(["Conveyor 1 to lane A", "Conveyor 1 to lane B", "Conveyor 2 to lane A"], 8)
+    == ["Conve…#1", "Conve…#2", "Con…2 t…"]
+}
+
+test "the warning says which of two long names it means" {
+  shift = sketch.logged([
+    ("Case packer infeed conveyor to the east shrink wrapper 1", "08:00:00,running"),
+    ("Case packer infeed conveyor to the east shrink wrapper 2", "06:10:00,faulted"),
+  ])
+  expect screen(App.new(shift), "", 80).contains("…2's log ends at 06:10:00")
+}

@@ -4,6 +4,7 @@ import ./app { App }
 import ./blame { Origin, Loss }
 import ./clock { length_text }
 import ./lane
+import ./names
 import ./span { Instant }
 
 pub fn lines(app: App, columns: Size) -> List<Text> {
@@ -49,7 +50,7 @@ pub fn warning(app: App, columns: Size) -> Text? {
   before = "Warning: "
   after = "'s log ends at {app.shift.time_text(log_end)} during a stop{others}"
   room = max(columns - before.size - after.size, columns / 8)
-  "{before}{tui.truncate(app.shift.name(first), room)}{after}"
+  "{before}{names.fitted(app.shift.line.names, room)[first]}{after}"
 }
 
 fn no_loss(app: App) -> Text {

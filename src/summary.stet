@@ -3,14 +3,40 @@ import extra/tui { Color, Frame, Style }
 import ./app { App }
 import ./clock { length_text }
 import ./look
+import ./names
 import ./tally { Cause, Cost, Grouping, Row }
 
 // Each has a digit for its key.
 const max_ranked = 9
-const max_name_width = 20
+const max_reason_width = 20
 const max_bar_width = 40
 
-data Entry { label: Text, cost: Cost, style: Style = Style {}, has_share: Bool = true }
+// Two names this wide leave room for a shift's figures at 80 columns, even in the list by stoppage.
+const min_name_width = 11
+
+// A name that has to be shortened anyway leaves this much for the bars, if it can.
+const useful_bar_width = 8
+
+// The label is the key, then the machine's name if there's one, and then the text.
+data Entry {
+  key: Text = " ",
+  machine: Size? = none,
+  text: Text,
+  cost: Cost,
+  style: Style = Style {},
+  has_share: Bool = true,
+}
+
+fn Entry.label(self, name_of: fn(Size) -> Text) -> Text {
+  "{@key} {@machine.map(name_of) else ""}{@text}"
+}
+
+data Column { title: Text, cells: List<Text> }
+
+// This includes the gap before it.
+fn Column.width(self) -> Size {
+  2 + max(tui.display_width(@title), @cells.map(cell => cell.size).max() else 0)
+}
 
 // The heading, the unexplained time, any planned time and the total.
 pub fn fixed_rows(app: App) -> Size {
@@ -28,34 +54,92 @@ pub fn draw(edit frame: Frame, app: App) {
   if causes.size + 2 > frame.rows { causes.clear() }
   listed = causes + [
     Entry {
-      label: "  Total",
+      text: "Total",
       cost: total,
       style: Style { bold: true },
       has_share: not app.shift.has_plan(),
     },
   ]
 
+  (in_rows, in_title) = name_widths(app, listed, whole, frame.columns)
   heading = heading_of(app.grouping)
   top = first_entry_row(frame)
   frame.put(0, top - 1, heading, look.muted)
   var left = heading.size
+  row_names = names.fitted(app.shift.line.names, in_rows)
   for i, entry in listed {
-    frame.put(0, top + i, entry.label, entry.style)
-    left = max(left, tui.display_width(entry.label))
+    label = entry.label(machine => row_names[machine])
+    frame.put(0, top + i, label, entry.style)
+    left = max(left, tui.display_width(label))
   }
 
-  selected = "{short_name(app, app.machine)} lost"
-  put_column(edit frame, edit left, "Line lost", listed, entry => length_text(entry.cost.total))
-  put_column(edit frame, edit left, "Share", listed, entry => share_text(entry, whole))
-  put_column(edit frame, edit left, selected, listed, entry => length_text(entry.cost.at_selected))
-  put_column(edit frame, edit left, "Faults", listed, entry => "{entry.cost.faults}")
-  put_column(edit frame, edit left, "Faulted", listed, entry => length_text(entry.cost.faulted))
+  selected = names.fitted(app.shift.line.names, in_title)[app.machine]
+  for column in columns_of(listed, whole, selected) {
+    put_column(edit frame, edit left, column, listed)
+  }
 
   room = (frame.columns - left - 2).clamp(0, max_bar_width)
   for i, entry in causes {
     if entry.cost.total == 0 or not entry.has_share { continue }
     frame.put(left + 2, top + i, "━".repeat((entry.cost.total * room).ceil_div(whole)), entry.style)
   }
+}
+
+fn columns_of(listed: [Entry], whole: Int, selected: Str) -> List<Column> {
+  [
+    Column { title: "Line lost", cells: listed.map(entry => length_text(entry.cost.total)) },
+    Column { title: "Share", cells: listed.map(entry => share_text(entry, whole)) },
+    Column {
+      title: "{selected} lost",
+      cells: listed.map(entry => length_text(entry.cost.at_selected)),
+    },
+    Column { title: "Faults", cells: listed.map(entry => "{entry.cost.faults}") },
+    Column { title: "Faulted", cells: listed.map(entry => length_text(entry.cost.faulted)) },
+  ]
+}
+
+// Returns how wide a name may be in the rows, and in the selected machine's title. Names are whole
+// if that leaves some bar, those in the rows first, and the others share what's left.
+fn name_widths(app: App, listed: [Entry], whole: Int, columns: Size) -> (Size, Size) {
+  widths = app.shift.line.names.map(name => tui.display_width(name))
+  var in_rows = min_name_width, in_title = min_name_width
+  for entry in listed {
+    width = widths[entry.machine else continue]
+    if width > in_rows and table_width(app, listed, whole, width, in_title) < columns {
+      in_rows = width
+    }
+  }
+
+  selected = widths[app.machine]
+  if table_width(app, listed, whole, in_rows, selected) < columns {
+    in_title = max(in_title, selected)
+  }
+
+  for width in min_name_width..=min(widths.max() else 0, columns) {
+    wider = (max(in_rows, width), max(in_title, width))
+    if table_width(app, listed, whole, wider.0, wider.1) + useful_bar_width > columns { break }
+    (in_rows, in_title) = wider
+  }
+
+  (in_rows, in_title)
+}
+
+// Returns how many columns come before the bars, if names are shortened to these widths.
+fn table_width(app: App, listed: [Entry], whole: Int, in_rows: Size, in_title: Size) -> Size {
+  var labels = heading_of(app.grouping).size
+  for entry in listed {
+    label = entry.label(machine => stand_in(app, machine, in_rows))
+    labels = max(labels, tui.display_width(label))
+  }
+
+  labels
+    + columns_of(listed, whole, stand_in(app, app.machine, in_title)).sum(column => column.width())
+    + 2
+}
+
+// Takes up as much room as the machine's name may, however it's shortened.
+fn stand_in(app: App, machine: Size, width: Size) -> Text {
+  " ".repeat(min(tui.display_width(app.shift.name(machine)), width))
 }
 
 table heading_of(grouping: Grouping) -> Str {
@@ -86,10 +170,7 @@ fn entries(app: App, rows: [Row], height: Int) -> List<Entry> {
   prove listed.sum(entry => entry.cost.total) == explained[..ranked].sum(row => row.cost.total)
   others = explained[ranked..]
   if not others.is_empty() {
-    listed.push(Entry {
-      label: "  {others.size.with_noun("other", "others")}",
-      cost: sum_of(others),
-    })
+    listed.push(Entry { text: others.size.with_noun("other", "others"), cost: sum_of(others) })
   }
 
   prove listed.sum(entry => entry.cost.total) == explained.sum(row => row.cost.total)
@@ -117,31 +198,27 @@ fn closing_entries(app: App, unranked: [Row]) -> List<Entry> {
 fn entry_for(app: App, key: Str, row: Row) -> Entry {
   claim result.cost == row.cost
 
-  (name, color) = name_and_color(app, row.cause)
+  (machine, text, color) = label_and_color(app, row.cause)
   has_share = row.cause is not :planned | :unplanned
-  Entry { label: "{key} {name}", cost: row.cost, style: Style { color }, has_share }
+  Entry { key, machine, text, cost: row.cost, style: Style { color }, has_share }
 }
 
-fn name_and_color(app: App, cause: Cause) -> (Text, Color) {
+fn label_and_color(app: App, cause: Cause) -> (Size?, Text, Color) {
   match cause {
-    :machine(machine) => (short_name(app, machine), look.machine_color(machine))
+    :machine(machine) => (machine, "", look.machine_color(machine))
     :fault(fault) => {
       start = app.shift.time_text(fault.span.start)
-      ("{short_name(app, fault.machine)} {start}", look.machine_color(fault.machine))
+      (fault.machine, " {start}", look.machine_color(fault.machine))
     }
     :window(position) => {
       window = app.shift.window(position)
       start = app.shift.time_text(window.span.start)
-      ("{tui.truncate(window.reason, max_name_width)} {start}", look.planned_color)
+      (none, "{tui.truncate(window.reason, max_reason_width)} {start}", look.planned_color)
     }
-    :unexplained => ("Unexplained", :usual)
-    :planned => ("Planned", look.planned_color)
-    :unplanned => ("Unplanned", :usual)
+    :unexplained => (none, "Unexplained", :usual)
+    :planned => (none, "Planned", look.planned_color)
+    :unplanned => (none, "Unplanned", :usual)
   }
-}
-
-fn short_name(app: App, machine: Size) -> Text {
-  tui.truncate(app.shift.name(machine), max_name_width)
 }
 
 fn sum_of(rows: [Row]) -> Cost {
@@ -153,22 +230,13 @@ fn sum_of(rows: [Row]) -> Cost {
 }
 
 // A column that doesn't fit is left out, since a number that's cut short would mislead.
-fn put_column(
-  edit frame: Frame,
-  edit left: Int,
-  title: Str,
-  listed: [Entry],
-  text_of: fn(Entry) -> Text,
-) {
-  cells = listed.map(entry => text_of(entry))
-  var width = tui.display_width(title)
-  for cell in cells { width = max(width, cell.size) }
-  left += 2 + width
+fn put_column(edit frame: Frame, edit left: Int, column: Column, listed: [Entry]) {
+  left += column.width()
   if left > frame.columns { return }
 
   top = first_entry_row(frame)
-  frame.put(left - tui.display_width(title), top - 1, title, look.muted)
-  for i, cell in cells {
+  frame.put(left - tui.display_width(column.title), top - 1, column.title, look.muted)
+  for i, cell in column.cells {
     frame.put(left - cell.size, top + i, cell, Style { bold: listed[i].style.bold })
   }
 }

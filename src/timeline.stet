@@ -6,6 +6,7 @@ import ./blame { Origin, Loss }
 import ./clock
 import ./lane
 import ./look
+import ./names
 import ./shift { Halt }
 import ./span { Span }
 
@@ -32,9 +33,10 @@ pub fn draw(edit frame: Frame, app: App) {
   shown = (frame.rows / 2).clamp(1, count)
   first = (app.machine - shown / 2).clamp(0, count - shown)
   gap = band_rows(count, frame.rows)
+  labels = names.fitted(app.shift.line.names, left - 3)
   for machine in first..first + shown {
     row = 1 + (machine - first) * (gap + 1)
-    draw_lane(edit frame, app, machine, left, row)
+    draw_lane(edit frame, app, machine, labels[machine], left, row)
     if machine + 1 < first + shown { draw_conveyor(edit frame, app, machine, left, row, gap) }
   }
 
@@ -68,9 +70,8 @@ fn tick_text(tick: Int, interval: Int) -> Text {
   if interval >= clock.minute { time.first_bytes(5) } else { time }
 }
 
-fn draw_lane(edit frame: Frame, app: App, machine: Size, left: Size, row: Int) {
+fn draw_lane(edit frame: Frame, app: App, machine: Size, name: Str, left: Size, row: Int) {
   is_selected = machine == app.machine
-  name = tui.truncate(app.shift.name(machine), left - 3)
   if is_selected { frame.put(0, row, "▸", Style { bold: true }) }
   frame.put(2, row, name, Style { color: look.machine_color(machine), bold: is_selected })
 
