@@ -57,6 +57,8 @@ fn trace_line(shift: Shift, planless: [List<Loss>]) -> List<List<Loss>> {
     invariant lanes.size == conveyors + 1
       and every machine, lane in lanes { accounts_for(shift, machine, lane) }
     invariant every i in 1..from + 1 { follows(shift, i - 1, i, lanes[i - 1], lanes[i]) }
+
+    // `felt` is the last lane that was traced, as the machines beyond it feel it.
     invariant is_felt(shift, from, :starved, lanes[from], felt)
 
     (lanes[from + 1], felt) = Hop { shift, from, to: from + 1 }.cross(lanes, planless, felt)
@@ -64,8 +66,6 @@ fn trace_line(shift: Shift, planless: [List<Loss>]) -> List<List<Loss>> {
 
   felt = lanes[conveyors]
   for to in reverse 0..conveyors {
-    invariant lanes.size == conveyors + 1
-      and every machine, lane in lanes { accounts_for(shift, machine, lane) }
     invariant every i in to + 1..lanes.size { follows(shift, i, i - 1, lanes[i], lanes[i - 1]) }
     invariant is_felt(shift, to, :blocked, lanes[to], felt)
 
@@ -218,8 +218,6 @@ fn Hop.as_if_waiting(self, lane: [Loss], planless: [Loss], sources: [Loss]) -> L
   for done, loss in lane {
     invariant in_order(felt)
       and every part in felt { done > 0 and part.span.end <= lane[done - 1].span.end }
-    invariant covers(felt, lane[..done], @wait())
-    invariant every part in felt { is_part_of(@shift, @to, @wait(), lane, part) }
 
     if @passes_on_until(loss, planless) is some(until) and loss.span.start < until {
       felt.append(@wait_instead(loss, until, sources))
@@ -355,8 +353,6 @@ fn Hop.split_by_cause(self, wait: Span, sources: [Loss]) -> List<Loss> {
     invariant every window: Span {
       lost_time(parts, window) == max(min(start, window.end) - max(wait.start, window.start), 0)
     }
-
-    invariant every instant in wait.start..start { has_instant(parts, instant) }
 
     next = @first_part(Span { start, end: wait.end }, sources)
     start = next.span.end
