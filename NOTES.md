@@ -1,12 +1,5 @@
 # Notes
 
-## Open questions
-- A machine faults while it's waiting for a planned stop, and that stop outlasts the fault that was
-  logged in it, as when a filler is mended during its changeover and is then blocked. Are the waits
-  beyond the machine its own from when they would be without the plan? For now they stay planned for
-  as long as the planned stop reaches them, since that spreads as a fault does. If the window only
-  began after the machine's fault, they're its own from that time.
-
 ## Rules that must always hold
 1. Starvation is only ever blamed on a machine upstream, and blockage only on one downstream.
 2. A machine is only blamed for a fault that's in its log, that began earlier by that log, and that
@@ -49,6 +42,8 @@
 - With a plan, for that same time, those waits are charged as if the machine had gone on waiting, so
   they go to the first fault or to a planned stop that reaches them. In the rare seconds when that wait
   would be unexplained, so are they, and their trail ends at the machine's fault.
+- If a machine faults while it waits for a planned stop, the waits beyond it stay planned for as long as
+  that stop reaches them, even if it outlasts the fault that was logged in it.
 - A planned stop is an unbroken run of standing under one window, in any logged states. It spreads both
   ways as a fault does, and the rule above applies if it begins while its machine is already waiting.
 - What's left of a wait after a window is a new stretch, and is traced from there.
