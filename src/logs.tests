@@ -4,13 +4,13 @@ import ./sketch
 
 // Each file has rows such as "00:05,A,faulted", whose times are in the first hour of 1970.
 fn load(files: [Text]) -> Shift {
-  var logs = Logs.new(Line.parse("machine,travel\nA,\nB,10"))
-  for i, file in files {
-    rows = file.words().map(row => "1970-01-01 00:{row}")
-    logs.add_file("log{i}", "time,machine,state\n" + rows.join("\n"))
-  }
-
-  logs.shift()
+  sketch.from_files(
+    Line.parse("machine,travel\nA,\nB,10"),
+    files.map(file => {
+      rows = file.words().map(row => "1970-01-01 00:{row}")
+      "time,machine,state\n" + rows.join("\n")
+    }),
+  )
 }
 
 fn problem(files: [Text]) -> Text {
@@ -198,27 +198,15 @@ fn files_for(shift: Shift, tick: Int, edit rng: random.Rng) -> List<Text> {
   files
 }
 
-fn read_back(line: Line, files: [Text]) -> Shift {
-  var logs = Logs.new(line)
-  for i, file in files { logs.add_file("log{i}", file) }
-  logs.shift()
-}
-
 test "a shift that's spread over files reads back the same, whatever their order" (seed: u64) {
   written = sketch.random_shift(seed, tick: 700)
   var rng = random.new(seed)
   var files = files_for(written, 700, edit rng)
-  loaded = read_back(written.line, files)
+  loaded = sketch.from_files(written.line, files)
   expect loaded.histories == written.histories and loaded.span == written.span
 
   rng.shuffle(edit files)
-  expect read_back(written.line, files) == loaded
-}
-
-fn filler_from(log: Str) -> Shift {
-  var logs = Logs.new(Line.parse("machine,travel\nFiller,"))
-  logs.add_file("log.csv", log)
-  logs.shift()
+  expect sketch.from_files(written.line, files) == loaded
 }
 
 test "columns that are ignored may share a heading" {
@@ -227,5 +215,6 @@ test "columns that are ignored may share a heading" {
     1970-01-01 00:00:00,Filler,faulted,good,17,good
     1970-01-01 00:05:00,Filler,running,good,0,good
     """
-  expect filler_from(log).histories[0].stops == [stop(:faulted, 0, 300_000)]
+  shift = sketch.from_files(Line.parse("machine,travel\nFiller,"), [log])
+  expect shift.histories[0].stops == [stop(:faulted, 0, 300_000)]
 }

@@ -120,6 +120,19 @@ test "a bad time is reported with its option" {
   expect Log.lines == ["who-stopped: {option} has a UTC offset, but the logs' times don't"]
 }
 
+test "a line's file with no log is a mistake in the command" {
+  run_as_written()
+  Env.arguments = ["line.csv"]
+  expect main() == 2 and Stdout.out.is_empty()
+}
+
+test "an unknown option is refused by name" {
+  run_as_written()
+  Env.arguments += ["--plans", "x"]
+  expect main() == 2 and Stdout.out.is_empty()
+  expect Log.lines[0].contains("--plans")
+}
+
 test "an option that's given twice is refused by name, even with the same value" {
   run_as_written()
   for name in ["break.csv", "changeover.csv"] {

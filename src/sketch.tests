@@ -88,17 +88,22 @@ pub fn long_stoppage(
 }
 
 // Each machine has a name and rows such as "06:10:00,faulted 07:00:00,running", and runs from
-// 06:00:00 until the first. Every conveyor takes a minute, with the default backup and slack.
-pub fn logged(machines: [(Text, Text)]) -> Shift {
+// 06:00:00 until the first. Every conveyor takes `travel` seconds, and has the default slack.
+pub fn logged(machines: [(Text, Text)], travel: Int = 60) -> Shift {
   var line = "machine,travel\n", log = "machine,time,state\n"
   for i, (name, rows) in machines {
-    line.add("{name},{if i == 0 { 0 } else { 60 }}\n")
+    line.add("{name},{if i == 0 { 0 } else { travel }}\n")
     log.add("{name},2027-01-07 06:00:00,running\n")
     for row in rows.words() { log.add("{name},2027-01-07 {row}\n") }
   }
 
-  var logs = Logs.new(Line.parse(line))
-  logs.add_file("log.csv", log)
+  from_files(Line.parse(line), [log])
+}
+
+// The files are named log0, log1 and so on.
+pub fn from_files(line: Line, files: [Text]) -> Shift {
+  var logs = Logs.new(line)
+  for i, file in files { logs.add_file("log{i}", file) }
   logs.shift()
 }
 
@@ -184,6 +189,15 @@ pub fn changeover(windows: [Text]) -> Shift {
     "06:31:00,starved 07:01:00,running 07:30:00,faulted 07:30:30,running",
   )
   with_windows(shift, windows)
+}
+
+// The filler stands for 10 minutes, and starves the others.
+pub fn short_stoppage() -> Shift {
+  three_machines(
+    "06:10:00,faulted 06:20:00,running",
+    "06:11:00,starved 06:21:00,running",
+    "06:12:00,starved 06:22:00,running",
+  )
 }
 
 // The filler stands for 50 minutes, and starves the others.

@@ -213,6 +213,27 @@ test "a long reason doesn't push the overrun's length off the screen" {
   expect after(edit app, "1nn", (80, 24)).text().contains("…, for 10m00s")
 }
 
+test "a long reason with a comma is shortened in the table, and whole in the words" {
+  window = `06:10:00,06:20:00,Filler,"Changeover, 500 ml to 1 liter"`
+  var app = App.new(sketch.with_windows(sketch.short_stoppage(), [window]))
+  shown = after(edit app, "ttn", (80, 24)).text()
+  expect shown.contains("\nPlanned: Changeover, 500 ml to 1 liter stopped Filler at 06:10:00")
+
+  // The label leaves no room for the last column.
+  expect table_on(shown)[1] == "1 Changeover, 500 ml … 06:10:00 30m00s 100% 10m00s 0"
+}
+
+test "a log that ends on running is taken to run on, with no warning" {
+  var app = App.new(sketch.logged([
+    ("Filler", "06:10:00,faulted 06:20:00,running 08:00:00,running"),
+    ("Packer", "06:11:00,starved 06:21:00,running 08:00:00,running"),
+    ("Palletizer", "06:12:00,starved 06:22:00,running"),
+  ]))
+  shown = after(edit app, "\x1b[F", (80, 24)).text()
+  expect table_on(shown)[1] == "1 Filler 30m00s 100% 10m00s 1 10m00s"
+  expect shown.contains("\nPalletizer running at 07:59:59.999\n") and not shown.contains("Warning")
+}
+
 test "a log that's cut off during a planned stop is still warned of" {
   logs =
     sketch.logged([("Filler", "06:10:00,blocked 06:20:00,faulted"), ("Packer", "08:00:00,running")])

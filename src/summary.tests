@@ -1,8 +1,9 @@
 import ./blame { Origin }
+import ./line { Line }
 import ./plan { Plan }
 import ./play { Keys, after, table_on }
 import ./shift { Shift }
-import ./sketch
+import ./sketch { between }
 
 test "the last of five machines is charged for what it caused, and no more" {
   var app = App.new(
@@ -150,6 +151,54 @@ test "nor does a break for one machine" {
 test "once the first fault is mended, the second has the waits that it causes" {
   expect line_losses(sketch.with_windows(sketch.guard_left_open(), ["06:30:00,06:45:00,,Break"]))
     == ["Packer 1h59m00s", "Filler 1h12m00s", "Planned 47m00s", "Total 3h58m00s"]
+}
+
+test "waits beyond a fault stay planned while a changeover outlasts the fault logged in it" {
+  shift = sketch.three_machines(
+    "06:10:00,faulted 06:20:00,blocked 06:40:00,running",
+    "06:11:00,starved 06:15:00,faulted 06:50:00,running",
+    "06:12:00,starved 06:51:00,running",
+  )
+  expect line_losses(shift) == ["Packer 1h24m00s", "Filler 24m00s", "Total 1h48m00s"]
+
+  planned = sketch.with_windows(shift, ["06:10:00,06:40:00,Filler,Changeover"])
+  expect line_losses(planned) == ["Packer 44m00s", "Planned 1h04m00s", "Total 1h48m00s"]
+
+  changeover = Origin { machine: 0, span: between("06:10:00", "06:40:00"), window: 0 }
+  fault = Origin { machine: 1, span: between("06:15:00", "06:50:00") }
+  expect blame.lanes_of(planned)[2].map(wait => (wait.span, wait.origin))
+    == [(between("06:12:00", "06:42:00"), changeover), (between("06:42:00", "06:51:00"), fault)]
+}
+
+test "a failed restart on a short conveyor leaves the rest of the wait unexplained" {
+  filler = "07:00:00,faulted 07:02:00,running 07:02:20,faulted 07:40:00,running 08:00:00,running"
+  packer = "07:00:10,starved 07:40:10,running 08:00:00,running"
+  expect table_of(sketch.logged([("Filler", filler), ("Packer", packer)], travel: 10))[..2]
+    == ["1 Filler 41m45s 52% 2m05s 2 39m40s", "Unexplained 37m55s 48% 37m55s 0 0s"]
+}
+
+test "a fault that crosses midnight, from one day's file to the next, is one stoppage" {
+  evening = """
+    time,machine,state
+    2027-01-06 22:00:00,Filler,running
+    2027-01-06 22:00:00,Palletizer,running
+    2027-01-06 23:55:00,Filler,faulted
+    2027-01-06 23:56:00,Palletizer,starved
+    """
+  morning = """
+    time,machine,state
+    2027-01-07 00:05:00,Filler,running
+    2027-01-07 00:06:00,Palletizer,running
+    2027-01-07 06:00:00,Filler,running
+    2027-01-07 06:00:00,Palletizer,running
+    """
+  line = Line.parse("machine,travel\nFiller,\nPalletizer,60")
+  var app = App.new(sketch.from_files(line, [morning, evening]))
+  shown = after(edit app, "t", (80, 24)).text()
+  expect shown.starts_with("2027-01-06 22:00:00 to 2027-01-07 06:00:00")
+  expect not shown.contains("Warning")
+  expect table_on(shown)[1..3]
+    == ["1 Filler 23:55:00 20m00s 100% 10m00s 1 10m00s", "Unexplained 0s 0% 0s 0 0s"]
 }
 
 test "a plan doesn't explain what the travel times can't" {

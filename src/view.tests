@@ -59,6 +59,13 @@ test "keys zoom in on the cursor, and back out" {
   expect screen(example(), each("+-", "+++0")) == screen(example(), "")
 }
 
+test "= zooms in as + does, with no need for Shift" {
+  app = App.new(sketch.short_stoppage())
+  zoomed = screen(app, "+", (80, 24))
+  expect zoomed.lines()[0] == "2027-01-07 06:00:00 to 07:07:00 · 1m00s a column"
+  expect screen(app, "=", (80, 24)) == zoomed
+}
+
 test "keys move back as well as forward" {
   expect screen(example(), "{right}{right}{left}").contains("C running at 00:00:01")
   expect screen(example(), "{end}{home}") == screen(example(), "")
