@@ -1,5 +1,5 @@
 // Follows each wait along the line, one conveyor at a time, to the stop that began it.
-part blame_rules, blame_lemmas
+part blame_sources, blame_rules, blame_lemmas
 
 import ./lane { loss_at }
 import ./line { Conveyor, Lag }
@@ -27,19 +27,15 @@ pub fn lanes_of(shift: Shift) -> List<List<Loss>> {
   claim result.size == shift.histories.size
   claim is_traced(shift, result)
 
-  // How long a fault only passes on an earlier one is judged without the plan.
-  var planless = List.filled(shift.histories.size, List<Loss>())
-  if shift.has_plan() {
-    planless = trace_line(Shift { ..shift, plan: none }, planless)
-  }
+  if not shift.has_plan() { return trace_line(shift, none) }
 
+  planless = trace_line(Shift { ..shift, plan: none }, none)
   trace_line(shift, planless)
 }
 
-// `planless` has the same lanes as they are without the plan, or empty ones if there's no plan.
-fn trace_line(shift: Shift, planless: [List<Loss>]) -> List<List<Loss>> {
-  proved require planless.size == shift.histories.size
-  proved require every machine, lane in planless { is_planless(shift, machine, lane) }
+// If the shift has a plan, `planless` has its lanes without it. blame_sources.stet says why.
+fn trace_line(shift: Shift, planless: [List<Loss>]?) -> List<List<Loss>> {
+  proved require is_planless(shift, planless)
   claim is_traced(shift, result)
 
   var lanes = List<List<Loss>>()
@@ -52,24 +48,28 @@ fn trace_line(shift: Shift, planless: [List<Loss>]) -> List<List<Loss>> {
 
   // Each sweep goes the way that its kind of wait spreads, so the neighbor is always traced first.
   conveyors = shift.line.conveyors.size
-  var felt = copy lanes[0]
+  var sources = List<Loss>()
   for from in 0..conveyors {
     invariant lanes.size == conveyors + 1
       and every machine, lane in lanes { accounts_for(shift, machine, lane) }
     invariant every i in 1..from + 1 { follows(shift, i - 1, i, lanes[i - 1], lanes[i]) }
+    invariant every source in sources { can_cross(shift, from - 1, from, source) }
 
-    // `felt` is the last lane that was traced, as the machines beyond it feel it.
-    invariant is_felt(shift, from, :starved, lanes[from], felt)
-
-    (lanes[from + 1], felt) = Hop { shift, from, to: from + 1 }.cross(lanes, planless, felt)
+    hop = Hop { shift, from, to: from + 1 }
+    sources = hop.sources(lanes[hop.from], sources, planless)
+    lanes[hop.to] = hop.trace_lane(lanes[hop.to], sources)
+    proof picks_follow(hop, lanes[hop.from], sources, lanes[hop.to])
   }
 
-  felt = lanes[conveyors]
+  sources.clear()
   for to in reverse 0..conveyors {
     invariant every i in to + 1..lanes.size { follows(shift, i, i - 1, lanes[i], lanes[i - 1]) }
-    invariant is_felt(shift, to, :blocked, lanes[to], felt)
+    invariant every source in sources { can_cross(shift, to + 1, to, source) }
 
-    (lanes[to], felt) = Hop { shift, from: to + 1, to }.cross(lanes, planless, felt)
+    hop = Hop { shift, from: to + 1, to }
+    sources = hop.sources(lanes[hop.from], sources, planless)
+    lanes[hop.to] = hop.trace_lane(lanes[hop.to], sources)
+    proof picks_follow(hop, lanes[hop.from], sources, lanes[hop.to])
   }
 
   lanes
@@ -153,34 +153,9 @@ fn Hop.lag(self) -> Lag {
   if @from < @to { @shift.line.conveyors[@from].travel } else { @shift.line.conveyors[@to].backup }
 }
 
-// Takes the lane of `from` as it's `felt`, and returns that of `to`, both as traced and as felt.
-fn Hop.cross(
-  self,
-  lanes: [List<Loss>],
-  planless: [List<Loss>],
-  felt: [Loss],
-) -> (List<Loss>, List<Loss>) {
-  proved require lanes.size == planless.size == @shift.histories.size
-  proved require accounts_for(@shift, @to, lanes[@to]), accounts_for(@shift, @from, lanes[@from])
-  proved require is_planless(@shift, @to, planless[@to])
-  proved require is_felt(@shift, @from, @wait(), lanes[@from], felt)
-  claim accounts_for(@shift, @to, result.0) and is_felt(@shift, @to, @wait(), result.0, result.1)
-  claim follows(@shift, @from, @to, lanes[@from], result.0)
-  claim if @wait() == :blocked {
-    spreading(result.0, :starved) == spreading(lanes[@to], :starved)
-  }
-
-  proof felt_can_be_passed_on(self, lanes[@from], felt)
-  sources = @passed_on(felt)
-  traced = @trace_lane(lanes[@to], sources)
-  prove every loss in traced {
-    if loss.halt == @wait() { @links(lanes[@from], loss) }
-  } by {
-    picked_is_linked(self, lanes[@from], felt, sources, loss)
-  }
-
-  next = @as_if_waiting(traced, planless[@to], sources)
-  (traced, next)
+// Returns the hop that leads to `from`. There is one if any wait of this kind there has a cause.
+fn Hop.previous(self) -> Hop {
+  Hop { shift: @shift, from: if @from < @to { @from - 1 } else { @from + 1 }, to: @from }
 }
 
 // Traces the waits in `lane` that come from the side that `sources` are on.
@@ -205,135 +180,6 @@ fn Hop.trace_lane(self, lane: [Loss], sources: [Loss]) -> List<Loss> {
   }
 
   traced
-}
-
-// Returns the traced `lane` as the machines beyond it feel it. For as long as a fault only passes
-// on an earlier one without the plan, it's traced as a wait, so no window can hand it their waits.
-fn Hop.as_if_waiting(self, lane: [Loss], planless: [Loss], sources: [Loss]) -> List<Loss> {
-  proved require accounts_for(@shift, @to, lane), is_planless(@shift, @to, planless)
-  proved require every source in sources { @can_pass_on(source) }
-  claim is_felt(@shift, @to, @wait(), lane, result)
-
-  var felt = List<Loss>()
-  for done, loss in lane {
-    invariant in_order(felt)
-      and every part in felt { done > 0 and part.span.end <= lane[done - 1].span.end }
-
-    if @passes_on_until(loss, planless) is some(until) and loss.span.start < until {
-      felt.append(@wait_instead(loss, until, sources))
-    } else {
-      felt.push(loss)
-    }
-  }
-
-  felt
-}
-
-// Whatever the plan, nothing holds the fault's waits after `until`.
-fn Hop.wait_instead(self, fault: Loss, until: Int, sources: [Loss]) -> List<Loss> {
-  proved require every source in sources { @can_pass_on(source) }
-  proved require fault.span.start < until, fault.halt == :faulted, is_fair(@shift, @to, fault)
-  claim in_order(result)
-  claim every instant in fault.span.start..fault.span.end { has_instant(result, instant) }
-  claim every part in result {
-    is_within(part.span, fault.span)
-      and is_fair(@shift, @to, part)
-      and (part.halt == @wait() or (part.halt == :faulted and part.origin == fault.origin))
-  }
-
-  waits = @split_by_cause(Span { ..fault.span, end: min(until, fault.span.end) }, sources)
-  var parts =
-    waits.map(wait => Loss { ..wait, held_until: wait.held_until.map(held => min(held, until)) })
-  if until < fault.span.end {
-    parts.push(Loss { ..fault, span: Span { ..fault.span, start: until } })
-  }
-
-  parts
-}
-
-// If this is part of a fault that cut short a wait, returns how long the wait's cause holds.
-fn Hop.passes_on_until(self, loss: Loss, planless: [Loss]) -> Int? {
-  proved require is_right(@shift, @to, loss), is_planless(@shift, @to, planless)
-  claim if result is not none {
-    loss.halt == :faulted and every instant in loss.span.start..loss.span.end {
-      stands_in(@shift, @to, @wait(), instant)
-    }
-  }
-
-  if loss.halt is not :faulted { return none }
-  before = try loss_at(planless, (try loss.origin).span.start - 1)
-  if before.halt == @wait() and before.origin is not none { before.held_until } else { none }
-}
-
-// Returns the neighbor's stops as they're felt across the conveyor. If it faults or begins a
-// planned stop while it's already waiting, `to` would have waited anyway, so the first cause runs
-// on for as long as it would still have held the neighbor.
-fn Hop.passed_on(self, neighbor: [Loss]) -> List<Loss> {
-  proved require every loss in neighbor {
-    if is_original(loss.halt) or loss.halt == @wait() { @can_pass_on(loss) }
-  }
-
-  claim every source in result { @can_pass_on(source) }
-  claim every source in result {
-    runs_through(spreading(neighbor, @wait()), source.origin, source.span)
-  }
-
-  claim if in_order(neighbor) { in_order(result) and covers(result, neighbor, @wait()) }
-
-  var sources = List<Loss>()
-  for done, loss in neighbor {
-    invariant if in_order(neighbor) {
-      in_order(sources)
-        and every source in sources { done > 0 and source.span.end <= neighbor[done - 1].span.end }
-    }
-
-    // A neighbor that waits the other way is waiting for `to`, so it can't be the cause.
-    if loss.halt.is_wait() and loss.halt != @wait() { continue }
-
-    var start = loss.span.start
-    if sources.last() is some(last) and runs_on_until(last, loss) is some(end) {
-      sources[sources.size - 1] = Loss {
-        ..last,
-        span: Span { start: last.span.start, end },
-        held_until: hold_after(last, loss),
-      }
-
-      start = end
-    }
-
-    if start < loss.span.end {
-      sources.push(Loss { ..loss, span: Span { start, end: loss.span.end } })
-    }
-  }
-
-  sources
-}
-
-spec fn Hop.can_pass_on(self, source: Loss) -> Bool {
-  is_fair(@shift, @from, source)
-    and (is_original(source.halt) or source.halt == @wait())
-    and every instant in source.span.start..source.span.end {
-      could_hold(@shift, @from, @to, instant)
-    }
-}
-
-// Returns how far into a machine's `next` loss the cause of its `last` one reaches, if at all.
-fn runs_on_until(last: Loss, next: Loss) -> Instant? {
-  cause = try last.origin
-  if last.span.end != next.span.start { return none }
-  if next.origin == cause { return next.span.end }
-
-  end = min(try last.held_until, next.span.end)
-  if not next.halt.is_wait() and end > next.span.start { end } else { none }
-}
-
-// A further wait for the same cause may lengthen its hold, but never shortens it.
-fn hold_after(last: Loss, next: Loss) -> Int? {
-  if next.halt.is_wait() and next.held_until is some(until) {
-    max(until, last.held_until else until)
-  } else {
-    last.held_until
-  }
 }
 
 // Hands a wait from one source to the next until it ends.
@@ -408,17 +254,17 @@ fn Hop.unlinked_part(self, rest: Span, sources: [Loss]) -> Span {
 // one that fits. A tie goes to the earlier.
 fn best_fit(sources: [Loss], lag: Lag, at: Instant) -> Size? {
   claim if result is some(best) {
-    best < sources.size and can_be_felt(sources[best].span, lag, at)
+    best < sources.size and fits_lag(sources[best].span, lag, at)
   }
 
   claim if result is none and in_order(sources) {
-    every source in sources { not can_be_felt(source.span, lag, at) }
+    every source in sources { not fits_lag(source.span, lag, at) }
   }
 
   then = at - lag.likeliest()
   later = sources.partition_point(source => source.span.start <= then)
-  earlier_fits = later > 0 and can_be_felt(sources[later - 1].span, lag, at)
-  later_fits = later < sources.size and can_be_felt(sources[later].span, lag, at)
+  earlier_fits = later > 0 and fits_lag(sources[later - 1].span, lag, at)
+  later_fits = later < sources.size and fits_lag(sources[later].span, lag, at)
 
   if earlier_fits and later_fits {
     is_earlier_nearer = then - sources[later - 1].span.end <= sources[later].span.start - then
@@ -428,6 +274,7 @@ fn best_fit(sources: [Loss], lag: Lag, at: Instant) -> Size? {
   if earlier_fits { later - 1 } else if later_fits { later } else { none }
 }
 
-fn can_be_felt(stop: Span, lag: Lag, at: Instant) -> Bool {
+// Says whether a stop could be why the machine across the conveyor is waiting at this instant.
+fn fits_lag(stop: Span, lag: Lag, at: Instant) -> Bool {
   stop.start + lag.shortest() <= at < stop.end + lag.longest()
 }

@@ -46,7 +46,7 @@ test "a fault that began with the wait, or after it, isn't blamed" {
   expect blamed(["BBBBBBB", "..FFF.."], 2) == ["???????", "..bbb.."]
 }
 
-test "a fault that's under way as the shift begins still can't be felt in no time" {
+test "a fault that's under way as the shift begins still can't be modeled in no time" {
   expect blamed(["FFF.", "SSSS"], each(0, 1), slack: 3) == ["aaa.", "?aaa"]
 }
 
@@ -204,7 +204,7 @@ test "a machine's own window cuts the whole line's into two planned stops" {
     == [(0, 2), (2, 4), (4, 6), (7, 8)]
 }
 
-// A machine's stops as its neighbor feels them, worked out a tick at a time.
+// The stops that a machine passes on to its neighbor, worked out a tick at a time.
 fn model_stops(lane: [Loss], wait: Halt) -> List<Loss> {
   var stops = List<Loss>()
   for loss in lane.filter(other => other.halt is :faulted | :planned or other.halt == wait) {
@@ -280,7 +280,7 @@ fn model_links(shift: Shift, wait: Stop, neighbor: [Loss], lag: Lag) -> List<Los
 
 // Returns the lanes as they spread in one direction. With a plan, a machine goes on waiting instead
 // of faulting, for as long as the first fault would keep the waits beyond it without the plan.
-fn model_felt(shift: Shift, wait: Halt) -> List<List<Loss>> {
+fn model_lanes(shift: Shift, wait: Halt) -> List<List<Loss>> {
   var lanes = lanes_of(shift)
   if not shift.has_plan() { return lanes }
 
@@ -335,7 +335,7 @@ fn model_hold(lane: [Loss], loss: Loss, wait: Halt) -> Int {
   if before.halt == wait and before.origin is not none { before.held_until else 0 } else { 0 }
 }
 
-// `lanes` are from `model_felt`.
+// `lanes` are from `model_lanes`.
 fn model_blame(
   shift: Shift,
   lanes: [List<Loss>],
@@ -378,7 +378,7 @@ fn model_runs(shift: Shift, machine: Size, span: Span) -> List<(Span, Size?)> {
 
 fn check_against_model(shift: Shift) {
   lanes = lanes_of(shift)
-  (downstream, upstream) = (model_felt(shift, :starved), model_felt(shift, :blocked))
+  (downstream, upstream) = (model_lanes(shift, :starved), model_lanes(shift, :blocked))
   for machine, history in shift.histories {
     planned = model_runs(shift, machine, shift.span).filter(((_, window)) => window is not none)
     expect lanes[machine].filter(loss => loss.halt is :planned)
@@ -390,10 +390,10 @@ fn check_against_model(shift: Shift) {
       })
 
     for stop in history.stops {
-      felt = if stop.halt is :starved { downstream } else { upstream }
+      modeled = if stop.halt is :starved { downstream } else { upstream }
       for (span, window) in model_runs(shift, machine, stop.span) {
         if window is not none { continue }
-        for tick, (via, origin) in model_blame(shift, felt, machine, stop, span) {
+        for tick, (via, origin) in model_blame(shift, modeled, machine, stop, span) {
           found = lanes[machine].filter(loss => loss.span.has(span.start + tick))
           expect found.map(loss => (loss.halt, loss.via, loss.origin)) == [(stop.halt, via, origin)]
         }
@@ -494,7 +494,7 @@ test "a link leads to a loss next door with the same origin, or to a fault that 
   seed: u64,
 ) {
   shift = sketch.maybe_planned(sketch.random_shift(seed), seed)
-  (downstream, upstream) = (model_felt(shift, :starved), model_felt(shift, :blocked))
+  (downstream, upstream) = (model_lanes(shift, :starved), model_lanes(shift, :blocked))
   for machine, lane in lanes_of(shift) {
     for loss in lane {
       via = loss.via else continue
@@ -504,8 +504,8 @@ test "a link leads to a loss next door with the same origin, or to a fault that 
         (machine + 1, shift.line.conveyors[machine].backup)
       }
 
-      felt = if loss.halt is :starved { downstream } else { upstream }
-      found = felt[neighbor].filter(other => other.span.has(via.start))
+      modeled = if loss.halt is :starved { downstream } else { upstream }
+      found = modeled[neighbor].filter(other => other.span.has(via.start))
       expect found.map(other => other.origin) == [loss.origin]
       expect loss.held_until == via.end + lag.usual
     }

@@ -10,44 +10,57 @@ spec fn ends_by(lane: [Loss], at: Int) -> Bool {
   every loss in lane { loss.span.end <= at }
 }
 
-// What `as_if_waiting` needs to know of a machine's lane without the plan.
-spec fn is_planless(shift: Shift, machine: Int, lane: [Loss]) -> Bool {
-  every loss in lane {
-    shift.plan is not none and is_logged(shift, machine, loss.halt, loss.span)
+// What `stands_in_until` needs to know of the lanes without the plan.
+spec fn is_planless(shift: Shift, planless: [List<Loss>]?) -> Bool {
+  lanes = planless else return true
+  shift.plan is not none and lanes.size == shift.histories.size and every machine, lane in lanes {
+    every loss in lane { is_logged(shift, machine, loss.halt, loss.span) }
   }
 }
 
+// The source is fairly blamed, and all through it `from` stood in a way that can spread to `to`.
+spec fn can_cross(shift: Shift, from: Int, to: Int, source: Loss) -> Bool {
+  is_fair(shift, from, source)
+    and (is_original(source.halt) or source.halt == wait_between(from, to))
+    and every instant in source.span.start..source.span.end { could_hold(shift, from, to, instant) }
+}
+
+spec fn Hop.can_pass_on(self, source: Loss) -> Bool { can_cross(@shift, @from, @to, source) }
+
+// The same, for the sources of the previous hop. The first hop of a sweep has none.
+spec fn Hop.can_arrive(self, arrived: [Loss]) -> Bool {
+  behind = if @from < @to { @from - 1 } else { @from + 1 }
+  every source in arrived { can_cross(@shift, behind, @from, source) }
+}
+
 // All through `part`, the lane has the same state and origin, or a fault that stands in for it.
-spec fn is_part_of(shift: Shift, machine: Int, wait: Halt, lane: [Loss], part: Loss) -> Bool {
-  is_fair(shift, machine, part) and every instant in part.span.start..part.span.end {
-    any loss in lane {
+spec fn Hop.is_part_of(self, lane: [Loss], part: Loss) -> Bool {
+  @can_pass_on(part) and every instant in part.span.start..part.span.end {
+    any loss in spreading(lane, @wait()) {
       loss.span.start <= instant < loss.span.end
         and ((loss.halt == part.halt and loss.origin == part.origin)
           or (loss.halt == :faulted
-            and part.halt == wait
-            and stands_in(shift, machine, wait, instant)))
+            and part.halt == @wait()
+            and stands_in(@shift, @from, @wait(), instant)))
     }
   }
 }
 
-// `felt` is the lane, except that faults may have been traced as waits.
-spec fn is_felt(shift: Shift, machine: Int, wait: Halt, lane: [Loss], felt: [Loss]) -> Bool {
-  in_order(felt)
-    and covers(felt, lane, wait)
-    and every part in felt { is_part_of(shift, machine, wait, lane, part) }
+// It can be passed on, and it's one stop in the `lane` of `from`.
+spec fn Hop.is_source(self, lane: [Loss], source: Loss) -> Bool {
+  @can_pass_on(source)
+    and is_one_stop(@shift, @from, @to, spreading(lane, @wait()), source.origin, source.span)
 }
 
-// Like `is_one_stop`, but for a lane as it's felt, where the stop always begins with its origin.
-spec fn runs_through(losses: [Loss], origin: Origin?, span: Span) -> Bool {
-  stood_for(losses, origin, span.start)
-    and every instant in span.start..span.end { stood_for_or_by_itself(losses, origin, instant) }
+spec fn Hop.are_sources(self, lane: [Loss], sources: [Loss]) -> Bool {
+  in_order(sources) and every source in sources { @is_source(lane, source) }
 }
 
 spec fn Hop.links(self, neighbor: [Loss], wait: Loss) -> Bool {
   is_linked(@shift, @from, @to, spreading(neighbor, @wait()), wait)
 }
 
-// Like `links`, but in terms of the stops that `passed_on` returned.
+// Like `links`, but in terms of the neighbor's sources.
 spec fn Hop.picks_from(self, sources: [Loss], wait: Loss) -> Bool {
   via = wait.via
     else return wait.origin is none
@@ -92,72 +105,31 @@ proof fn held_instant_is_in_lane(hop: Hop, lane: [Loss], instant: Int) {
   prove lost_time(lane, window) > 0
 }
 
-proof fn felt_can_be_passed_on(hop: Hop, lane: [Loss], felt: [Loss]) {
-  require accounts_for(hop.shift, hop.from, lane),
-    is_felt(hop.shift, hop.from, hop.wait(), lane, felt)
-  claim every part in felt {
-    if is_original(part.halt) or part.halt == hop.wait() { hop.can_pass_on(part) }
-  }
-}
-
-proof fn felt_stop_is_one_stop(hop: Hop, lane: [Loss], felt: [Loss], source: Loss) {
-  require is_felt(hop.shift, hop.from, hop.wait(), lane, felt)
-  require runs_through(spreading(felt, hop.wait()), source.origin, source.span)
-  claim is_one_stop(
-    hop.shift,
-    hop.from,
-    hop.to,
-    spreading(lane, hop.wait()),
-    source.origin,
-    source.span,
-  )
-}
-
-proof fn felt_instant_is_a_source(
-  hop: Hop,
-  lane: [Loss],
-  felt: [Loss],
-  sources: [Loss],
-  instant: Int,
-) {
-  require accounts_for(hop.shift, hop.from, lane),
-    is_felt(hop.shift, hop.from, hop.wait(), lane, felt)
-  require covers(sources, felt, hop.wait()), could_hold(hop.shift, hop.from, hop.to, instant)
-  claim has_instant(sources, instant)
-
-  held_instant_is_in_lane(hop, lane, instant)
-  prove has_instant(felt, instant)
-}
-
-proof fn picked_is_linked(hop: Hop, neighbor: [Loss], felt: [Loss], sources: [Loss], wait: Loss) {
+proof fn picked_is_linked(hop: Hop, neighbor: [Loss], sources: [Loss], wait: Loss) {
   require accounts_for(hop.shift, hop.from, neighbor)
-  require is_felt(hop.shift, hop.from, hop.wait(), neighbor, felt)
-  require in_order(sources), covers(sources, felt, hop.wait())
-  require every source in sources {
-    runs_through(spreading(felt, hop.wait()), source.origin, source.span)
-  }
-
+  require hop.are_sources(neighbor, sources), covers(sources, neighbor, hop.wait())
   require hop.picks_from(sources, wait)
   claim hop.links(neighbor, wait)
-
-  prove every source in sources {
-    is_one_stop(
-      hop.shift,
-      hop.from,
-      hop.to,
-      spreading(neighbor, hop.wait()),
-      source.origin,
-      source.span,
-    )
-  } by {
-    felt_stop_is_one_stop(hop, neighbor, felt, source)
-  }
 
   // If a stop fitted, so would the source that has the same instant.
   prove every instant: Int {
     if could_hold(hop.shift, hop.from, hop.to, instant) { has_instant(sources, instant) }
   } by {
-    felt_instant_is_a_source(hop, neighbor, felt, sources, instant)
+    held_instant_is_in_lane(hop, neighbor, instant)
+  }
+}
+
+// A lane whose waits were picked from the neighbor's sources follows that neighbor's lane.
+proof fn picks_follow(hop: Hop, neighbor: [Loss], sources: [Loss], lane: [Loss]) {
+  require accounts_for(hop.shift, hop.from, neighbor)
+  require hop.are_sources(neighbor, sources), covers(sources, neighbor, hop.wait())
+  require every loss in lane { loss.halt != hop.wait() or hop.picks_from(sources, loss) }
+  claim follows(hop.shift, hop.from, hop.to, neighbor, lane)
+
+  prove every loss in lane {
+    if loss.halt == hop.wait() { hop.links(neighbor, loss) }
+  } by {
+    picked_is_linked(hop, neighbor, sources, loss)
   }
 }
 
