@@ -4,6 +4,7 @@ import extra/tui { Style }
 import ./app { App }
 import ./clock
 import ./help
+import ./listing
 import ./look
 import ./story
 import ./summary
@@ -40,7 +41,8 @@ pub fn show(edit app: App) {
 fn timeline_rows(app: App, rows: Int) -> Size {
   machines = app.lanes.value.size
   room = max(rows - text_rows, 0)
-  timeline.height(machines, room - min(machines + summary.fixed_rows(app), room / 2))
+  table_rows = machines + listing.fixed_rows(app.shift.has_plan())
+  timeline.height(machines, room - min(table_rows, room / 2))
 }
 
 fn heading(app: App) -> Text {
