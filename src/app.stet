@@ -19,23 +19,25 @@ pub type App {
   claim blame.is_traced(@shift.value, @lanes.value)
 
 // Starts on the last machine, since that's the one that gets the blame. The whole shift is traced
-// even if only a `span` of it is to be shown, since a wait's cause may come before that.
-pub fn App.new(take shift: Shift, span: Span? = none) -> App {
-  claim result.viewport.holds_all_of(span else (old shift).span)
+// even if only some `hours` of it are to be shown, since a wait's cause may come before them.
+pub fn App.new(take shift: Shift, hours: Span? = none) -> App {
+  claim result.viewport.holds_all_of(hours else (old shift).span)
 
   lanes = blame.lanes_of(shift)
   App {
     machine: lanes.size - 1,
-    viewport: Viewport.new(span else shift.span, 1),
+    viewport: Viewport.new(hours else shift.span, 1),
     lanes: Frozen.of(lanes),
     shift: Frozen.of(shift),
   }
 }
 
 // Returns the part of the shift that the user asked for, which the view never leaves.
-pub fn App.span(self) -> Span { @viewport.bounds }
+pub fn App.hours(self) -> Span { @viewport.hours }
 
-fn App.losses_in_span(self, machine: Size) -> [Loss] { lane.during(@lanes.value[machine], @span()) }
+fn App.losses_in_hours(self, machine: Size) -> [Loss] {
+  lane.during(@lanes.value[machine], @hours())
+}
 
 // Returns the loss that's under the cursor.
 pub fn App.selected(self) -> Loss? { lane.loss_at(@lanes.value[@machine], @viewport.cursor) }
@@ -62,22 +64,22 @@ fn App.snap_to_mark(edit self) {
 
 pub fn App.next_stop(edit self) {
   cursor = @viewport.cursor
-  if @losses_in_span(@machine).first_where(loss => loss.span.start > cursor) is some(next) {
+  if @losses_in_hours(@machine).first_where(loss => loss.span.start > cursor) is some(next) {
     @viewport.go_to(next.span.start)
   }
 }
 
 pub fn App.previous_stop(edit self) {
   cursor = @viewport.cursor
-  if @losses_in_span(@machine).last_where(loss => loss.span.end <= cursor) is some(previous) {
+  if @losses_in_hours(@machine).last_where(loss => loss.span.end <= cursor) is some(previous) {
     @viewport.go_to(previous.span.start)
   }
 }
 
-// Steps from a wait to the neighbor's stop that brought it on, unless that was before the span.
+// Steps from a wait to the neighbor's stop that brought it on, unless that was before the hours.
 pub fn App.follow_link(edit self) {
   wait = @selected() else return
-  via = wait.via?.part_in(@span()) else return
+  via = wait.via?.part_in(@hours()) else return
   neighbor = @shift.waited_for(@machine, wait.halt) else panic("a linked wait has a neighbor")
 
   // What's left of that stop may be the neighbor's own fault, which isn't this wait's cause.
@@ -90,14 +92,14 @@ pub fn App.follow_link(edit self) {
   }
 }
 
-// Goes to a machine's last loss from this origin before `end`, if it has time in the span. With a
+// Goes to a machine's last loss from this origin before `end`, if it has time in the hours. With a
 // plan, a machine may have none, having been faulted whenever it passed that on, and is skipped.
 fn App.go_back_to(edit self, origin: Origin, nearest: Size, wait: Halt, end: Instant) {
   var machine = nearest
   loop {
     losses = @lanes.value[machine]
     if losses.last_where(loss => loss.origin == origin and loss.span.start < end) is some(last) {
-      part = last.span.part_in(@span()) else return
+      part = last.span.part_in(@hours()) else return
       @machine = machine
       return @viewport.go_to(part.start)
     }
@@ -106,15 +108,15 @@ fn App.go_back_to(edit self, origin: Origin, nearest: Size, wait: Halt, end: Ins
   }
 }
 
-// Zooms to all that a fault or a planned stop cost within the span, and selects it if it's there.
+// Zooms to all that a fault or a planned stop cost within the hours, and selects it if it's there.
 pub fn App.show_origin(edit self, origin: Origin) { @show_losses(loss => loss.origin == origin) }
 
-// Zooms to these losses' time in the span, and selects the first that isn't a wait, or else the
+// Zooms to these losses' time in the hours, and selects the first that isn't a wait, or else the
 // first wait. A tie goes to the furthest upstream.
 fn App.show_losses(edit self, is_shown: fn(Loss) -> Bool) {
-  var firsts = List<(Bool, Instant, Size)>(), start = @span().end, end = @span().start
+  var firsts = List<(Bool, Instant, Size)>(), start = @hours().end, end = @hours().start
   for machine in 0..@lanes.value.size {
-    losses = @losses_in_span(machine)
+    losses = @losses_in_hours(machine)
     first = losses.find_where(is_shown) else continue
     last = losses.find_last_where(is_shown) else panic("there's a first")
     start = min(start, losses[first].span.start)
@@ -124,9 +126,9 @@ fn App.show_losses(edit self, is_shown: fn(Loss) -> Bool) {
     firsts.push((own is none, own?.span.start else losses[first].span.start, machine))
   }
 
-  (_, selected, machine) = firsts.min() else panic("a cause in view has a loss in the span")
+  (_, selected, machine) = firsts.min() else panic("a cause in view has a loss in the hours")
   @machine = machine
-  @viewport.show(Span { start: max(start, @span().start), end: min(end, @span().end) })
+  @viewport.show(Span { start: max(start, @hours().start), end: min(end, @hours().end) })
   @viewport.go_to(selected)
 }
 
@@ -139,9 +141,9 @@ pub fn App.waits_from(self, origin: Origin) -> List<Loss> {
 pub fn App.tally(self, grouping: Grouping) -> List<Row> {
   // The table adds up to the time that the logs have the machines standing.
   claim result.sum(row => row.cost.total)
-    == @shift.histories.sum(history => blame.stopped_time(history.stops, @viewport.window()))
+    == @shift.histories.sum(history => blame.stopped_time(history.stops, @viewport.in_view()))
   claim every row in result {
-    tally.Account { cause: row.cause, grouping, view: @viewport.window() }.comes_to(
+    tally.Account { cause: row.cause, grouping, in_view: @viewport.in_view() }.comes_to(
       row.cost, @lanes.value, @machine,
     )
   }
@@ -154,7 +156,7 @@ pub fn App.tally(self, grouping: Grouping) -> List<Row> {
     blame.traced_faults_are_in_order(@shift.value, @lanes.value, machine)
   }
 
-  var rows = tally.rows(@lanes.value, @viewport.window(), grouping, @machine)
+  var rows = tally.rows(@lanes.value, @viewport.in_view(), grouping, @machine)
   if grouping is :by_window {
     rows.sort_by(row => (-row.cost.total, @tie_break(row.cause)))
   }
@@ -166,9 +168,9 @@ pub fn App.tally(self, grouping: Grouping) -> List<Row> {
 pub proof fn totals_add_up(early: App, late: App, both: App) {
   require early.shift.histories == both.shift.histories,
     late.shift.histories == both.shift.histories
-  require early.viewport.window().start == both.viewport.window().start
-  require early.viewport.window().end == late.viewport.window().start
-  require late.viewport.window().end == both.viewport.window().end
+  require early.viewport.in_view().start == both.viewport.in_view().start
+  require early.viewport.in_view().end == late.viewport.in_view().start
+  require late.viewport.in_view().end == both.viewport.in_view().end
   claim if early.tally(early.grouping) returns first {
     if late.tally(late.grouping) returns second {
       if both.tally(both.grouping) returns whole {
@@ -180,9 +182,9 @@ pub proof fn totals_add_up(early: App, late: App, both: App) {
 
   blame.stopped_time_adds_up(
     both.shift.histories,
-    early.viewport.window(),
-    late.viewport.window(),
-    both.viewport.window(),
+    early.viewport.in_view(),
+    late.viewport.in_view(),
+    both.viewport.in_view(),
   )
 }
 

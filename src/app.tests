@@ -1,4 +1,4 @@
-// The viewer, when it's held to a span of the shift.
+// The viewer, when it's held to some hours of the shift.
 import random
 import ./clock
 import ./play { after, table_on }
@@ -19,7 +19,7 @@ fn place_after(take app: App, keys: Str) -> Text {
   "{app.shift.name(app.machine)} {app.shift.time_text(app.viewport.cursor)}"
 }
 
-test "the first view and 0 show exactly the span" {
+test "the first view and 0 show exactly the hours" {
   app = morning("07:00:00", "07:30:00")
   shown = screen(app, each("", "---", "+{end}{page_down}0"))
   expect shown.starts_with("2027-01-07 07:00:00 to 07:30:00 · ")
@@ -30,14 +30,14 @@ test "the first view and 0 show exactly the span" {
   ]
 }
 
-test "the cursor starts at the span's beginning, and Home and End go to its ends" {
+test "the cursor starts where the hours begin, and Home and End go to their ends" {
   app = morning("07:00:00", "07:30:00")
   expect place_after(app, each("", "+{end}{home}")) == "Palletizer 07:00:00"
   expect place_after(app, end) == "Palletizer 07:29:59.999"
   expect screen(app, "+{end}{page_down}").starts_with("2027-01-07 07:13:15 to 07:30:00 · ")
 }
 
-test "n and p go only to stops that have time in the span" {
+test "n and p go only to stops that have time in the hours" {
   expect place_after(morning("07:00:00", each("07:30:00", "07:40:00")), each("n", "nn", "np"))
     == "Palletizer 07:11:00"
   expect place_after(morning("06:17:00", "07:30:00"), "np") == "Palletizer 07:11:00"
@@ -45,7 +45,7 @@ test "n and p go only to stops that have time in the span" {
   expect place_after(morning("07:00:00", "07:40:00.001"), "nn") == "Palletizer 07:40:00"
 }
 
-test "a stop that runs past the end counts for its part before then" {
+test "a stop that runs past the end of the hours counts for its part before then" {
   shown = screen(morning("06:00:00", "07:15:00"))
   expect not shown.contains("Warning")
   expect table_on(shown)[1..] == [
@@ -56,11 +56,11 @@ test "a stop that runs past the end counts for its part before then" {
   ]
 }
 
-test "a wait in the span is charged to its fault, even one that was over by then" {
+test "a wait in the hours is charged to its fault, even one that was over by then" {
   expect table_on(screen(morning("06:15:00", "07:00:00")))[1] == "1 Filler 3m00s 100% 2m00s 0 0s"
 }
 
-test "the span has the instant before its end, and not its end" {
+test "the hours have the instant before their end, and not their end" {
   expect table_on(screen(morning("07:30:00", "07:40:00")))[1..]
     == ["Unexplained 0s 0% 0s 0 0s", "Total 0s 0% 0s 0 0s"]
 
@@ -69,7 +69,7 @@ test "the span has the instant before its end, and not its end" {
   expect shown.lines().any(line => line.starts_with("▸ Palletizer") and line.ends_with("─█"))
 }
 
-test "only the windows with time in the span are listed, and an overrun reads the same" {
+test "only the windows with time in the hours are listed, and an overrun reads the same" {
   shift = sketch.with_windows(sketch.morning(), [
     "06:05:00,06:20:00,,Break", "07:10:00,07:18:00,Packer,Changeover",
   ])
@@ -89,16 +89,16 @@ test "only the windows with time in the span are listed, and an overrun reads th
   }
 }
 
-test "c and Enter go to the part of a cause that's in the span" {
+test "c and Enter go to the part of a cause that's in the hours" {
   app = morning("06:13:00", "07:00:00")
   expect place_after(app, "c") == "Packer 06:13:00"
   expect place_after(app, each("cc", "\r", "1", "t1")) == "Filler 06:13:00"
 
-  // It has four minutes in the span. All seven would take 10s a column.
+  // It has four minutes in the hours. All seven would take 10s a column.
   expect screen(app, "\r").starts_with("2027-01-07 06:13:00 to 06:18:35 · 5s a column")
 }
 
-test "if a cause was over before the span, the keys stop at the first wait that's in it" {
+test "if a cause was over before the hours, the keys stop at the first wait that's in them" {
   app = morning("06:15:00", "07:00:00")
   keys = each("c", "cc", "\r", "1", "t1")
   expect place_after(app, keys) == "Packer 06:15:00"
@@ -118,7 +118,7 @@ test "c doesn't land on a neighbor's own fault that isn't the wait's cause" {
   expect place_after(App.new(shift, between("06:14:00", "07:00:00")), "c") == place
 }
 
-test "a digit selects a cut fault's own time, though its waits come earlier in the span" {
+test "a digit selects a cut fault's own time, though its waits come earlier in the hours" {
   app = App.new(
     sketch.breakdown(["06:20:00,06:50:00,Filler,Lunch"]),
     between("06:20:00", "08:00:00"),
@@ -127,7 +127,7 @@ test "a digit selects a cut fault's own time, though its waits come earlier in t
   expect table_on(screen(app, "1"))[1].starts_with("1 Filler 33m00s ")
 }
 
-test "a window's digit selects its planned stop, or a wait if only that is in the span" {
+test "a window's digit selects its planned stop, or a wait if only that is in the hours" {
   shift = sketch.changeover(["06:30:00,07:00:00,Packer,Changeover"])
   expect place_after(App.new(shift, between("06:45:00", "08:00:00")), "tt1") == "Packer 06:45:00"
   expect place_after(App.new(shift, between("07:00:00", "08:00:00")), "tt1") == "Filler 07:00:00"
@@ -136,22 +136,22 @@ test "a window's digit selects its planned stop, or a wait if only that is in th
 const all_keys: List<Text> = [up, "\x1b[B", "\x1b[C", "\x1b[D", "\x1b[5~", page_down, home, end]
   + "+-0npc\rt123".char_list().map(key => "{key}")
 
-test "no key leaves the span or loses the cause, and the Total is what the logs have in view" (
+test "no key leaves the hours or loses the cause, and the Total is what the logs have in view" (
   seed: u64,
 ) {
   shift = sketch.maybe_planned(sketch.random_shift(seed, tick: 700), seed, tick: 700)
   var rng = random.new(seed)
   start = rng.below(shift.span.end)
-  span = Span { start, end: start + 1 + rng.below(shift.span.end - start) }
-  var app = App.new(shift, span)
+  hours = Span { start, end: start + 1 + rng.below(shift.span.end - start) }
+  var app = App.new(shift, hours)
   for _ in 0..20 {
     key = all_keys[rng.below(all_keys.size)]
     (cursor, selected) = (app.viewport.cursor, app.selected())
     rows = table_on(after(edit app, key).text())
 
-    window = app.viewport.window()
-    expect span.start <= window.start <= app.viewport.cursor < window.end <= span.end
-    if key == "0" { expect window == span }
+    in_view = app.viewport.in_view()
+    expect hours.start <= in_view.start <= app.viewport.cursor < in_view.end <= hours.end
+    if key == "0" { expect in_view == hours }
     if key is "n" | "p" {
       expect app.viewport.cursor == cursor or app.selected() is not none
     }
@@ -161,14 +161,14 @@ test "no key leaves the span or loses the cause, and the Total is what the logs 
       expect (app.selected() is none) == (selected is none)
     }
 
-    stood = shift.histories.sum(history => history.stops.sum(stop => stop.span.overlap(window)))
+    stood = shift.histories.sum(history => history.stops.sum(stop => stop.span.overlap(in_view)))
     expect rows[rows.size - 1].starts_with("Total {clock.length_text(stood)} ")
   }
 }
 
 type Seconds = Decimal(3)
 
-test "the Totals on the screen for two spans that touch add up to the Total for both" (seed: u64) {
+test "the Totals on the screen for hours that touch add up to the Total for both" (seed: u64) {
   shift = sketch.maybe_planned(sketch.random_shift(seed), seed)
   var rng = random.new(seed)
   (start, middle, stop) = (rng.below(20), 20 + rng.below(20), 40 + rng.below(21))

@@ -82,7 +82,7 @@ fn untraced(shift: Shift, machine: Size) -> List<Loss> {
   var lane = List<Loss>()
   stops = shift.histories[machine].stops
   for done, stop in stops {
-    invariant every view: Span { lost_time(lane, view) == stopped_time(stops[..done], view) }
+    invariant every span: Span { lost_time(lane, span) == stopped_time(stops[..done], span) }
 
     add_stop(edit lane, shift, machine, stop)
   }
@@ -95,8 +95,8 @@ fn add_stop(edit lane: List<Loss>, shift: Shift, machine: Size, stop: Stop) {
   proved require machine < shift.histories.size, shift.histories[machine].stops.has(stop)
   proved require is_right_so_far(shift, machine, lane), ends_by(lane, stop.span.start)
   claim is_right_so_far(shift, machine, lane) and ends_by(lane, stop.span.end)
-  claim every view: Span {
-    lost_time(lane, view) == lost_time(old lane, view) + shared_time(stop.span, view)
+  claim every span: Span {
+    lost_time(lane, span) == lost_time(old lane, span) + shared_time(stop.span, span)
   }
 
   var start = stop.span.start
@@ -107,21 +107,21 @@ fn add_stop(edit lane: List<Loss>, shift: Shift, machine: Size, stop: Stop) {
       is_covered(shift, machine, start - 1) or is_covered(shift, machine, start)
     }
 
-    invariant every view: Span {
-      lost_time(lane, view)
-        == lost_time(old lane, view)
-          + max(min(start, view.end) - max(stop.span.start, view.start), 0)
+    invariant every span: Span {
+      lost_time(lane, span)
+        == lost_time(old lane, span)
+          + max(min(start, span.end) - max(stop.span.start, span.start), 0)
     }
 
     cover = shift.cover(machine, start)
-    span = Span { start, end: min(stop.span.end, cover.until) }
+    part = Span { start, end: min(stop.span.end, cover.until) }
     if cover.window is some(window) {
-      add_planned(edit lane, machine, span, window)
+      add_planned(edit lane, machine, part, window)
     } else {
-      lane.push(unplanned_part(machine, stop, span))
+      lane.push(unplanned_part(machine, stop, part))
     }
 
-    start = span.end
+    start = part.end
   }
 }
 
@@ -168,7 +168,7 @@ fn Hop.trace_lane(self, lane: [Loss], sources: [Loss]) -> List<Loss> {
   var traced = List<Loss>()
   for done, loss in lane {
     invariant every earlier in traced { done > 0 and earlier.span.end <= lane[done - 1].span.end }
-    invariant every window: Span { lost_time(traced, window) == lost_time(lane[..done], window) }
+    invariant every span: Span { lost_time(traced, span) == lost_time(lane[..done], span) }
 
     if loss.halt == @wait() {
       parts = @split_by_cause(loss.span, sources)
@@ -186,7 +186,7 @@ fn Hop.trace_lane(self, lane: [Loss], sources: [Loss]) -> List<Loss> {
 fn Hop.split_by_cause(self, wait: Span, sources: [Loss]) -> List<Loss> {
   proved require every source in sources { @can_pass_on(source) }
   claim in_order(result)
-  claim every window: Span { lost_time(result, window) == shared_time(wait, window) }
+  claim every span: Span { lost_time(result, span) == shared_time(wait, span) }
   claim every instant in wait.start..wait.end { has_instant(result, instant) }
   claim every loss in result {
     loss.halt == @wait() and is_within(loss.span, wait) and is_fair(@shift, @to, loss)
@@ -196,8 +196,8 @@ fn Hop.split_by_cause(self, wait: Span, sources: [Loss]) -> List<Loss> {
 
   var parts = List<Loss>(), start = wait.start
   while start < wait.end {
-    invariant every window: Span {
-      lost_time(parts, window) == max(min(start, window.end) - max(wait.start, window.start), 0)
+    invariant every span: Span {
+      lost_time(parts, span) == max(min(start, span.end) - max(wait.start, span.start), 0)
     }
 
     next = @first_part(Span { start, end: wait.end }, sources)

@@ -93,7 +93,7 @@ spec fn covers(sources: [Loss], lane: [Loss], wait: Halt) -> Bool {
   }
 }
 
-// A lane has as much time as the log in every window, even one of a single instant.
+// A lane has as much time as the log in every span, even one of a single instant.
 proof fn held_instant_is_in_lane(hop: Hop, lane: [Loss], instant: Int) {
   require accounts_for(hop.shift, hop.from, lane), could_hold(hop.shift, hop.from, hop.to, instant)
   claim any loss in lane {
@@ -101,8 +101,8 @@ proof fn held_instant_is_in_lane(hop: Hop, lane: [Loss], instant: Int) {
       and loss.span.start <= instant < loss.span.end
   }
 
-  window = Span { start: instant, end: instant + 1 }
-  prove lost_time(lane, window) > 0
+  span = Span { start: instant, end: instant + 1 }
+  prove lost_time(lane, span) > 0
 }
 
 proof fn picked_is_linked(hop: Hop, neighbor: [Loss], sources: [Loss], wait: Loss) {

@@ -24,12 +24,12 @@ pub spec fn shared_time(a: Span, b: Span) -> Int {
   max(min(a.end, b.end) - max(a.start, b.start), 0)
 }
 
-pub spec fn lost_time(lane: [Loss], window: Span) -> Int {
-  lane.sum(loss => shared_time(loss.span, window))
+pub spec fn lost_time(lane: [Loss], span: Span) -> Int {
+  lane.sum(loss => shared_time(loss.span, span))
 }
 
-pub spec fn stopped_time(stops: [Stop], window: Span) -> Int {
-  stops.sum(stop => shared_time(stop.span, window))
+pub spec fn stopped_time(stops: [Stop], span: Span) -> Int {
+  stops.sum(stop => shared_time(stop.span, span))
 }
 
 spec fn is_within(inner: Span, outer: Span) -> Bool {
@@ -166,8 +166,8 @@ spec fn is_right(shift: Shift, machine: Int, loss: Loss) -> Bool {
 spec fn accounts_for(shift: Shift, machine: Int, lane: [Loss]) -> Bool {
   0 <= machine < shift.histories.size
     and in_order(lane)
-    and (every window: Span {
-      lost_time(lane, window) == stopped_time(shift.histories[machine].stops, window)
+    and (every span: Span {
+      lost_time(lane, span) == stopped_time(shift.histories[machine].stops, span)
     })
     and every loss in lane { is_right(shift, machine, loss) }
 }

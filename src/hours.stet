@@ -1,4 +1,4 @@
-// Reads --from and --to, which choose the span of the logs that's shown.
+// Reads --from and --to, which choose the hours: the part of the shift that may be shown.
 import ./clock { Stamp }
 import ./sheet { BadInput }
 import ./shift { Shift }
@@ -12,7 +12,7 @@ pub fn choose(shift: Shift, has_offsets: Bool, from: Str?, to: Str?) -> Span {
     fail BadInput { message: "--to isn't after --from" }
   }
 
-  if narrow(shift.span, start, end) is some(span) { return span }
+  if narrow(shift.span, start, end) is some(hours) { return hours }
 
   given = if to is none { "--from" } else if from is none { "--to" } else { "--from and --to" }
   zone: Text = if has_offsets { " (UTC{clock.offset_text(shift.offset)})" } else { "" }
@@ -25,7 +25,7 @@ pub fn choose(shift: Shift, has_offsets: Bool, from: Str?, to: Str?) -> Span {
 fn narrow(logged: Span, from: Instant?, to: Instant?) -> Span? {
   // It has just the instants of the logs that are from `from` until before `to`.
   claim every at: Instant {
-    (result is some(span) and span.start <= at < span.end)
+    (result is some(hours) and hours.start <= at < hours.end)
       == (logged.start <= at < logged.end
         and (if from is some(first) { first <= at })
         and (if to is some(last) { at < last }))

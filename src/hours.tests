@@ -45,7 +45,7 @@ test "a time has a UTC offset just if the logs' do, though it may be another" {
     == sketch.between("06:30:00", "07:00:00.5")
 }
 
-test "a span with none of the logs' time is refused, with when they begin and end" {
+test "hours with none of the logs' time are refused, with when the logs begin and end" {
   var shift = sketch.morning()
   why = "has none of the logs' time: the logs run from 2027-01-07 06:00:00 to 08:00:00"
   expect refusal(shift, false, "2027-01-07 08:00:00", none) == "the span given by --from {why}"

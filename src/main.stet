@@ -41,8 +41,8 @@ fn load(options: Options) -> App {
     shift.plan = parse_file(file, text => Plan.parse(text, shift.line, logs.has_offsets()))
   }
 
-  span = hours.choose(shift, logs.has_offsets(), options.from, options.to)
-  App.new(shift, span)
+  chosen_hours = hours.choose(shift, logs.has_offsets(), options.from, options.to)
+  App.new(shift, chosen_hours)
 }
 
 // Puts the file's name on whatever goes wrong.

@@ -1,4 +1,11 @@
 // Points and stretches of time, in whole milliseconds so that lost time adds up exactly.
+//
+// A "span" is any stretch of time. Four kinds have names of their own, which mean nothing else:
+// - A "window" is a row of the plan.
+// - The "hours" are the part of the shift that --from and --to choose. The help and the error
+//   messages call them "the span".
+// - "in_view" is the part of the hours that's on the screen.
+// - A "slot" is the part of that which one column stands for.
 
 // About 35,000 years, which holds any date that a log can spell.
 const far = 1 << 50

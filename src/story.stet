@@ -30,12 +30,12 @@ pub fn lines(app: App, columns: Size) -> List<Text> {
   [what, why]
 }
 
-// Names the first log to be cut off during a stop before the span ends. A long name gives way to
+// Names the first log to be cut off during a stop before the hours end. A long name gives way to
 // the time and the count.
 pub fn warning(app: App, columns: Size) -> Text? {
   var cut_off = List<(Instant, Size)>()
   for machine, history in app.shift.histories {
-    if history.cut_off_stop() is not none and history.end < app.span().end {
+    if history.cut_off_stop() is not none and history.end < app.hours().end {
       cut_off.push((history.end, machine))
     }
   }

@@ -244,7 +244,7 @@ test "a log that's cut off during a planned stop is still warned of" {
     == "This stop's end isn't logged: its last row is at 06:20:00"
 }
 
-test "a log is warned of only if it's cut off before the span's end" {
+test "a log is warned of only if it's cut off before the hours end" {
   shift = sketch.logged([
     ("Filler", "08:00:00,running"),
     ("Packer", "07:50:00,blocked"),

@@ -252,11 +252,11 @@ test "t only has a third list if there's a plan" {
 data Charge { label: Text, time: Int, own_fault: Origin?, is_selected: Bool }
 
 fn charges_in_view(app: App) -> List<Charge> {
-  window = app.viewport.window()
+  in_view = app.viewport.in_view()
   var charges = List<Charge>()
   for machine, lane in app.lanes.value {
     for loss in lane {
-      time = min(loss.span.end, window.end) - max(loss.span.start, window.start)
+      time = min(loss.span.end, in_view.end) - max(loss.span.start, in_view.start)
       if time <= 0 { continue }
       label: Text = match loss.origin {
         some(origin) if app.grouping is :by_window and origin.window is some(position) => {

@@ -12,7 +12,7 @@ test "a machine is charged for its faults and for the waits that they caused" {
   ]
 }
 
-test "a wait in the window is charged to a fault outside it" {
+test "a wait in view is charged to its fault, even one that's out of view" {
   first = Origin { machine: 0, span: Span { start: 0, end: 3 } }
   expect rows(example(), Span { start: 3, end: 5 }, :by_fault, 1)
     == [Row { cause: :fault(first), cost: Cost { total: 3, at_selected: 1 } }]
@@ -29,7 +29,7 @@ type Tick = Int where 0 <= it < 70
 
 test "the rows add up to the ticks that machines stood" (seed: u64, start: Tick, more: Tick) {
   shift = sketch.random_shift(seed)
-  window = Span { start, end: start + more + 1 }
+  in_view = Span { start, end: start + more + 1 }
   var expected = Cost {}
   for machine, history in shift.histories {
     for stop in history.stops {
@@ -44,7 +44,7 @@ test "the rows add up to the ticks that machines stood" (seed: u64, start: Tick,
   }
 
   for grouping in Grouping.all {
-    found = rows(blame.lanes_of(shift), window, grouping, 0)
+    found = rows(blame.lanes_of(shift), in_view, grouping, 0)
     var sum = Cost {}
     for row in found { sum = sum.plus(row.cost) }
     expect sum == expected and found.map(row => -row.cost.total).is_sorted()

@@ -2,7 +2,7 @@
 part of tally
 
 // What one row of the table is meant to count.
-pub data Account { cause: Cause, grouping: Grouping, view: Span }
+pub data Account { cause: Cause, grouping: Grouping, in_view: Span }
 
 // The parts of a Cost that are about the whole line.
 type Figure = total | faulted | faults
@@ -28,16 +28,16 @@ spec fn Account.takes(self, loss: Loss) -> Bool {
   }
 }
 
-spec fn is_in_view(fault: Origin?, losses: [Loss], view: Span) -> Bool {
+spec fn is_in_view(fault: Origin?, losses: [Loss], in_view: Span) -> Bool {
   any loss in losses {
-    loss.halt == :faulted and loss.origin == fault and blame.shared_time(loss.span, view) > 0
+    loss.halt == :faulted and loss.origin == fault and blame.shared_time(loss.span, in_view) > 0
   }
 }
 
 // A fault is counted with the first of its parts that's in view.
 spec fn Account.for_loss(self, loss: Loss, earlier: [Loss], figure: Figure) -> Int {
-  time = if @takes(loss) { blame.shared_time(loss.span, @view) } else { 0 }
-  is_first = not is_in_view(loss.origin, earlier, @view)
+  time = if @takes(loss) { blame.shared_time(loss.span, @in_view) } else { 0 }
+  is_first = not is_in_view(loss.origin, earlier, @in_view)
   match figure {
     :total => time
     :faulted => if loss.halt == :faulted { time } else { 0 }

@@ -23,10 +23,10 @@ fn timeline_on(frame: Frame) -> List<List<Cell>> {
 fn machine_on(row: [Cell], app: App) -> Size? { app.shift.line.find(row[2].shape) }
 
 fn slots_of(app: App) -> List<Span> {
-  (window, step) = (app.viewport.window(), app.viewport.step)
+  (in_view, step) = (app.viewport.in_view(), app.viewport.step)
   var slots = List<Span>()
-  for start in window.start..window.end by step {
-    slots.push(Span { start, end: min(start + step, window.end) })
+  for start in in_view.start..in_view.end by step {
+    slots.push(Span { start, end: min(start + step, in_view.end) })
   }
 
   slots

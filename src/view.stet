@@ -15,8 +15,8 @@ import ./timeline
 const text_rows = 5
 
 pub fn show(edit app: App) {
-  // The view is always within the span, so no key or resize can take it outside.
-  claim app.span() == (old app).span()
+  // The view is always within the hours, so no key or resize can take it outside.
+  claim app.hours() == (old app).hours()
 
   ui.with_size((columns, rows) => {
     app.viewport.resize(max(columns - timeline.margin(app, columns), 1))
@@ -46,7 +46,7 @@ fn timeline_rows(app: App, rows: Int) -> Size {
 }
 
 fn heading(app: App) -> Text {
-  "{app.shift.span_text(app.viewport.window())} · {clock.length_text(app.viewport.step)} a column"
+  "{app.shift.span_text(app.viewport.in_view())} · {clock.length_text(app.viewport.step)} a column"
 }
 
 fn handle_keys(edit app: App) {
@@ -56,8 +56,8 @@ fn handle_keys(edit app: App) {
   if ui.is_pressed(:down) { app.move_down(1) }
   if ui.is_pressed(:page_up) { app.viewport.page_by(-1) }
   if ui.is_pressed(:page_down) { app.viewport.page_by(1) }
-  if ui.is_pressed(:home) { app.viewport.go_to(app.span().start) }
-  if ui.is_pressed(:end) { app.viewport.go_to(app.span().end) }
+  if ui.is_pressed(:home) { app.viewport.go_to(app.hours().start) }
+  if ui.is_pressed(:end) { app.viewport.go_to(app.hours().end) }
   if ui.is_pressed(:char('+')) or ui.is_pressed(:char('=')) { app.viewport.zoom_in() }
   if ui.is_pressed(:char('-')) { app.viewport.zoom_out() }
   if ui.is_pressed(:char('0')) { app.viewport.show_all() }

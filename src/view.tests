@@ -121,7 +121,7 @@ test "Enter zooms to the whole of a stoppage, and the others fade" {
 
   _ = after(edit app, "\r")
   expect app.machine == 1 and app.viewport.cursor == 10_000 and app.viewport.step == 500
-  expect app.viewport.window().has(19_999)
+  expect app.viewport.in_view().has(19_999)
 }
 
 test "a planned stop of one second is marked and counted like any brief stop" {
@@ -347,6 +347,6 @@ test "any keys work on a screen of any size" (seed: u64, columns: u8, rows: u8, 
     events = session.active_events()
     session.send_event(events[choice % events.size])
     _ = session.render((edit provider) => with ui.View = edit provider { show(edit app) })
-    expect app.viewport.window().has(app.viewport.cursor)
+    expect app.viewport.in_view().has(app.viewport.cursor)
   }
 }

@@ -62,12 +62,12 @@ fn main() {
   play(
     long_log(),
     [("", "16m00s   100%       8m00s     480"), ("\x1b[F", "Robot running at 13:59:59.999")],
-    span: ("1970-03-01 06:00:00Z", "1970-03-01 15:00:00+01:00"),
+    hours: ("1970-03-01 06:00:00Z", "1970-03-01 15:00:00+01:00"),
   )
 }
 
 // Each step types some keys, and waits for some text.
-fn play(log: Str, steps: [(Str, Str)], plan: Str? = none, span: (Str, Str)? = none) {
+fn play(log: Str, steps: [(Str, Str)], plan: Str? = none, hours: (Str, Str)? = none) {
   io.save("line.csv", "machine,travel\nFiller,\nRobot,30\n")
   io.save("log.csv", log)
   program = Env.get("PROGRAM") else panic("PROGRAM isn't set")
@@ -82,7 +82,7 @@ fn play(log: Str, steps: [(Str, Str)], plan: Str? = none, span: (Str, Str)? = no
   started = if plan is some(text) {
     io.save("plan.csv", text)
     exec.start("{program} line.csv log.csv --plan plan.csv", options)
-  } else if span is some((from, to)) {
+  } else if hours is some((from, to)) {
     exec.start(
       "{program} line.csv log.csv --from {exec.any_argument(from)} --to {exec.any_argument(to)}",
       options,
