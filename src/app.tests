@@ -1,17 +1,10 @@
 // The viewer, when it's held to some hours of the shift.
 import random
 import ./clock
-import ./play { after, table_on }
+import ./play { Key, after, end, home, page_down, screen, table_on, up }
 import ./sketch { between, instant_at }
 
-const up = "\x1b[A"
-const home = "\x1b[H"
-const end = "\x1b[F"
-const page_down = "\x1b[6~"
-
 fn morning(from: Str, to: Str) -> App { App.new(sketch.morning(), between(from, to)) }
-
-fn screen(take app: App, keys: Str = "") -> Text { after(edit app, keys, (80, 24)).text() }
 
 // Returns the selected machine and the cursor's time.
 fn place_after(take app: App, keys: Str) -> Text {
@@ -21,7 +14,7 @@ fn place_after(take app: App, keys: Str) -> Text {
 
 test "the first view and 0 show exactly the hours" {
   app = morning("07:00:00", "07:30:00")
-  shown = screen(app, each("", "---", "+{end}{page_down}0"))
+  shown = screen(app, each("", "---", "+{end}{page_down}0"), (80, 24))
   expect shown.starts_with("2027-01-07 07:00:00 to 07:30:00 · ")
   expect table_on(shown)[1..] == [
     "1 Packer 30m00s 100% 10m00s 1 10m00s",
@@ -34,7 +27,8 @@ test "the cursor starts where the hours begin, and Home and End go to their ends
   app = morning("07:00:00", "07:30:00")
   expect place_after(app, each("", "+{end}{home}")) == "Palletizer 07:00:00"
   expect place_after(app, end) == "Palletizer 07:29:59.999"
-  expect screen(app, "+{end}{page_down}").starts_with("2027-01-07 07:13:15 to 07:30:00 · ")
+  expect screen(app, "+{end}{page_down}", (80, 24))
+    .starts_with("2027-01-07 07:13:15 to 07:30:00 · ")
 }
 
 test "n and p go only to stops that have time in the hours" {
@@ -46,7 +40,7 @@ test "n and p go only to stops that have time in the hours" {
 }
 
 test "a stop that runs past the end of the hours counts for its part before then" {
-  shown = screen(morning("06:00:00", "07:15:00"))
+  shown = screen(morning("06:00:00", "07:15:00"), "", (80, 24))
   expect not shown.contains("Warning")
   expect table_on(shown)[1..] == [
     "1 Filler 15m00s 54% 5m00s 1 5m00s",
@@ -57,14 +51,15 @@ test "a stop that runs past the end of the hours counts for its part before then
 }
 
 test "a wait in the hours is charged to its fault, even one that was over by then" {
-  expect table_on(screen(morning("06:15:00", "07:00:00")))[1] == "1 Filler 3m00s 100% 2m00s 0 0s"
+  expect table_on(screen(morning("06:15:00", "07:00:00"), "", (80, 24)))[1]
+    == "1 Filler 3m00s 100% 2m00s 0 0s"
 }
 
 test "the hours have the instant before their end, and not their end" {
-  expect table_on(screen(morning("07:30:00", "07:40:00")))[1..]
+  expect table_on(screen(morning("07:30:00", "07:40:00"), "", (80, 24)))[1..]
     == ["Unexplained 0s 0% 0s 0 0s", "Total 0s 0% 0s 0 0s"]
 
-  shown = screen(morning("07:30:00", "07:40:00.001"))
+  shown = screen(morning("07:30:00", "07:40:00.001"), "", (80, 24))
   expect table_on(shown)[1] == "1 Palletizer 0.001s 100% 0.001s 1 0.001s"
   expect shown.lines().any(line => line.starts_with("▸ Palletizer") and line.ends_with("─█"))
 }
@@ -74,18 +69,18 @@ test "only the windows with time in the hours are listed, and an overrun reads t
     "06:05:00,06:20:00,,Break", "07:10:00,07:18:00,Packer,Changeover",
   ])
   var app = App.new(shift, between("07:00:00", "07:30:00"))
-  expect table_on(screen(app))[1..4] == [
+  expect table_on(screen(app, "", (80, 24)))[1..4] == [
     "1 Packer 6m00s 100% 2m00s 1 2m00s",
     "Unexplained 0s 0% 0s 0 0s",
     "Planned 24m00s 8m00s 0 0s",
   ]
-  expect table_on(screen(app, "tt"))[1..3]
+  expect table_on(screen(app, "tt", (80, 24)))[1..3]
     == ["1 Changeover 07:10:00 24m00s 100% 8m00s 0 0s", "Unplanned 6m00s 2m00s 1 2m00s"]
 
   app.viewport.go_to(instant_at("07:19:00"))
   within_overrun = App.new(shift, between("07:19:00", "07:19:30"))
   for viewer in [app, within_overrun] {
-    expect screen(viewer, up).contains("Changeover overran by 2m00s")
+    expect screen(viewer, up, (80, 24)).contains("Changeover overran by 2m00s")
   }
 }
 
@@ -95,14 +90,14 @@ test "c and Enter go to the part of a cause that's in the hours" {
   expect place_after(app, each("cc", "\r", "1", "t1")) == "Filler 06:13:00"
 
   // It has four minutes in the hours. All seven would take 10s a column.
-  expect screen(app, "\r").starts_with("2027-01-07 06:13:00 to 06:18:35 · 5s a column")
+  expect screen(app, "\r", (80, 24)).starts_with("2027-01-07 06:13:00 to 06:18:35 · 5s a column")
 }
 
 test "if a cause was over before the hours, the keys stop at the first wait that's in them" {
   app = morning("06:15:00", "07:00:00")
   keys = each("c", "cc", "\r", "1", "t1")
   expect place_after(app, keys) == "Packer 06:15:00"
-  expect screen(app, keys).contains("Cause: Filler faulted at 06:10:00 for 5m00s")
+  expect screen(app, keys, (80, 24)).contains("Cause: Filler faulted at 06:10:00 for 5m00s")
 }
 
 test "c doesn't land on a neighbor's own fault that isn't the wait's cause" {
@@ -124,7 +119,7 @@ test "a digit selects a cut fault's own time, though its waits come earlier in t
     between("06:20:00", "08:00:00"),
   )
   expect place_after(app, each("1", "\r")) == "Filler 06:50:00"
-  expect table_on(screen(app, "1"))[1].starts_with("1 Filler 33m00s ")
+  expect table_on(screen(app, "1", (80, 24)))[1].starts_with("1 Filler 33m00s ")
 }
 
 test "a window's digit selects its planned stop, or a wait if only that is in the hours" {
@@ -132,9 +127,6 @@ test "a window's digit selects its planned stop, or a wait if only that is in th
   expect place_after(App.new(shift, between("06:45:00", "08:00:00")), "tt1") == "Packer 06:45:00"
   expect place_after(App.new(shift, between("07:00:00", "08:00:00")), "tt1") == "Filler 07:00:00"
 }
-
-const all_keys: List<Text> = [up, "\x1b[B", "\x1b[C", "\x1b[D", "\x1b[5~", page_down, home, end]
-  + "+-0npc\rt123".char_list().map(key => "{key}")
 
 test "no key leaves the hours or loses the cause, and the Total is what the logs have in view" (
   seed: u64,
@@ -145,7 +137,7 @@ test "no key leaves the hours or loses the cause, and the Total is what the logs
   hours = Span { start, end: start + 1 + rng.below(shift.span.end - start) }
   var app = App.new(shift, hours)
   for _ in 0..20 {
-    key = all_keys[rng.below(all_keys.size)]
+    key = Key.all[rng.below(Key.all.size)].bytes
     (cursor, selected) = (app.viewport.cursor, app.selected())
     rows = table_on(after(edit app, key).text())
 
@@ -174,7 +166,7 @@ test "the Totals on the screen for hours that touch add up to the Total for both
   (start, middle, stop) = (rng.below(20), 20 + rng.below(20), 40 + rng.below(21))
   keys = each("", "t", "tt")
   totals = [(start, middle), (middle, stop), (start, stop)].map(((from, to)) => {
-    rows = table_on(screen(App.new(shift, Span { start: from, end: to }), keys))
+    rows = table_on(screen(App.new(shift, Span { start: from, end: to }), keys, (80, 24)))
     Seconds.read(rows[rows.size - 1].words().list()[1].trim_suffix("s"))
       else panic("it's in seconds")
   })

@@ -1,13 +1,13 @@
 import ./app { App }
-import ./play { after, table_on }
+import ./play { screen, table_on }
 import ./sketch
 
 fn on_the_day(time: Str?) -> Text? { "2027-01-07 {try time}" }
 
 fn first_view(from: Str?, to: Str?) -> Text {
   shift = sketch.morning()
-  var app = App.new(shift, choose(shift, false, on_the_day(from), on_the_day(to)))
-  after(edit app, "", (80, 24)).text()
+  app = App.new(shift, choose(shift, false, on_the_day(from), on_the_day(to)))
+  screen(app, "", (80, 24))
 }
 
 fn refusal(shift: Shift, has_offsets: Bool, from: Str?, to: Str?) -> Text {

@@ -3,10 +3,8 @@ import random
 import unicode
 import extra/tui { display_width }
 import ./app { App }
-import ./play { after, table_on }
+import ./play { after, screen, table_on, up }
 import ./sketch
-
-const up = "\x1b[A"
 
 // The second machine has lost more time than the first.
 fn two_machines(first: Str, second: Str) -> App {
@@ -14,10 +12,6 @@ fn two_machines(first: Str, second: Str) -> App {
     (first, "06:10:00,faulted 06:15:00,running 08:00:00,running"),
     (second, "06:20:00,faulted 06:30:00,running 08:00:00,running"),
   ]))
-}
-
-fn screen(take app: App, keys: Str, columns: Int) -> Text {
-  after(edit app, keys, (columns, 50)).text()
 }
 
 fn before(text: Str, end: Str) -> Str { text.cut_text(end).0.trim() }
@@ -45,12 +39,12 @@ fn heading_name(shown: Str) -> Text {
 
 test "long names are whole in both lists if there's room" {
   app = two_machines("Case packer infeed conveyor 1", "Case packer infeed conveyor 2")
-  expect table_on(screen(app, "", 200))[..3] == [
+  expect table_on(screen(app, "", (200, 50)))[..3] == [
     "Original cause Line lost Share Case packer infeed conveyor 2 lost Faults Faulted",
     "1 Case packer infeed conveyor 2 10m00s 67% 10m00s 1 10m00s",
     "2 Case packer infeed conveyor 1 5m00s 33% 0s 1 5m00s",
   ]
-  expect row_names(screen(app, "t", 200))
+  expect row_names(screen(app, "t", (200, 50)))
     == ["Case packer infeed conveyor 2", "Case packer infeed conveyor 1"]
 }
 
@@ -63,9 +57,9 @@ test "long names are told apart at 80 columns" {
     ),
   )
   keys = each("", "t")
-  shown = screen(app, keys, 80)
+  shown = screen(app, keys, (80, 50))
   expect Set.of(lane_names(shown)).size == 2 and Set.of(row_names(shown)).size == 2
-  expect heading_name(shown) != heading_name(screen(app, keys + up, 80))
+  expect heading_name(shown) != heading_name(screen(app, keys + up, (80, 50)))
 }
 
 // The last two are both drawn as a question mark.
@@ -114,7 +108,8 @@ type Columns = Int where 80 <= it <= 200
 test "from 80 columns up, no two machines read alike" (seed: u64, columns: Columns) {
   names = similar_names(seed)
   keys = each("", "t")
-  screens = List.filled_by(names.size, i => screen(line_of(names), keys + up.repeat(i), columns))
+  screens =
+    List.filled_by(names.size, i => screen(line_of(names), keys + up.repeat(i), (columns, 50)))
   headings = screens.map(shown => heading_name(shown))
   for read in screens.flat_map(shown => [lane_names(shown), row_names(shown)]) + [headings] {
     expect Set.of(read.map(name => unicode.name_key(name))).size == names.size
@@ -159,5 +154,5 @@ test "the warning says which of two long names it means" {
     ("Case packer infeed conveyor to the east shrink wrapper 1", "08:00:00,running"),
     ("Case packer infeed conveyor to the east shrink wrapper 2", "06:10:00,faulted"),
   ])
-  expect screen(App.new(shift), "", 80).contains("…2's log ends at 06:10:00")
+  expect screen(App.new(shift), "", (80, 50)).contains("…2's log ends at 06:10:00")
 }

@@ -1,5 +1,5 @@
 import random
-import ./play { after, table_on }
+import ./play { after, end, screen, table_on }
 import ./shift { Shift }
 import ./sketch { between }
 
@@ -153,8 +153,8 @@ test "c goes back to the wait before a guard was opened, or on to a cause that h
     ("nnnnncc", "Filler faulted from 06:10:00"),
     ("nnnnc", "Filler stood from 06:30:00"),
   )
-  var app = App.new(sketch.with_windows(sketch.guard_left_open(), ["06:30:00,06:45:00,,Break"]))
-  expect after(edit app, keys, (80, 24)).text().contains(words)
+  app = App.new(sketch.with_windows(sketch.guard_left_open(), ["06:30:00,06:45:00,,Break"]))
+  expect screen(app, keys, (80, 24)).contains(words)
 }
 
 test "faulted time that follows a planned stop is its overrun, unless the fault came first" {
@@ -215,8 +215,8 @@ test "a long reason doesn't push the overrun's length off the screen" {
 
 test "a long reason with a comma is shortened in the table, and whole in the words" {
   window = `06:10:00,06:20:00,Filler,"Changeover, 500 ml to 1 liter"`
-  var app = App.new(sketch.with_windows(sketch.short_stoppage(), [window]))
-  shown = after(edit app, "ttn", (80, 24)).text()
+  app = App.new(sketch.with_windows(sketch.short_stoppage(), [window]))
+  shown = screen(app, "ttn", (80, 24))
   expect shown.contains("\nPlanned: Changeover, 500 ml to 1 liter stopped Filler at 06:10:00")
 
   // The label leaves no room for the last column.
@@ -224,12 +224,12 @@ test "a long reason with a comma is shortened in the table, and whole in the wor
 }
 
 test "a log that ends on running is taken to run on, with no warning" {
-  var app = App.new(sketch.logged([
+  app = App.new(sketch.logged([
     ("Filler", "06:10:00,faulted 06:20:00,running 08:00:00,running"),
     ("Packer", "06:11:00,starved 06:21:00,running 08:00:00,running"),
     ("Palletizer", "06:12:00,starved 06:22:00,running"),
   ]))
-  shown = after(edit app, "\x1b[F", (80, 24)).text()
+  shown = screen(app, end, (80, 24))
   expect table_on(shown)[1] == "1 Filler 30m00s 100% 10m00s 1 10m00s"
   expect shown.contains("\nPalletizer running at 07:59:59.999\n") and not shown.contains("Warning")
 }
@@ -253,8 +253,8 @@ test "a log is warned of only if it's cut off before the hours end" {
   expect warning(App.new(shift, between("07:30:00", "07:40:00")), 80) is none
 
   words = "Warning: Palletizer's log ends at 07:40:00 during a stop"
-  var app = App.new(shift, between("07:30:00", "07:50:00"))
-  shown = after(edit app, "", (80, 24)).text()
+  app = App.new(shift, between("07:30:00", "07:50:00"))
+  shown = screen(app, "", (80, 24))
   expect shown.lines()[1] == words and table_on(shown)[1].starts_with("1 Palletizer 10m00s ")
   expect warning(App.new(shift, between("07:45:00", "07:50:00.001")), 80)
     == "{words}, as does 1 more"
@@ -285,10 +285,8 @@ fn cut_off_among(last_rows: [LastRow]) -> List<LastRow> {
 }
 
 test "the first view names the first log that's cut off, and counts the others" (seed: u64) {
-  (fresh, last_rows) = ragged_logs(seed)
-  var app = copy fresh
-  warnings =
-    after(edit app, "", (80, each(12, 24))).text().lines().filter(line => line.contains("Warning"))
+  (app, last_rows) = ragged_logs(seed)
+  warnings = screen(app, "", (80, each(12, 24))).lines().filter(line => line.contains("Warning"))
   cut_off = cut_off_among(last_rows).sorted_by(row => (row.minute, row.machine))
   more: Text = match cut_off.size {
     0 | 1 => ""

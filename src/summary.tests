@@ -1,12 +1,12 @@
 import ./blame { Origin }
 import ./line { Line }
 import ./plan { Plan }
-import ./play { Keys, after, table_on }
+import ./play { Keys, after, end, screen, table_on }
 import ./shift { Shift }
 import ./sketch { between }
 
 test "the last of five machines is charged for what it caused, and no more" {
-  var app = App.new(
+  app = App.new(
     sketch.shift_of(
       [
         "F..................BB",
@@ -20,7 +20,7 @@ test "the last of five machines is charged for what it caused, and no more" {
       tick: 1000,
     )
   )
-  expect table_on(after(edit app, "").text())[1..] == [
+  expect table_on(screen(app, ""))[1..] == [
     "1 E 10s 48% 2s 1 2s",
     "2 D 6s 29% 3s 1 3s",
     "3 A 5s 24% 1s 1 1s",
@@ -31,8 +31,8 @@ test "the last of five machines is charged for what it caused, and no more" {
 
 // Returns the table's first row, and its row of unexplained time.
 fn worst_and_unexplained(machines: [(Text, Text)]) -> List<Text> {
-  var app = App.new(sketch.logged(machines))
-  table_on(after(edit app, "", (80, 24)).text())[1..3]
+  app = App.new(sketch.logged(machines))
+  table_on(screen(app, "", (80, 24)))[1..3]
 }
 
 test "a near miss only keeps the seconds before the fit out of its cause's row" {
@@ -48,19 +48,19 @@ test "a near miss only keeps the seconds before the fit out of its cause's row" 
 }
 
 test "each cause has a bar as long as its share" {
-  var app = App.new(sketch.shift_of(["FFF.....", ".SSS..BB"], 1, 0))
-  rows = after(edit app, "", (120, 24)).text().lines().filter(row => row.contains("━"))
+  app = App.new(sketch.shift_of(["FFF.....", ".SSS..BB"], 1, 0))
+  rows = screen(app, "", (120, 24)).lines().filter(row => row.contains("━"))
   expect rows.map(row => (row.words().first(), row.count("━"))) == [("1", 30), ("Unexplained", 10)]
 }
 
 test "nine causes each have a row" {
-  var app = App.new(sketch.shift_of(["F.".repeat(9)], 0, 0, tick: 1000))
-  expect table_on(after(edit app, "t", (64, 19)).text())[9] == "9 A 00:00:16 1s 11% 1s 1 1s"
+  app = App.new(sketch.shift_of(["F.".repeat(9)], 0, 0, tick: 1000))
+  expect table_on(screen(app, "t", (64, 19)))[9] == "9 A 00:00:16 1s 11% 1s 1 1s"
 }
 
 fn table_of(take shift: Shift, keys: Str = "") -> List<Text> {
-  var app = App.new(shift)
-  table_on(after(edit app, keys, (80, 24)).text())[1..]
+  app = App.new(shift)
+  table_on(screen(app, keys, (80, 24)))[1..]
 }
 
 test "a changeover and the waits behind it are planned, which leaves the real fault on top" {
@@ -193,8 +193,8 @@ test "a fault that crosses midnight, from one day's file to the next, is one sto
     2027-01-07 06:00:00,Palletizer,running
     """
   line = Line.parse("machine,travel\nFiller,\nPalletizer,60")
-  var app = App.new(sketch.from_files(line, [morning, evening]))
-  shown = after(edit app, "t", (80, 24)).text()
+  app = App.new(sketch.from_files(line, [morning, evening]))
+  shown = screen(app, "t", (80, 24))
   expect shown.starts_with("2027-01-06 22:00:00 to 2027-01-07 06:00:00")
   expect not shown.contains("Warning")
   expect table_on(shown)[1..3]
@@ -217,8 +217,8 @@ test "a plan with no windows still has its row" {
 }
 
 test "planned time has no bar, and takes none of the others' room" {
-  var app = App.new(sketch.planned(sketch.shift_of(["FFFFFFF.B"], 0, 0), ["xxxx"]))
-  rows = after(edit app, "", (120, 24)).text().lines().filter(row => row.contains("━"))
+  app = App.new(sketch.planned(sketch.shift_of(["FFFFFFF.B"], 0, 0), ["xxxx"]))
+  rows = screen(app, "", (120, 24)).lines().filter(row => row.contains("━"))
   expect rows.map(row => (row.words().first(), row.count("━"))) == [("1", 30), ("Unexplained", 10)]
 }
 
@@ -353,7 +353,7 @@ test "a table that shows any row ends with its total, and has all of its parts o
   // A log that's cut off takes a row for its warning, and may take another for the story.
   if each(false, true) { shift.histories[shift.histories.size - 1].end = 0 }
   var app = App.new(shift)
-  keys = each("", "\x1b[F")
+  keys = each("", end)
   total = table_on(after(edit app, keys, (100, 50)).text()).last() else panic("it has a total")
   for height in 1..16 {
     rows = after(edit app, "", (100, height))

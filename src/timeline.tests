@@ -1,6 +1,6 @@
 import extra/tui { Color }
 import ./line { Conveyor, Lag }
-import ./play { Keys, after }
+import ./play { Keys, after, right, screen }
 import ./sketch
 
 // The lanes start here, when each name is one letter.
@@ -205,8 +205,8 @@ test "a planned stop has its own mark, and shares a look with its waits and thei
 }
 
 test "the legend has no mark for a planned stop unless there's a plan" {
-  var app = App.new(sketch.shift_of(["F."], 0, 0))
-  expect not after(edit app, "", (80, 24)).text().contains("planned")
+  app = App.new(sketch.shift_of(["F."], 0, 0))
+  expect not screen(app, "", (80, 24)).contains("planned")
 }
 
 test "a lane is blank until its machine's log begins" {
@@ -215,5 +215,5 @@ test "a lane is blank until its machine's log begins" {
   var app = App.new(shift)
   text = after(edit app, "").text()
   expect text.contains("▸ B ◇  ─█─") and text.contains("B has no log before 00:00:00.003")
-  expect after(edit app, "\x1b[C".repeat(3)).text().contains("B running at 00:00:00.003")
+  expect after(edit app, right.repeat(3)).text().contains("B running at 00:00:00.003")
 }

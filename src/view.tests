@@ -3,16 +3,8 @@ import ./line { Line }
 import ./logs { Logs }
 import ./look
 import ./plan { Plan }
-import ./play { after, table_on }
+import ./play { after, end, home, left, page_down, page_up, right, screen, table_on, up }
 import ./sketch
-
-const up = "\x1b[A"
-const right = "\x1b[C"
-const left = "\x1b[D"
-const home = "\x1b[H"
-const end = "\x1b[F"
-const page_up = "\x1b[5~"
-const page_down = "\x1b[6~"
 
 // Each mark is a second, and a stop takes four to cross a conveyor.
 fn app_of(rows: [Text]) -> App { App.new(sketch.shift_of(rows, 4, 0, tick: clock.second)) }
@@ -26,12 +18,9 @@ fn example() -> App {
   ])
 }
 
-fn screen(take app: App, keys: Str, size: (Int, Int) = (64, 24)) -> Text {
-  after(edit app, keys, size).text().replace(look.band_up, "/").replace(look.band_down, `\`)
-}
-
 test "each machine has a lane, and bands link the waits that are explained" {
-  expect screen(example(), "", (64, 18)).lines()[..7] == [
+  shown = screen(example(), "", (64, 18))
+  expect shown.replace(look.band_up, "/").replace(look.band_down, `\`).lines()[..7] == [
     "1970-01-01 00:00:00 to 00:01:00 · 1s a column",
     "    ╷00:00:00 ╷00:00:10 ╷00:00:20 ╷00:00:30 ╷00:00:40 ╷00:00:50",
     "  A ──────────────▒▒▒▒▒▒──────────█─────────────────────────────",
