@@ -1,7 +1,7 @@
 // The viewer, when it's held to some hours of the shift.
 import random
 import ./clock
-import ./play { Key, after, end, home, page_down, screen, table_on, up }
+import ./play { Key, after, end, home, page_down, screen, table_on, total_on, up }
 import ./sketch { between, instant_at }
 
 fn morning(from: Str, to: Str) -> App { App.new(sketch.morning(), between(from, to)) }
@@ -139,7 +139,7 @@ test "no key leaves the hours or loses the cause, and the Total is what the logs
   for _ in 0..20 {
     key = Key.all[rng.below(Key.all.size)].bytes
     (cursor, selected) = (app.viewport.cursor, app.selected())
-    rows = table_on(after(edit app, key).text())
+    total = total_on(after(edit app, key).text())
 
     in_view = app.viewport.in_view()
     expect hours.start <= in_view.start <= app.viewport.cursor < in_view.end <= hours.end
@@ -154,11 +154,9 @@ test "no key leaves the hours or loses the cause, and the Total is what the logs
     }
 
     stood = shift.histories.sum(history => history.stops.sum(stop => stop.span.overlap(in_view)))
-    expect rows[rows.size - 1].starts_with("Total {clock.length_text(stood)} ")
+    expect total.line_lost == clock.length_text(stood)
   }
 }
-
-type Seconds = Decimal(3)
 
 test "the Totals on the screen for hours that touch add up to the Total for both" (seed: u64) {
   shift = sketch.maybe_planned(sketch.random_shift(seed), seed)
@@ -166,9 +164,8 @@ test "the Totals on the screen for hours that touch add up to the Total for both
   (start, middle, stop) = (rng.below(20), 20 + rng.below(20), 40 + rng.below(21))
   keys = each("", "t", "tt")
   totals = [(start, middle), (middle, stop), (start, stop)].map(((from, to)) => {
-    rows = table_on(screen(App.new(shift, Span { start: from, end: to }), keys, (80, 24)))
-    Seconds.read(rows[rows.size - 1].words().list()[1].trim_suffix("s"))
-      else panic("it's in seconds")
+    app = App.new(shift, Span { start: from, end: to })
+    total_on(screen(app, keys, (80, 24))).seconds_lost()
   })
 
   expect totals[0] + totals[1] == totals[2]

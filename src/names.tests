@@ -3,7 +3,7 @@ import random
 import unicode
 import extra/tui { display_width }
 import ./app { App }
-import ./play { after, screen, table_on, up }
+import ./play { after, rows_on, screen, table_on, up }
 import ./sketch
 
 // The second machine has lost more time than the first.
@@ -24,12 +24,13 @@ fn lane_names(shown: Str) -> List<Text> {
 
 // Returns the names in the table's ranked rows, without any time after them.
 fn row_names(shown: Str) -> List<Text> {
-  rows = table_on(shown)
-  is_timed = rows[0].starts_with("Worst stoppages")
-  rows[1..rows.size - 2].map(row => {
-    words = row.words().list()
-    words[1..words.size - if is_timed { 6 } else { 5 }].join(" ")
-  })
+  ranked = rows_on(shown).filter(row => row.label is not "Unexplained" | "Total")
+  labels = ranked.map(row => copy row.label)
+  if shown.contains("Worst stoppages") {
+    labels.map(label => copy label.cut_last(' ').0)
+  } else {
+    labels
+  }
 }
 
 fn heading_name(shown: Str) -> Text {

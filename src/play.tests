@@ -56,10 +56,40 @@ pub type Keys = List<Key> where it.size <= 8
 
 pub fn typed(keys: Keys) -> Text { keys.map(key => key.bytes).join("") }
 
-// Returns the table's rows, with one space between words and without the bars.
-pub fn table_on(text: Str) -> List<Text> {
-  rows = text.lines().map(line => line.replace("━", "").words().list().join(" "))
-  top = rows.find_where(row => row.contains("Line lost")) else panic("no heading")
-  bottom = rows.find_where(row => row.starts_with("Total")) else panic("no total")
-  rows[top..bottom + 1]
+// Returns the screen's lines from the table's heading to its Total.
+fn table_lines(shown: Str) -> List<Str> {
+  lines = shown.lines()
+  top = lines.find_where(line => line.contains("Line lost")) else panic("no heading")
+  bottom = lines.find_where(line => line.starts_with("  Total")) else panic("no total")
+  lines[top..bottom + 1]
 }
+
+// Returns a line of the table with one space between words, and without its bar.
+pub fn plain(line: Str) -> Text { line.replace("━", "").words().list().join(" ") }
+
+// Returns the whole table, to compare as text.
+pub fn table_on(shown: Str) -> List<Text> { table_lines(shown).map(line => plain(line)) }
+
+// The label doesn't include the row's digit. `bar` is the bar's length.
+pub data TableRow { label: Text, line_lost: Text, bar: Size }
+
+// Two columns come before the label, and at least two spaces after it.
+pub fn TableRow.read(line: Str) -> TableRow {
+  (label, some(figures)) = line[2..].cut_text("  ") else panic("no figures in {line}")
+  line_lost = figures.words().first() else panic("no figures in {line}")
+  TableRow { label, line_lost, bar: figures.count("━") }
+}
+
+pub type Seconds = Decimal(3)
+
+// The line's loss has to be under a minute.
+pub fn TableRow.seconds_lost(self) -> Seconds {
+  Seconds.read(@line_lost.trim_suffix("s")) else panic("{@line_lost} isn't in seconds")
+}
+
+// Returns the rows below the table's heading, of which the last is the Total.
+pub fn rows_on(shown: Str) -> List<TableRow> {
+  table_lines(shown)[1..].map(line => TableRow.read(line))
+}
+
+pub fn total_on(shown: Str) -> TableRow { rows_on(shown).last() else panic("no total") }

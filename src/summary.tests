@@ -1,7 +1,7 @@
 import ./blame { Origin }
 import ./line { Line }
 import ./plan { Plan }
-import ./play { Keys, after, end, screen, table_on }
+import ./play { Keys, TableRow, after, end, rows_on, screen, table_on }
 import ./shift { Shift }
 import ./sketch { between }
 
@@ -49,8 +49,8 @@ test "a near miss only keeps the seconds before the fit out of its cause's row" 
 
 test "each cause has a bar as long as its share" {
   app = App.new(sketch.shift_of(["FFF.....", ".SSS..BB"], 1, 0))
-  rows = screen(app, "", (120, 24)).lines().filter(row => row.contains("━"))
-  expect rows.map(row => (row.words().first(), row.count("━"))) == [("1", 30), ("Unexplained", 10)]
+  rows = rows_on(screen(app, "", (120, 24)))
+  expect rows.map(row => (row.label, row.bar)) == [("A", 30), ("Unexplained", 10), ("Total", 0)]
 }
 
 test "nine causes each have a row" {
@@ -129,8 +129,8 @@ test "one machine's window doesn't excuse another's fault" {
 
 // Returns each row's name and the line's loss, leaving out the row of unexplained time if it's 0.
 fn line_losses(take shift: Shift) -> List<Text> {
-  rows = table_of(shift).filter(row => not row.starts_with("Unexplained 0s"))
-  rows.map(row => row.words().filter(word => word.size > 1)[..2].join(" "))
+  rows = rows_on(screen(App.new(shift), "", (80, 24)))
+  rows.map(row => "{row.label} {row.line_lost}").filter(row => row != "Unexplained 0s")
 }
 
 test "a break doesn't move a breakdown's blame to a machine that faulted while it waited" {
@@ -218,8 +218,9 @@ test "a plan with no windows still has its row" {
 
 test "planned time has no bar, and takes none of the others' room" {
   app = App.new(sketch.planned(sketch.shift_of(["FFFFFFF.B"], 0, 0), ["xxxx"]))
-  rows = screen(app, "", (120, 24)).lines().filter(row => row.contains("━"))
-  expect rows.map(row => (row.words().first(), row.count("━"))) == [("1", 30), ("Unexplained", 10)]
+  rows = rows_on(screen(app, "", (120, 24)))
+  expect rows.map(row => (row.label, row.bar))
+    == [("A", 30), ("Unexplained", 10), ("Planned", 0), ("Total", 0)]
 }
 
 test "the third list has a row for each window, in whatever order the plan has them" {
@@ -236,8 +237,8 @@ test "the third list has a row for each window, in whatever order the plan has t
 test "windows that cost the same go by their start, then from upstream down, then the whole line" {
   shift = sketch.shift_of(["...F..", "..F...", ".F....", "....F.", "....FF"], 1, 0, tick: 1000)
   plan: List<Text> = ["", ".bbb", ".ccc", "ddddd", "....ee", ".wwww"]
-  rows = table_of(sketch.planned(shift, plan, tick: 1000), "tt")
-  expect rows[..5].map(row => row[2..3]).join("") == "edbcw"
+  rows = rows_on(screen(App.new(sketch.planned(shift, plan, tick: 1000)), "tt", (80, 24)))
+  expect rows[..5].map(row => row.label[..1]).join("") == "edbcw"
 }
 
 test "t only has a third list if there's a plan" {
@@ -304,7 +305,7 @@ test "each row on the screen adds up its own cause's losses in view" (
 ) {
   shift = sketch.random_shift(seed, tick: 700, max_machines: 14)
   var app = App.new(sketch.maybe_planned(shift, seed, tick: 700))
-  shown = table_on(after(edit app, each("", "tt") + play.typed(keys), (100, height)).text())
+  shown = after(edit app, each("", "tt") + play.typed(keys), (100, height)).text()
   charges = charges_in_view(app)
   unexplained = charges.filter(charge => charge.label == "Unexplained")
   planned = charges.filter(charge => charge.label == "Planned")
@@ -325,10 +326,10 @@ test "each row on the screen adds up its own cause's losses in view" (
   // Causes that cost the same may come in either order, so the names are read from the screen.
   var expected = List<Text>()
   var rest = charges.filter(charge => charge.label is not "Unexplained" | "Planned" | "Unplanned")
-  for i, row in shown[1..shown.size - closing.size] {
-    words = row.words().list()
-    if words[1].starts_with("other") { break }
-    label = words[1..words.size - 5].join(" ")
+  rows = rows_on(shown)
+  for i, row in rows[..rows.size - closing.size] {
+    label = row.label
+    if label.contains(" other") { break }
     own = rest.filter(charge => charge.label == label)
     expect not own.is_empty()
     expect rest.group_by(charge => charge.label).all((_, other) => time_of(other) <= time_of(own))
@@ -342,7 +343,7 @@ test "each row on the screen adds up its own cause's losses in view" (
     expected.push(model_row(others.with_noun("other", "others"), rest, whole))
   }
 
-  expect shown[1..] == expected + closing
+  expect table_on(shown)[1..] == expected + closing
 }
 
 test "a table that shows any row ends with its total, and has all of its parts or none" (
@@ -356,29 +357,17 @@ test "a table that shows any row ends with its total, and has all of its parts o
   keys = each("", end)
   total = table_on(after(edit app, keys, (100, 50)).text()).last() else panic("it has a total")
   for height in 1..16 {
-    rows = after(edit app, "", (100, height))
-      .text()
-      .lines()
-      .filter(row => row.contains("%") or row.contains("Line lost"))
-      .map(row => row.words().list())
-    last = rows.last() else {
+    shown = after(edit app, "", (100, height)).text()
+    lines = shown.lines().filter(line => line.contains("%") or line.contains("Line lost"))
+    last = lines.last() else {
       expect height < 12
       continue
     }
 
-    expect last.join(" ") == total
-    times = rows.filter_map(words => line_lost(words))
+    expect play.plain(last) == total and TableRow.read(last).bar == 0
+    times = lines.filter(line => line.contains("%")).map(line => TableRow.read(line).seconds_lost())
     expect times.size == 1 or times[..times.size - 1].sum() == times.last()
   }
-}
-
-type Seconds = Decimal(3)
-
-// Reads the figure before a row's share, which is under a minute.
-fn line_lost(words: [Str]) -> Int? {
-  share = try words.find_where(word => word.ends_with("%"))
-  seconds = Seconds.read(words[share - 1].trim_suffix("s")) else panic("it's in seconds")
-  seconds.units
 }
 
 test "with a plan too, a short table has all of its parts or just its total" {
