@@ -2,6 +2,8 @@
 import extra/term_ui as ui
 import extra/tui { Frame }
 import ./app { App }
+import ./clock
+import ./sketch
 import ./view
 
 // If each name is one letter, this leaves 60 columns for the lanes.
@@ -17,6 +19,18 @@ pub fn after(edit app: App, keys: Str, size: (Int, Int) = usual_size) -> Frame {
 // Types the keys into a copy of the app, and returns the screen's text.
 pub fn screen(take app: App, keys: Str, size: (Int, Int) = usual_size) -> Text {
   after(edit app, keys, size).text()
+}
+
+// Each mark is a second, and a stop takes four to cross a conveyor.
+pub fn app_of(rows: [Text]) -> App { App.new(sketch.shift_of(rows, 4, 0, tick: clock.second)) }
+
+// At 64 columns, each mark has a column of its own.
+pub fn example() -> App {
+  app_of([
+    "..............BBBBBB..........F.............................",
+    "..........FFFFFF..................S.........................",
+    "..............SSSSSS..................S...........SSS.......",
+  ])
 }
 
 // What a terminal sends for these keys.

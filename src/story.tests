@@ -1,5 +1,5 @@
 import random
-import ./play { after, end, screen, table_on }
+import ./play { after, app_of, end, example, screen, table_on, up }
 import ./shift { Shift }
 import ./sketch { between }
 
@@ -312,4 +312,45 @@ test "a stop is said to have no logged end just when its log is cut off in it" (
         == (is_cut_off and is_in_last_stop)
     }
   }
+}
+
+test "an unexplained wait says where its trail ends" {
+  expect screen(example(), "nnn").contains("Unexplained: no stop at B fits the travel time")
+  app = app_of([".S........", ".....S....", ".B.......S"])
+  expect screen(app, "n").contains("Unexplained: no machine is logged downstream of C")
+  expect screen(app, "nn").contains("Unexplained: the trail ends at A, starved at 00:00:01")
+  expect screen(app, "nncc").contains("Unexplained: no machine is logged upstream of A")
+}
+
+test "a fault isn't called harmless just because the wait beside it is unexplained" {
+  expect screen(app_of([".FFFFFFFF..", ".SSSSSSSSSS"]), "{up}n")
+    .contains("A faulted from 00:00:01 to 00:00:09 (8s)\nNo wait is traced to it")
+}
+
+fn app_with_filler(rows: Str) -> App {
+  App.new(sketch.logged([("Filler", rows), ("Palletizer", "08:00:00,running")]))
+}
+
+test "a log that's cut off during a fault keeps its figures, and gets a warning" {
+  cut_off = screen(app_with_filler("06:10:00,faulted"), "", (80, 24))
+  whole = screen(app_with_filler("06:10:00,faulted 08:00:00,faulted"), "", (80, 24))
+  expect table_on(cut_off)[1] == "1 Filler 1h50m00s 100% 0s 1 1h50m00s"
+  expect table_on(whole) == table_on(cut_off) and not whole.contains("Warning")
+  expect cut_off.lines()[1] == "Warning: Filler's log ends at 06:10:00 during a stop"
+}
+
+test "a stop that's cut off says so, with the time of its last row" {
+  shown = screen(app_with_filler("06:10:00,faulted 06:20:00,faulted"), "1", (80, each(12, 24)))
+  expect shown.contains("Filler faulted from 06:10:00 to 08:00:00 (1h50m00s)")
+  expect shown.contains("This stop's end isn't logged: its last row is at 06:20:00")
+}
+
+test "a long name doesn't push the time or the count out of the warning" {
+  shift = sketch.logged([
+    ("Rotary filler and capper on the east side", "06:10:00,blocked"),
+    ("Packer", "06:10:00,starved"),
+    ("Palletizer", "08:00:00,faulted"),
+  ])
+  expect screen(App.new(shift), "", (80, 24)).lines()[1]
+    == "Warning: Rotary filler and…'s log ends at 06:10:00 during a stop, as does 1 more"
 }

@@ -1,7 +1,7 @@
 import ./blame { Origin }
 import ./line { Line }
 import ./plan { Plan }
-import ./play { Keys, TableRow, after, end, rows_on, screen, table_on }
+import ./play { Keys, TableRow, after, app_of, end, example, rows_on, screen, table_on, up }
 import ./shift { Shift }
 import ./sketch { between }
 
@@ -380,4 +380,35 @@ test "with a plan too, a short table has all of its parts or just its total" {
     "Planned 1h00m00s 20m00s 0 0s",
     total,
   ]
+}
+
+test "the table gives lost time by original cause, for the line and the selected machine" {
+  expect table_on(screen(example(), "")) == [
+    "Original cause Line lost Share C lost Faults Faulted",
+    "1 B 18s 75% 6s 1 6s",
+    "2 A 3s 13% 1s 1 1s",
+    "Unexplained 3s 13% 3s 0 0s",
+    "Total 24s 100% 10s 2 7s",
+  ]
+  expect table_on(screen(example(), "+{end}{up}t")) == [
+    "Worst stoppages Line lost Share B lost Faults Faulted",
+    "1 A 00:00:30 3s 50% 1s 1 1s",
+    "Unexplained 3s 50% 0s 0 0s",
+    "Total 6s 100% 1s 1 1s",
+  ]
+}
+
+test "stops too brief to draw are counted, and so are causes that there's no room to list" {
+  app = app_of([("F" + ".".repeat(99)).repeat(100)])
+  expect table_on(screen(app, ""))[1] == "1 A 1m40s 100% 1m40s 100 1m40s"
+  expect table_on(screen(app, "t"))[9..11]
+    == ["9 A 00:13:20 1s 1% 1s 1 1s", "91 others 1m31s 91% 1m31s 91 1m31s"]
+}
+
+test "a narrow table drops whole columns" {
+  expect table_on(screen(example(), "", (38, 24))).last() == "Total 24s 100%"
+}
+
+test "a line that never stopped lost nothing" {
+  expect table_on(screen(app_of(["...."]), "1nc\r")).last() == "Total 0s 0% 0s 0 0s"
 }

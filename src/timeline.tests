@@ -1,6 +1,6 @@
 import extra/tui { Color }
 import ./line { Conveyor, Lag }
-import ./play { Keys, after, right, screen }
+import ./play { Keys, after, app_of, example, right, screen, table_on, up }
 import ./sketch
 
 // The lanes start here, when each name is one letter.
@@ -216,4 +216,78 @@ test "a lane is blank until its machine's log begins" {
   text = after(edit app, "").text()
   expect text.contains("▸ B ◇  ─█─") and text.contains("B has no log before 00:00:00.003")
   expect after(edit app, right.repeat(3)).text().contains("B running at 00:00:00.003")
+}
+
+test "each machine has a lane, and bands link the waits that are explained" {
+  shown = screen(example(), "", (64, 18))
+  expect shown.replace(look.band_up, "/").replace(look.band_down, `\`).lines()[..7] == [
+    "1970-01-01 00:00:00 to 00:01:00 · 1s a column",
+    "    ╷00:00:00 ╷00:00:10 ╷00:00:20 ╷00:00:30 ╷00:00:40 ╷00:00:50",
+    "  A ──────────────▒▒▒▒▒▒──────────█─────────────────────────────",
+    `                //////              \`,
+    "  B ──────────██████──────────────────░─────────────────────────",
+    `                \\\\\\                  \`,
+    "▸ C ◇─────────────░░░░░░──────────────────░───────────░░░───────",
+  ]
+}
+
+test "a band slants across a tall screen, in the color of its cause" {
+  var app = example()
+  rows = after(edit app, "", (64, 40)).runs()[2..11]
+  starts = rows.map(runs => {
+    at = runs.find_last_where(run => run.style.color == look.machine_color(1)) else panic("no band")
+    runs[..at].sum(run => run.text.char_count())
+  })
+
+  expect starts == [18, 17, 16, 15, 14, 15, 16, 17, 18]
+}
+
+test "a stop of one second leaves a mark in a view of an hour" {
+  app = app_of([".".repeat(150) + "F" + ".".repeat(3449)])
+  expect screen(app, "").contains("▸ A ◇─╂───")
+}
+
+test "the cursor doesn't hide a brief wait that's unexplained" {
+  expect screen(app_of([".S" + ".".repeat(3598)]), "").contains("▸ A ◆─────")
+  expect screen(app_of([".".repeat(3600)]), "").contains("▸ A ◇─────")
+}
+
+test "the edge of a long stop isn't marked as a brief one" {
+  app = app_of([".".repeat(170) + "F".repeat(80) + ".".repeat(3350)])
+  expect screen(app, "").contains("▸ A ◇─███──")
+}
+
+test "a planned stop of one second is marked and counted like any brief stop" {
+  shift = sketch.shift_of([".".repeat(150) + "S" + ".".repeat(3449)], 4, 0, tick: clock.second)
+  shown = screen(App.new(sketch.planned(shift, ["x"], tick: clock.hour)), "")
+  expect shown.contains("▸ A ◇─╂───") and table_on(shown).has("Planned 1s 1s 0 0s")
+}
+
+test "a view of several days gives their dates" {
+  app = App.new(sketch.shift_of([".".repeat(60)], 0, 0, tick: 2 * clock.hour))
+  expect screen(app, "").lines()[..2] == [
+    "1970-01-01 00:00:00 to 1970-01-06 00:00:00 · 2h00m00s a column",
+    "    ╷1970-01-01 ╷1970-01-02 ╷1970-01-03 ╷1970-01-04 ╷1970-01-05",
+  ]
+}
+
+test "a time on the axis is left out rather than cut short" {
+  app = App.new(sketch.shift_of([".".repeat(54)], 0, 0, tick: 6 * clock.second))
+  expect screen(app, "", (58, 24)).lines()[1]
+    == "    ╷00:00    ╷00:01    ╷00:02    ╷00:03    ╷00:04    ╷"
+}
+
+test "the lanes leave room for the longest name, up to a quarter of the screen" {
+  var shift = sketch.shift_of(["F.", ".."], 1, 0)
+  shift.line.names[1] = "Case packer"
+  expect screen(App.new(shift), "").contains("▸ Case packer ◇─")
+  expect screen(App.new(shift), "", (32, 24)).contains("▸ Case pa… ◇─")
+}
+
+test "lanes scroll when they don't all fit" {
+  app = app_of(List.filled(26, "...F"))
+  expect screen(app, "").contains("▸ Z") and not screen(app, "").contains(" A ─")
+  expect screen(app, up.repeat(30)).contains("▸ A")
+  expect screen(app, "").contains(" ↑V ─") and not screen(app, "").contains("↓")
+  expect screen(app, up.repeat(30)).contains(" ↓E ─")
 }
