@@ -46,7 +46,7 @@ test "a fault that began with the wait, or after it, isn't blamed" {
   expect blamed(["BBBBBBB", "..FFF.."], 2) == ["???????", "..bbb.."]
 }
 
-test "a fault that's under way as the shift begins still can't be modeled in no time" {
+test "a fault that's under way as the shift begins still can't be felt in no time" {
   expect blamed(["FFF.", "SSSS"], each(0, 1), slack: 3) == ["aaa.", "?aaa"]
 }
 
@@ -437,7 +437,7 @@ test "no window hands a fault the waits that it only passed on without the plan"
   }
 }
 
-test "with a plan, the waits beyond such a fault are charged as if its machine had waited" (
+test "with a plan, waits beyond a fault during a wait are charged as if that wait went on" (
   seed: u64,
 ) {
   var rng = random.new(seed)

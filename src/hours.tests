@@ -24,7 +24,7 @@ test "an option that's left out, or reaches beyond the logs, stands for that end
   expect first_view("05:00:00", "09:00:00") == first_view(none, none)
 }
 
-test "a time that can't be read is refused" {
+test "a --from or --to that isn't a time is refused" {
   bad = each("07:00:00", "", "2027-01-07", "2027-02-30 07:00:00")
   why = "\"{bad}\" isn't a time such as 2027-01-07 06:00:00"
   expect refusal(sketch.morning(), false, bad, none) == "--from: {why}"

@@ -30,7 +30,7 @@ fn problem(text: Str) -> Text {
   "none"
 }
 
-test "a mistake is reported with its line" {
+test "a mistake in the line's file is reported with its line number" {
   expect problem("") == `the header has no "machine" column`
   expect problem("machine\nA") == `the header has no "travel" column`
   expect problem("machine,travel\n") == "there are no machines"

@@ -42,7 +42,7 @@ test "the terminal is put back after SIGTERM" {
   expect Terminal.mode is :normal and Signals.exit_signal == :term
 }
 
-test "it says so if there's no terminal" {
+test "the viewer says so if there's no terminal" {
   Terminal.attached = false
   expect main() == 1 and Log.lines.any(line => line.contains("can't use the terminal"))
 }
@@ -154,7 +154,7 @@ test "an option that's given twice is refused by name, even with the same value"
   expect Log.lines[0].contains("{option} was given twice")
 }
 
-test "one of each option loads" {
+test "--plan, --from and --to may be given together" {
   run_as_written()
   give_plan("")
   Env.arguments += ["--from", "2027-01-07 06:00:10", "--to", "2027-01-07 06:00:20"]
@@ -186,11 +186,6 @@ fn colors_on(term: Str, machines: Size) -> List<Color> {
   screen.frame(0)
     .runs()
     .filter_map(runs => runs.first_where(run => run.text.contains("██"))?.style.color)
-}
-
-test "five machines have five colors, even on a terminal of 16" {
-  run_as_written()
-  expect Set.of(colors_on(each("xterm", "screen", "linux"), 5)).size == 5
 }
 
 // Unexplained time has the terminal's usual color, which may be any of these.

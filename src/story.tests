@@ -181,7 +181,7 @@ test "a breakdown through lunch doesn't blame the crew, and keeps its figures" {
   expect table_on(shown).has("2 Packer 13m00s 46% 5m00s 1 5m00s")
 }
 
-test "a fault came first only if it was logged before the planned stop that it follows" {
+test "a machine is still faulted after a planned stop only if its fault was logged before it" {
   (packer, words) = each(
     ("06:29:59.999,faulted", "Still faulted after Lunch, for 1h20m00s. "),
     ("06:30:00,faulted", "Lunch overran by 1h20m00s. "),

@@ -141,14 +141,14 @@ test "a break doesn't move a breakdown's blame to a machine that faulted while i
     == ["{first} 2h58m00s", "Packer 1h15m00s", "Planned 47m00s", "Total 5h00m00s"]
 }
 
-test "nor does a break for one machine" {
+test "a break for one machine doesn't move a breakdown's blame to one that faulted as it waited" {
   expect line_losses(sketch.with_windows(sketch.open_guard(), ["06:30:00,06:45:00,Filler,Break"]))
     == ["Filler 3h00m00s", "Packer 1h30m00s", "Planned 30m00s", "Total 5h00m00s"]
   expect line_losses(sketch.with_windows(sketch.open_guard(), ["06:30:00,06:45:00,Packer,Break"]))
     == ["Filler 3h30m00s", "Packer 1h15m00s", "Planned 15m00s", "Total 5h00m00s"]
 }
 
-test "once the first fault is mended, the second has the waits that it causes" {
+test "a guard that's left open after a breakdown is mended has the waits from then on" {
   expect line_losses(sketch.with_windows(sketch.guard_left_open(), ["06:30:00,06:45:00,,Break"]))
     == ["Packer 1h59m00s", "Filler 1h12m00s", "Planned 47m00s", "Total 3h58m00s"]
 }
@@ -223,7 +223,7 @@ test "planned time has no bar, and takes none of the others' room" {
     == [("A", 30), ("Unexplained", 10), ("Planned", 0), ("Total", 0)]
 }
 
-test "the third list has a row for each window, in whatever order the plan has them" {
+test "the list by window has a row for each, in whatever order the plan has them" {
   var windows: List<Text> = ["06:30:00,07:00:00,Packer,Changeover", "06:40:00,06:50:00,,Break"]
   if each(false, true) { windows.reverse() }
   expect table_of(sketch.changeover(windows), "tt") == [
@@ -370,7 +370,7 @@ test "a table that shows any row ends with its total, and has all of its parts o
   }
 }
 
-test "with a plan too, a short table has all of its parts or just its total" {
+test "with a plan, a short table has all of its parts or just its total" {
   var app = App.new(sketch.changeover(["06:30:00,06:50:00,Packer,Changeover"]))
   total = "Total 1h30m30s 30m30s 2 10m30s"
   expect table_on(after(edit app, "", (80, each(9..15))).text())[1..] == [total]

@@ -40,7 +40,7 @@ test "a view of the whole shift stays one after a resize" {
   expect viewport.in_view() == eight_hours and viewport.slots().size == viewport.columns
 }
 
-test "any other view keeps its scale" {
+test "a view that's zoomed in keeps its scale after a resize" {
   var viewport = Viewport.new(eight_hours, 60)
   for _ in 0..3 { viewport.zoom_in() }
   viewport.resize(each(30, 200))
