@@ -1,6 +1,5 @@
-// Times as logs and people write them.
+// Units of time, and how times and lengths are written on the screen.
 import time
-import ./span { Instant }
 
 pub const second = 1000
 pub const minute = 60 * second
@@ -17,30 +16,6 @@ pub const round_lengths: List<Int> = [1, 2, 5, 10, 20, 50, 100, 200, 500]
 // Returns the next round length, or `length` itself if it's beyond them all.
 pub fn round_up(length: Int) -> Int {
   round_lengths.first_where(round => round >= length) else length
-}
-
-// `offset` is how many minutes the log's clock is ahead of UTC, if it says.
-pub data Stamp { instant: Instant, offset: time.Offset? }
-
-// Reads "2027-01-07 06:00:00", with or without a T, a fraction and an offset.
-pub fn Stamp.parse(text: Str) -> Stamp? {
-  standard = text.replace(" ", "T")
-  if time.parse(standard + "Z") is some(moment) {
-    return Stamp { instant: moment.ms(), offset: none }
-  }
-
-  (timestamp, offset) = time.Timestamp.parse_zoned(standard) catch _ { return none }
-  Stamp { instant: timestamp.moment().ms(), offset }
-}
-
-// Says what's wrong, unless it has a UTC offset just if the logs' times do.
-pub fn Stamp.offset_mismatch(self, logs_have_offsets: Bool) -> Text? {
-  if logs_have_offsets and @offset is none { return "has no UTC offset, but the logs' times do" }
-  if not logs_have_offsets and @offset is not none {
-    return "has a UTC offset, but the logs' times don't"
-  }
-
-  none
 }
 
 pub fn offset_text(offset: time.Offset) -> Text {
@@ -81,11 +56,4 @@ test "times and lengths are written exactly" {
   expect time_text(-second) == "23:59:59" and date_text(-second) == "1969-12-31"
   expect [0, 1, 400, 61 * second, 25 * hour + 5 * second].map(length => length_text(length))
     == ["0s", "0.001s", "0.4s", "1m01s", "25h00m05s"]
-}
-
-test "a time may have a fraction and an offset" {
-  expect Stamp.parse("1970-01-01 06:00:00") == Stamp { instant: 6 * hour, offset: none }
-  expect Stamp.parse("1970-01-01T00:00:01.25Z") == Stamp { instant: 1250, offset: 0 }
-  expect Stamp.parse("1970-01-01 06:00:00+02:00") == Stamp { instant: 4 * hour, offset: 120 }
-  expect Stamp.parse(each("", "06:00:00", "2027-02-30 06:00:00", "2027-01-07 06:00")) is none
 }

@@ -1,13 +1,14 @@
 // Reads --from and --to, which choose the hours: the part of the shift that may be shown.
-import ./clock { Stamp }
+import ./clock
 import ./sheet { BadInput }
 import ./shift { Shift }
 import ./span { Instant, Span }
+import ./stamp { Stamp }
 
 // Takes the options as they were typed. `has_offsets` says whether the logs' times have them.
 pub fn choose(shift: Shift, has_offsets: Bool, from: Str?, to: Str?) -> Span {
-  start = time_in("--from", from, has_offsets)
-  end = time_in("--to", to, has_offsets)
+  start = read_option("--from", from, has_offsets)
+  end = read_option("--to", to, has_offsets)
   if start is some(first) and end is some(last) and last <= first {
     fail BadInput { message: "--to isn't after --from" }
   }
@@ -35,10 +36,7 @@ fn narrow(logged: Span, from: Instant?, to: Instant?) -> Span? {
   if start < end { Span { start, end }.part_in(logged) } else { none }
 }
 
-fn time_in(option: Str, given: Str?, has_offsets: Bool) -> Instant? {
-  text = try given
-  stamp = Stamp.parse(text.trim())
-    else fail BadInput { message: "{option}: \"{text}\" isn't a time such as 2027-01-07 06:00:00" }
-  if stamp.offset_mismatch(has_offsets) is some(why) { fail BadInput { message: "{option} {why}" } }
-  stamp.instant
+fn read_option(option: Str, given: Str?, has_offsets: Bool) -> Instant? {
+  stamp = Stamp.read(try given) catch e { fail BadInput { message: "{option}: {e.message}" } }
+  stamp.instant_in_logs(option, has_offsets)
 }

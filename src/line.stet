@@ -1,7 +1,13 @@
 // The machines of a bottling line, and the conveyors between them.
 import unicode
-import ./sheet { BadInput, BadRow, cell }
+import ./sheet { BadInput, Columns, cell }
 import ./span { Millis }
+
+const columns = Columns {
+  required: ["machine", "travel"],
+  optional: ["backup", "slack"],
+  refuses_others: true,
+}
 
 const default_slack = 5000
 
@@ -24,12 +30,11 @@ pub data Line { names: List<Text>, conveyors: List<Conveyor> }
 
 // Reads a row for each machine, in the order that bottles pass them.
 pub fn Line.parse(text: Str) -> Line {
-  sheet.check_columns(text, ["machine", "travel", "backup", "slack", "notes"])
   var names = List<Text>(), conveyors = List<Conveyor>()
-  sheet.each_row(text, ["machine", "travel"], ["backup", "slack"], row => {
+  sheet.each_row(text, columns, row => {
     name = cell(row, "machine")
-    if name.is_empty() { fail BadRow { message: "the machine has no name" } }
-    if position_of(name, names) is not none { fail BadRow { message: "{name} is listed twice" } }
+    if name.is_empty() { fail BadInput { message: "the machine has no name" } }
+    if position_of(name, names) is not none { fail BadInput { message: "{name} is listed twice" } }
 
     if names.is_empty() { check_no_conveyor(row) } else { conveyors.push(conveyor_in(row)) }
     names.push(name)
@@ -42,7 +47,7 @@ pub fn Line.parse(text: Str) -> Line {
 pub fn Line.find(self, name: Str) -> Size? { position_of(name, @names) }
 
 pub fn Line.machine_named(self, name: Str) -> Size {
-  @find(name) else fail BadRow { message: "the line has no machine \"{name}\"" }
+  @find(name) else fail BadInput { message: "the line has no machine \"{name}\"" }
 }
 
 fn position_of(name: Str, names: [Text]) -> Size? {
@@ -53,7 +58,7 @@ fn position_of(name: Str, names: [Text]) -> Size? {
 }
 
 fn conveyor_in(row: sheet.Row) -> Conveyor {
-  travel = seconds_in(row, "travel") else fail BadRow { message: "the travel time is missing" }
+  travel = seconds_in(row, "travel") else fail BadInput { message: "the travel time is missing" }
   backup = seconds_in(row, "backup") else travel
   slack = seconds_in(row, "slack") else default_slack
   Conveyor { travel: Lag { usual: travel, slack }, backup: Lag { usual: backup, slack } }
@@ -62,12 +67,12 @@ fn conveyor_in(row: sheet.Row) -> Conveyor {
 // A time in the first row is probably meant for the conveyor after it, which would shift them all.
 fn check_no_conveyor(row: sheet.Row) {
   if seconds_in(row, "travel") is some(travel) and travel > 0 {
-    fail BadRow { message: "travel is the time from the machine before, so the first has none" }
+    fail BadInput { message: "travel is the time from the machine before, so the first has none" }
   }
 
   for column in ["backup", "slack"] {
     if seconds_in(row, column) is some(time) and time > 0 {
-      fail BadRow {
+      fail BadInput {
         message: "{column} is for the conveyor from the machine before, so the first has none",
       }
     }
@@ -84,5 +89,5 @@ fn seconds_in(row: sheet.Row, column: Str) -> Millis? {
     return millis
   }
 
-  fail BadRow { message: "{column} should be seconds, such as 40 or 2.5, and not \"{text}\"" }
+  fail BadInput { message: "{column} should be seconds, such as 40 or 2.5, and not \"{text}\"" }
 }

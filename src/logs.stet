@@ -1,10 +1,13 @@
 // Reads the machines' logs, in which each row says what state a machine entered, and when.
 import time
-import ./clock { Stamp }
+import ./clock
 import ./line { Line }
-import ./sheet { BadInput, BadRow, cell }
+import ./sheet { BadInput, Columns, cell }
 import ./shift { Halt, History, LoggedHalt, Shift, Stop }
 import ./span { Instant, Span }
+import ./stamp { Stamp }
+
+const columns = Columns { required: ["time", "machine", "state"], refuses_others: false }
 
 data Change {
   at: Instant,
@@ -50,7 +53,7 @@ pub fn Logs.add_file(edit self, file_name: Str, text: Str) {
 // Returns each machine's changes in one file. Of its rows for one instant, only the last counts.
 fn Logs.read_changes(edit self, file: Size, text: Str) -> List<List<Change>> {
   var by_machine = List.filled(@line.names.size, List<Change>())
-  sheet.each_row(text, ["time", "machine", "state"], [], row => {
+  sheet.each_row(text, columns, row => {
     name = cell(row, "machine")
     machine = @line.machine_named(name)
     at = @read_time(row)
@@ -59,7 +62,7 @@ fn Logs.read_changes(edit self, file: Size, text: Str) -> List<List<Change>> {
     edit changes = by_machine[machine]
     if changes.last() is some(previous) {
       // Sorting would hide a clock that was set back, and shuffle two hours together.
-      if at < previous.at { fail BadRow { message: "time runs backward for {name}" } }
+      if at < previous.at { fail BadInput { message: "time runs backward for {name}" } }
       if at == previous.at { _ = changes.pop() } else { changes[changes.size - 1].until = at }
     }
 
@@ -70,10 +73,10 @@ fn Logs.read_changes(edit self, file: Size, text: Str) -> List<List<Change>> {
 }
 
 fn Logs.read_time(edit self, row: sheet.Row) -> Instant {
-  stamp = sheet.stamp_in(row, "time")
+  stamp = Stamp.read(cell(row, "time"))
   earliest = @earliest else stamp
   if (stamp.offset is none) != (earliest.offset is none) {
-    fail BadRow { message: "some times have a UTC offset and some don't" }
+    fail BadInput { message: "some times have a UTC offset and some don't" }
   }
 
   // The offset settles a tie, or the order of the files would choose the clock that's shown.
@@ -91,7 +94,7 @@ fn halt_in(row: sheet.Row) -> LoggedHalt? {
   state = cell(row, "state").lower_ascii()
   if state == "running" { return none }
   if Halt.from_name(state) is some(halt) and halt != :planned { return halt }
-  fail BadRow { message: "\"{state}\" isn't running, faulted, starved or blocked" }
+  fail BadInput { message: "\"{state}\" isn't running, faulted, starved or blocked" }
 }
 
 pub fn Logs.shift(self) -> Shift {

@@ -1,7 +1,10 @@
 // The shift's plan, which says when machines are meant to stand, and why.
 import ./line { Line }
-import ./sheet { BadInput, BadRow, cell }
+import ./sheet { BadInput, Columns, cell }
 import ./span { Instant, Span }
+import ./stamp { Stamp }
+
+const columns = Columns { required: ["from", "to", "machine", "reason"], refuses_others: true }
 
 // `machine` is none if the window is for the whole line.
 pub data Window { span: Span, machine: Size?, reason: Text }
@@ -69,9 +72,8 @@ fn Plan.cover_for(self, place: Int, at: Instant) -> Cover {
 
 // Reads a row for each window, in any order. `has_offsets` says whether the logs' times have them.
 pub fn Plan.parse(text: Str, line: Line, has_offsets: Bool) -> Plan {
-  sheet.check_columns(text, ["from", "to", "machine", "reason", "notes"])
   var rows = List<Row>()
-  sheet.each_row(text, ["from", "to", "machine", "reason"], [], row => {
+  sheet.each_row(text, columns, row => {
     rows.push(Row { line_number: row.line, window: window_in(row, line, has_offsets) })
   })
 
@@ -83,25 +85,16 @@ pub fn Plan.parse(text: Str, line: Line, has_offsets: Bool) -> Plan {
 data Row { line_number: Size, window: Window }
 
 fn window_in(row: sheet.Row, line: Line, has_offsets: Bool) -> Window {
-  start = time_in(row, "from", has_offsets)
-  end = time_in(row, "to", has_offsets)
-  if end <= start { fail BadRow { message: "\"to\" isn't after \"from\"" } }
+  start = Stamp.read(cell(row, "from")).instant_in_logs(`"from"`, has_offsets)
+  end = Stamp.read(cell(row, "to")).instant_in_logs(`"to"`, has_offsets)
+  if end <= start { fail BadInput { message: "\"to\" isn't after \"from\"" } }
 
   reason = cell(row, "reason")
-  if reason.is_empty() { fail BadRow { message: "the reason is missing" } }
+  if reason.is_empty() { fail BadInput { message: "the reason is missing" } }
 
   name = cell(row, "machine")
   machine: Size? = if name.is_empty() { none } else { line.machine_named(name) }
   Window { span: Span { start, end }, machine, reason }
-}
-
-fn time_in(row: sheet.Row, column: Str, has_offsets: Bool) -> Instant {
-  stamp = sheet.stamp_in(row, column)
-  if stamp.offset_mismatch(has_offsets) is some(why) {
-    fail BadRow { message: "\"{column}\" {why}" }
-  }
-
-  stamp.instant
 }
 
 fn check_apart(earlier: Row, later: Row, line: Line) {

@@ -1,24 +1,30 @@
 // Reads the CSV files that people and spreadsheets write, and says where one is wrong.
 import csv
-import ./clock { Stamp }
 
-// What's wrong with a row. `each_row` adds the row's line number.
-pub data BadRow { message: Text }
-
-// What's wrong with the input, in words for the user.
+// What's wrong with the input, in words for the user. Callers add where it is as they pass it on.
 pub data BadInput { message: Text }
+
+// The columns that are read from one kind of file.
+pub data Columns {
+  required: List<Text>,
+  optional: List<Text> = [],
+  // If this is set, any other column is refused, unless it's notes or has no heading and is empty.
+  refuses_others: Bool,
+}
+
+fn Columns.all(self) -> List<Text> { @required + @optional }
 
 // `positions` says where each column that's read is among the `cells`.
 pub type Row { pub readonly line: Size, cells: [Text], positions: [(Text, Size)] }
 
-// Passes `handle` each row below the header, which has to name every column in `required`. Only
-// those and the `optional` ones are read, so the others may have any headings.
-pub fn each_row(text: Str, required: [Str], optional: [Str], handle: fn(Row) fails BadRow) {
+// Checks the header against `columns`, and passes `handle` each row below it that isn't blank.
+pub fn each_row(text: Str, columns: Columns, handle: fn(Row) fails BadInput) {
   var rows = csv.reader(text, csv.guess_separator(text))
   _ = next_row(edit rows)
-  headings = rows.row.map(heading => column_name(heading))
-  positions = positions_in(headings, required, optional)
+  if columns.refuses_others { check_no_others(copy rows, columns) }
 
+  headings = rows.row.map(heading => column_name(heading))
+  positions = positions_in(headings, columns)
   while next_row(edit rows) {
     if rows.row.size != headings.size {
       fail BadInput { message: "{csv.ParseError { line: rows.line, kind: :wrong_cell_count }}" }
@@ -35,16 +41,16 @@ fn next_row(edit rows: csv.Reader) -> Bool {
   rows.next() catch e { fail BadInput { message: "{e}" } }
 }
 
-fn positions_in(headings: [Text], required: [Str], optional: [Str]) -> List<(Text, Size)> {
+fn positions_in(headings: [Text], columns: Columns) -> List<(Text, Size)> {
   var positions = List<(Text, Size)>()
-  for column in required + optional {
+  for column in columns.all() {
     if headings.count(heading => heading == column) > 1 {
       fail BadInput { message: "the header has more than one \"{column}\" column" }
     }
 
     if headings.find_where(heading => heading == column) is some(position) {
       positions.push((column, position))
-    } else if required.has(column) {
+    } else if columns.required.has(column) {
       fail BadInput { message: "the header has no \"{column}\" column" }
     }
   }
@@ -52,13 +58,21 @@ fn positions_in(headings: [Text], required: [Str], optional: [Str]) -> List<(Tex
   positions
 }
 
-// Refuses any column that isn't in `known`, unless it has no heading and nothing in it.
-pub fn check_columns(text: Str, known: [Str]) {
-  rows = csv.rows(text, csv.guess_separator(text)) catch e { fail BadInput { message: "{e}" } }
-  headings = rows.first() else return
+// Reads on from the header in its own copy of `rows`, so that a stray column is reported ahead of
+// any mistake that it leads to in a row.
+fn check_no_others(take rows: csv.Reader, columns: Columns) {
+  headings = copy rows.row
+  var has_text = List.filled(headings.size, false)
+  while next_row(edit rows) {
+    for i, text in rows.row.first_items(headings.size) {
+      if not text.is_blank() { has_text[i] = true }
+    }
+  }
+
+  known = columns.all() + ["notes"]
   for i, heading in headings {
     if heading.is_blank() {
-      if rows.any(row => i < row.size and not row[i].is_blank()) {
+      if has_text[i] {
         fail BadInput { message: "column {i + 1} has no heading, and isn't empty" }
       }
     } else if not known.has(column_name(heading)) {
@@ -73,10 +87,4 @@ fn column_name(heading: Str) -> Text { heading.trim().lower_ascii() }
 pub fn cell(row: Row, column: Str) -> Str {
   (_, position) = row.positions.first_where(((name, _)) => name == column) else return ""
   row.cells[position].trim()
-}
-
-pub fn stamp_in(row: Row, column: Str) -> Stamp {
-  text = cell(row, column)
-  Stamp.parse(text)
-    else fail BadRow { message: "\"{text}\" isn't a time such as 2027-01-07 06:00:00" }
 }

@@ -73,3 +73,9 @@ test "a row needs a cell for every column, even one that's ignored" {
     message: "a row has a different number of cells than the header, on line 3",
   }
 }
+
+test "a stray column is reported ahead of a mistake in an earlier row" {
+  expect Line.parse("machine,travel,\nA,,\nB,,\nC,,60") fails BadInput {
+    message: "column 3 has no heading, and isn't empty",
+  }
+}

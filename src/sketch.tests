@@ -7,6 +7,7 @@ import ./logs { Logs }
 import ./plan { Plan }
 import ./shift { Halt, History, Shift, Stop }
 import ./span { Instant, Millis, Span }
+import ./stamp { Stamp }
 
 pub table halt_of(mark: u8) -> Halt? {
   'F'  => :faulted
@@ -110,9 +111,7 @@ pub fn from_files(line: Line, files: [Text]) -> Shift {
 // Returns the span between two times such as "07:00:00", on the day of a shift from `logged`.
 pub fn between(from: Str, to: Str) -> Span { Span { start: instant_at(from), end: instant_at(to) } }
 
-pub fn instant_at(time: Str) -> Instant {
-  clock.Stamp.parse("2027-01-07 {time}")?.instant else panic("it's a time of day")
-}
+pub fn instant_at(time: Str) -> Instant { Stamp.read("2027-01-07 {time}").instant }
 
 fn with_plan(take shift: Shift, rows: [Text]) -> Shift {
   shift.plan = Plan.parse("from,to,machine,reason\n" + rows.join("\n"), shift.line, false)
