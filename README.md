@@ -1,7 +1,13 @@
 # Who Stopped the Line
 
-A terminal timeline of a bottling line. It follows each starved machine upstream, and each blocked
-one downstream, to the fault that began the wait, and adds up lost time by that original cause.
+On a bottling line, the last machine gets blamed for every lost hour, even when it was only waiting
+for another. This terminal program shows a supervisor which machine really stopped the line. It reads
+the machines' logs and draws a timeline. It follows each machine that's starved of bottles upstream,
+and each one that's blocked by a full conveyor downstream, to the stop that began the wait. Then it
+adds up the lost time by that original cause.
+
+## Try it
+From the project's folder, build the program and open the sample shift in a terminal of 80 by 24:
 
     stet build
     tmp/main sample/line.csv sample/logs/*.csv
@@ -33,8 +39,10 @@ Original cause  Line lost  Share  Palletizer lost  Faults  Faulted
 
 Bottles flow from the top lane down. A stop has the color of the machine that caused it. The cursor
 is `◆` if its column has a stop, and `◇` if not. The table covers the time in view, for the whole
-line and for the selected machine. A name that there's no room for is shortened, in a way that tells it
-from the others, as in `Case packer infeed…2`.
+line and for the selected machine. "Line lost" is summed over the machines, so a minute in which five
+of them stand counts as five minutes. A wait that can't be traced is counted as Unexplained. A name
+that there's no room for is shortened in a way that tells it from the others, as in
+`Case packer infeed…2`.
 
 | Keys | What they do |
 |-|-|
@@ -48,15 +56,69 @@ from the others, as in `Case packer infeed…2`.
 | `1` to `9` | Zoom to the worst stoppage of that row of the table, or to all of its window's lost time |
 | `?` `q` | Help, quit |
 
+## The files that you bring
+You need a CSV file that describes the line, and one or more with the machines' logs:
+
+    tmp/main line.csv log.csv
+
+The line's file lists the machines in the order that bottles pass them, with times in seconds.
+
+    machine,travel,backup,slack
+    Filler,,,
+    Palletizer,60,45,5
+
+- `travel` is how long a bottle takes to get here from the machine before.
+- `backup` is how long a stop here takes to block the machine before. If it's left out, it's `travel`.
+- `slack` is how far off those two may be. If it's left out, it's 5. Raise it if many waits come out
+  unexplained.
+- `notes` is yours, and is ignored. So is a column with no heading and nothing in it. Any other column
+  is refused, so that a misspelled one can't pass unnoticed.
+
+The first machine has none before it, so its times have to be empty or 0.
+
+A row of a log says when a machine entered a state, which is `running`, `faulted`, `starved` or
+`blocked`. A time may have a fraction and a UTC offset. Other columns are ignored.
+
+    time,machine,state
+    2027-01-06 06:00:00,Filler,faulted
+    2027-01-06 06:00:00,Palletizer,running
+    2027-01-06 06:01:00,Palletizer,starved
+    2027-01-06 06:05:00,Filler,running
+    2027-01-06 06:06:00,Palletizer,running
+
+With these two files, the filler is charged 10m00s: its own five minutes, and the palletizer's five.
+
+Logs may overlap, and come in any order. They're refused if two give a machine different states at the
+same instant, or if one gives it another state in the middle of a stop that the other has rows on both
+sides of. But a second file may put a stop where the first has the machine running, and that stop counts.
+
+In any file, a heading that's ignored may repeat. One that's read is refused if it does, even in another
+case.
+
 ## Breaks and changeovers
-A machine that's stopped for a changeover logs `faulted`. Load the shift's plan to keep that apart
-from its breakdowns:
+A machine that's stopped for a changeover logs `faulted`. To keep that apart from its breakdowns, you
+can add a plan. It has a row for each window of time in which a machine is meant to stand, from `from`
+until just before `to`.
+
+    from,to,machine,reason
+    2027-01-06 07:10:00,2027-01-06 07:25:00,Filler,Changeover
+    2027-01-06 11:31:00,2027-01-06 11:46:00,,Break
+
+- An empty machine means the whole line. Where a machine's own window overlaps that, its own wins.
+- Rows may come in any order. A plan never lengthens the shift, so it can be a week's.
+- Its times have a UTC offset if the logs' do, and not otherwise. It may have `notes`, and other
+  columns are treated as in the line's file.
+- A row is refused if its machine is unknown, its reason is empty, or `to` isn't after `from`. Two
+  windows for one machine, or two for the whole line, may touch but not overlap.
+- All the windows go in one plan, since no option may be given twice.
+
+Those two rows are the sample's plan:
 
     tmp/main sample/line.csv sample/logs/*.csv --plan sample/plan.csv
 
-The Total is still 6h20m42s, but 2h20m32s of it is now Planned, and the filler drops from 3h10m27s to
-50m02s, behind the case packer. Shares are of the unplanned time. Press `t` twice for the windows, with
-their shares of the planned time:
+The Total is 6h20m42s as it was without the plan, but 2h20m32s of it is now Planned, and the filler
+drops from 3h10m27s to 50m02s, behind the case packer. Shares are of the unplanned time. Press `t` twice
+for the windows, with their shares of the planned time:
 
 ```
 Planned windows        Line lost  Share  Palletizer lost  Faults  Faulted
@@ -96,18 +158,13 @@ its waits and their bands are blue-gray and underlined. Faulted time before or a
 the machine's own. If its fault was logged before the planned stop began, the time after isn't called
 an overrun, and the words read "Still faulted after Lunch, for 3m00s".
 
-A machine may fault while it's already waiting, as when its guard is opened. It's charged for its own
-faulted time, but the waits beyond it stay with the first fault while that would have held them. A
-window doesn't hand it those waits. They're charged as if it had gone on waiting, so they go to the
-first fault, or are planned where a planned stop reaches them.
-
 ## Just your hours
 The viewer takes all the time in the logs as the shift. If you answer for only part of it, give
 `--from`, `--to` or both, written as in the logs, with the date:
 
     tmp/main sample/line.csv sample/logs/*.csv --from "2027-01-06 10:00:00" --to "2027-01-06 13:00:00"
 
-The first view and `0` then show exactly that span, from `--from` until just before `--to`:
+The first view and `0` then show exactly those hours, from `--from` until just before `--to`:
 
 ```
 Original cause  Line lost  Share  Palletizer lost  Faults  Faulted
@@ -121,73 +178,39 @@ Original cause  Line lost  Share  Palletizer lost  Faults  Faulted
 ```
 
 - An option that's left out, or that reaches beyond the logs, stands for that end of the logs.
-- No key takes the view or the cursor outside the span. Home and End go to its ends.
-- A stop that crosses either end counts for its part inside, so the lost time of two spans that touch
-  adds up. A fault that crosses from one to the other is a fault in each.
-- A wait is still charged to a fault from before the span. The words name that fault, and the keys go
-  no further back than the span's start.
+- No key takes the view or the cursor outside your hours. Home and End go to their ends.
+- A stop that crosses either end counts for its part inside, so your lost time and the next
+  supervisor's add up. A fault that crosses from your hours to hers is a fault in each.
+- A wait is still charged to a fault from before your hours. The words under the lanes name that fault,
+  and the keys go no further back than `--from`.
 - A time is refused if it can't be read, or has a UTC offset when the logs have none, or the reverse.
-  So is a `--to` that isn't after `--from`, and a span that has none of the logs' time.
+  So is a `--to` that isn't after `--from`, and so are hours that have none of the logs' time.
 
-## The files
-The first lists the machines in the order that bottles pass them, with times in seconds.
-
-    machine,travel,backup,slack
-    Filler,,,
-    Palletizer,60,45,5
-
-- `travel` is how long a bottle takes to get here from the machine before.
-- `backup` is how long a stop here takes to block the machine before. If it's left out, it's `travel`.
-- `slack` is how far off those two may be. If it's left out, it's 5. Raise it if many waits come out
-  unexplained.
-- `notes` is yours, and is ignored. So is a column with no heading and nothing in it. Any other column
-  is refused, so that a misspelled one can't pass unnoticed.
-
-The first machine has none before it, so its times have to be empty or 0.
-
-Then come the logs, in one file or many. A row says when a machine entered a state, which is
-`running`, `faulted`, `starved` or `blocked`. A time may have a fraction and a UTC offset. Other
-columns are ignored. Files may overlap, but are refused if they contradict each other.
-
-    time,machine,state
-    2027-01-06 06:00:00,Filler,faulted
-    2027-01-06 06:00:00,Palletizer,running
-    2027-01-06 06:01:00,Palletizer,starved
-    2027-01-06 06:05:00,Filler,running
-    2027-01-06 06:06:00,Palletizer,running
-
-The plan has a row for each window, which runs from `from` until just before `to`.
-
-    from,to,machine,reason
-    2027-01-06 07:10:00,2027-01-06 07:25:00,Filler,Changeover
-    2027-01-06 11:31:00,2027-01-06 11:46:00,,Break
-
-- All the windows go in one plan. `--plan` is refused if it's given more than once, and so are `--from`
-  and `--to`.
-- An empty machine means the whole line. Where a machine's own window overlaps that, its own wins.
-- Rows may come in any order. A plan never lengthens the shift, so it can be a week's.
-- Its times have a UTC offset if the logs' do, and not otherwise. It may have `notes`, and other
-  columns are treated as in the first file.
-- A row is refused if its machine is unknown, its reason is empty, or `to` isn't after `from`. Two
-  windows for one machine, or two for the whole line, may touch but not overlap.
-
-In any of the files, a heading that's ignored may repeat, in any case. One that's read is refused if it
-does.
+The help and the error messages call your hours "the span".
 
 ## Limits
 - If a log is cut off during a stop, that stop is counted to the end of the shift, which may charge a
   machine for hours. A warning at the top gives the machine and the time of its last row, and with the
   cursor on the stop, the words say that its end isn't logged. If it really lasted that long, repeat
   its row at the shift's end. With `--to`, there's only a warning if that last row is before then.
+- A later log hides that an earlier one was cut off: the stop lasts until the machine's next row, with
+  no warning. A log that ends on `running` is taken to run on, also with no warning.
+- Stoppages, windows and the warning have no dates, since the viewer is meant for a shift.
+- The words for a wait give the length of a cut-off fault as if it were known.
+- A long wait may be left unexplained if the machines' clocks are skewed, if their logs begin a moment
+  apart during a stoppage, or if a restart fails on a short conveyor.
+- A fault that begins in a window and outlasts it reads as an overrun, even if it's a breakdown.
 - A stop that begins and ends within one timestamp is dropped. In a log of whole seconds, a fault of
   under a second may be neither counted nor blamed.
-- Stoppages and windows are named without dates, since the viewer is meant for a shift.
+- Times are shown in the UTC offset of the earliest row, even after a change of the clocks.
 - Times without a UTC offset are taken as written across a change of the clocks. So a stop gains an
   hour if they go forward during it, and a file whose times run backward is refused.
+- A ditto mark (`"`) is a quote in CSV, so two of them make one cell of several rows, which are lost.
+- A log can't come on standard input, which is needed for the keys.
 
 NOTES.md has the finer rules.
 
-## What's proved
+## What's proved, and what's only tested
 The proofs hold for any logs and any plan. They begin after the files and options are read, and end
 before anything is drawn. They don't rule out a crash.
 
@@ -195,7 +218,7 @@ A wait is cut into stretches where its cause changes, so a later stretch may be 
 began during the wait. A stop "fits" a wait if the travel times, give or take their slack, let it be
 felt then.
 
-Who is blamed:
+These rules about who is blamed are proved:
 - Starvation is only blamed on a machine upstream, and blockage only on one downstream.
 - A stretch is only blamed on a logged fault or a planned stop that began before it, and that fits it.
 - Blame passes from neighbor to neighbor, and never skips a machine. Each machine in between was
@@ -207,7 +230,7 @@ Who is blamed:
 - If none fits its start, the stretch ends as soon as a stop next door that began before it does fit.
   If both are under way as the shift begins, the stop counts as the earlier.
 
-What's counted:
+So are these, about what's counted:
 - Each instant that a machine stood is counted exactly once, with one cause or none.
 - That instant is a planned stop if a window covers the machine then, and is otherwise as logged. The
   machine's own window wins over the whole line's.
@@ -218,34 +241,34 @@ What's counted:
 - In all three lists, "Line lost" adds up to all the time in view that the logs have the machines
   standing, whatever the plan. For two views that touch, it adds up to that of the two together.
 
-What's in view:
-- The span has just the logs' time from `--from` until before `--to`, and all of it if neither is
-  given. No key or resize changes the span, or takes the view outside it.
-- The view begins as the whole span, and a resize keeps it so.
+And so are these, about what's in view:
+- Your hours have just the logs' time from `--from` until before `--to`, and all of it if neither is
+  given. No key or resize changes them, or takes the view outside them.
+- The view begins as all of your hours, and a resize keeps it so.
 - The columns skip none of the time in view. A column is judged clear just when the machine lost no
   time at all in it, and otherwise stands for the largest loss in it.
 
-These are only tested:
-- Which stop wins when several fit, and so who pays when two faults overlap. That's compared with a
+The rest is only tested:
+- The choice of a stop when several fit, and so of who pays when two faults overlap, is compared with a
   slow model, and with a simulated line that knows which fault made each gap and queue. With a plan,
   it's only compared with the model.
-- What such a fault passes on with a plan, and for how long. On random shifts, that's compared with the
-  model, with logs in which the machine went on waiting, and with the blame without the plan.
-- That a stop which began with an unexplained stretch, or during it, doesn't end it. That's compared
-  with the same slow model.
-- That an unbroken run under one window is a single planned stop, and the order of windows that cost
-  the same.
-- The shares, and the figures in the rows Unexplained, Planned, Unplanned, "others" and Total. Of those
-  rows, it's only proved that "Line lost" adds up.
-- Drawing. On random shifts, the cells of the lanes and bands and the figures in the table are
-  compared with models, and the lanes with the logs. The axis and the bars have examples.
-- That no two machines' names read alike, on random names and widths, and that ten machines have ten
+- With a plan, what a fault passes on after it cut short a wait, and for how long, is compared on random
+  shifts with the model, with logs in which the machine went on waiting, and with the blame without the
+  plan.
+- The same model checks that a stop which began with an unexplained stretch, or during it, doesn't end
+  it, and that an unbroken run under one window is a single planned stop.
+- The shares, and the figures in the rows Unexplained, Planned, Unplanned, "others" and Total, are
+  compared with a model. Of those rows, it's only proved that "Line lost" adds up.
+- What's drawn is checked on random shifts. The cells of the lanes and bands and the figures in the
+  table are compared with models, and the lanes with the logs.
+- Random names and widths check that no two machines read alike. Ten machines are checked to have ten
   colors on terminals of 16 and of 256.
-- Reading the files, including which are refused, and that the order of the logs doesn't matter.
-- That a repeated option is refused.
-- Reading `--from` and `--to`, their refusals, and that the viewer is given the span that they choose.
-- What each key does, such as that `0` brings back the whole span.
-- The warning of a log that's cut off, and the words under the lanes, including an overrun's.
+- Examples and random files check how the files are read, which are refused, and that the order of the
+  logs doesn't matter.
+- Examples check how `--from` and `--to` are read or refused, that the viewer is given the hours that
+  they choose, and that a repeated option is refused.
+- Other tests cover what each key does, the axis, the bars, the order of windows that cost the same,
+  the warning of a log that's cut off, and the words under the lanes, including an overrun's.
 
-That a machine's stops are in order and don't overlap is checked at run time, as a shift is loaded.
-So is the same of its windows, and of the whole line's.
+As a shift is loaded, the program checks that a machine's stops are in order and don't overlap. It
+checks the same of that machine's windows, and of the whole line's.
