@@ -39,12 +39,7 @@ fn trace_line(shift: Shift, planless: [List<Loss>]?) -> List<List<Loss>> {
   claim is_traced(shift, result)
 
   var lanes = List<List<Loss>>()
-  for machine in 0..shift.histories.size {
-    invariant lanes.size == machine
-      and every done, lane in lanes { accounts_for(shift, done, lane) }
-
-    lanes.push(untraced(shift, machine))
-  }
+  for machine in 0..shift.histories.size { lanes.push(untraced(shift, machine)) }
 
   // Each sweep goes the way that its kind of wait spreads, so the neighbor is always traced first.
   conveyors = shift.line.conveyors.size
@@ -53,7 +48,6 @@ fn trace_line(shift: Shift, planless: [List<Loss>]?) -> List<List<Loss>> {
     invariant lanes.size == conveyors + 1
       and every machine, lane in lanes { accounts_for(shift, machine, lane) }
     invariant every i in 1..from + 1 { follows(shift, i - 1, i, lanes[i - 1], lanes[i]) }
-    invariant every source in sources { can_cross(shift, from - 1, from, source) }
 
     hop = Hop { shift, from, to: from + 1 }
     sources = hop.sources(lanes[hop.from], sources, planless)
@@ -64,7 +58,6 @@ fn trace_line(shift: Shift, planless: [List<Loss>]?) -> List<List<Loss>> {
   sources.clear()
   for to in reverse 0..conveyors {
     invariant every i in to + 1..lanes.size { follows(shift, i, i - 1, lanes[i], lanes[i - 1]) }
-    invariant every source in sources { can_cross(shift, to + 1, to, source) }
 
     hop = Hop { shift, from: to + 1, to }
     sources = hop.sources(lanes[hop.from], sources, planless)

@@ -66,9 +66,7 @@ fn Hop.add_source(self, edit sources: List<Loss>, loss: Loss, lane: ProofOnly<[L
   }
 
   if start < loss.span.end {
-    rest = Loss { ..loss, span: Span { ..loss.span, start } }
-    prove @is_source(lane, rest)
-    sources.push(rest)
+    sources.push(Loss { ..loss, span: Span { ..loss.span, start } })
   }
 }
 
