@@ -89,8 +89,9 @@ A row of a log says when a machine entered a state, which is `running`, `faulted
 With these two files, the filler is charged 10m00s: its own five minutes, and the palletizer's five.
 
 Logs may overlap, and come in any order. They're refused if two give a machine different states at the
-same instant, or if one gives it another state in the middle of a stop that the other has rows on both
-sides of. But a second file may put a stop where the first has the machine running, and that stop counts.
+same instant. They're also refused if one has a machine stopped from one row until its next, and another
+gives it a different state in between. But a second file may put a stop where the first has the machine
+running, and that stop counts.
 
 In any file, a heading that's ignored may repeat. One that's read is refused if it does, even in another
 case.
